@@ -1,0 +1,91 @@
+// How an alarm spreads through a colony. A worm is known by its position in the colony's list.
+import ./grid { Cell }
+
+// A worm's alarm distance. The code calls it a reach, to tell it from the distance between cells.
+pub type Reach = Int where 1 <= it <= 4
+
+pub data Worm { cell: Cell, rock: Size }
+
+// Whether `listener` ducks when `source` does. Only the listener's reach counts.
+pub fn startles(worms: [Worm], reaches: [Reach], source: Int, listener: Int) -> Bool {
+  source != listener and worms[source].cell.distance_to(worms[listener].cell) <= reaches[listener]
+}
+
+// For each worm, the beat on which it ducks, or none if it stays out.
+pub type Wave = List<Int?>
+
+// If `source` ducks, every worm that has it within reach ducks by the next beat.
+spec fn is_heard(worms: [Worm], reaches: [Reach], wave: [Int?], source: Int) -> Bool {
+  every listener in 0..worms.size {
+    if wave[source] is some(beat) and startles(worms, reaches, source, listener) {
+      wave[listener] is some(next) and next <= beat + 1
+    }
+  }
+}
+
+// If `listener` ducks after the start, a worm within its reach ducked on the beat before.
+spec fn has_cause(worms: [Worm], reaches: [Reach], wave: [Int?], listener: Int) -> Bool {
+  if wave[listener] is some(beat) and beat != 0 {
+    beat > 0 and any source in 0..worms.size {
+      wave[source] == some(beat - 1) and startles(worms, reaches, source, listener)
+    }
+  }
+}
+
+// Follows the whole chain reaction, after the worms marked in `first` duck on beat 0.
+pub fn spread(worms: [Worm], reaches: [Reach], first: [Bool]) -> Wave {
+  require reaches.size == worms.size and first.size == worms.size
+  claim result.size == worms.size
+  claim every worm in 0..worms.size { (result[worm] == some(0)) == first[worm] }
+
+  claim every worm in 0..worms.size { is_heard(worms, reaches, result, worm) }
+  claim every worm in 0..worms.size { has_cause(worms, reaches, result, worm) }
+
+  var wave: Wave = first.map(is_first => if is_first { some(0) } else { none })
+  var beat = 0
+  while wave.has(some(beat)) {
+    invariant wave.size == worms.size and beat >= 0
+    invariant every worm in 0..worms.size { (wave[worm] == some(0)) == first[worm] }
+    invariant every worm in 0..worms.size {
+      if wave[worm] is some(at) { at <= beat }
+    }
+
+    invariant every source in 0..worms.size {
+      if wave[source] is some(at) and at < beat { is_heard(worms, reaches, wave, source) }
+    }
+
+    invariant every listener in 0..worms.size { has_cause(worms, reaches, wave, listener) }
+
+    wave = passed_on(worms, reaches, wave, beat)
+    beat += 1
+  }
+
+  wave
+}
+
+// The wave one beat on, once those that duck on `beat` have startled any that are still out.
+fn passed_on(worms: [Worm], reaches: [Reach], wave: [Int?], beat: Int) -> Wave {
+  List.filled_by(worms.size, listener => {
+    if wave[listener] is none and is_startled(worms, reaches, wave, beat, listener) {
+      some(beat + 1)
+    } else {
+      wave[listener]
+    }
+  })
+}
+
+fn is_startled(worms: [Worm], reaches: [Reach], wave: [Int?], beat: Int, listener: Int) -> Bool {
+  for source in 0..worms.size {
+    if wave[source] == some(beat) and startles(worms, reaches, source, listener) { return true }
+  }
+
+  false
+}
+
+// The wave that follows a touch of one worm.
+pub fn wave_from(worms: [Worm], reaches: [Reach], touched: Int) -> Wave {
+  spread(worms, reaches, List.filled_by(worms.size, worm => worm == touched))
+}
+
+// For each worm, whether it ducks at all.
+pub fn ducked_in(wave: [Int?]) -> List<Bool> { wave.map(beat => beat is not none) }

@@ -1,0 +1,32 @@
+// The seabed is a grid of hexagons, so every cell has six neighbors, all equally near.
+
+// The largest seabed is far smaller than this.
+type Coordinate = Int where -100 <= it <= 100
+
+// `q` counts along a row, and `r` counts rows. Each row starts half a cell right of the one above.
+pub data Cell { q: Coordinate, r: Coordinate }
+
+// The fewest steps from one cell to another.
+pub fn Cell.distance_to(self, other: Cell) -> Int {
+  claim result >= 0 and (result == 0) == (self == other)
+
+  across = @q - other.q
+  down = @r - other.r
+  max(max(across.abs(), down.abs()), (across + down).abs())
+}
+
+pub proof fn distance_is_the_same_both_ways(a: Cell, b: Cell) {
+  claim a.distance_to(b) == b.distance_to(a)
+}
+
+// A patch of seabed. Every other row is a cell shorter, which makes its two sides alike.
+pub data Seabed { columns: Int, rows: Int }
+
+pub fn Seabed.cells(self) -> List<Cell> {
+  var cells = List<Cell>()
+  for row in 0..@rows {
+    for column in 0..(@columns - row % 2) { cells.push(Cell { q: column - row / 2, r: row }) }
+  }
+
+  cells
+}
