@@ -1,0 +1,69 @@
+// A touch, and what the player is told of its result.
+import ./alarm { Reach, Worm, ducked_in, wave_from }
+
+// Either every worm was watched, or only the number that ducked on each rock is known. The worm
+// that was touched ducks too, and is counted with the rest.
+pub type Sighting = seen(ducked: List<Bool>) | counted(counts: List<Int>)
+
+pub data Touch { worm: Int, sighting: Sighting }
+
+// For each worm, whether it ducks after a touch of `touched`.
+pub fn ducked_after(worms: [Worm], reaches: [Reach], touched: Int) -> List<Bool> {
+  ducked_in(wave_from(worms, reaches, touched))
+}
+
+// How many of the marked worms live on `rock`.
+pub fn count_on(worms: [Worm], marked: [Bool], rock: Int) -> Int {
+  claim result == range_list(0, worms.size).count(worm => worms[worm].rock == rock and marked[worm])
+
+  var count = 0
+  for index, worm in worms {
+    if worm.rock == rock and marked[index] { count += 1 }
+  }
+
+  count
+}
+
+pub fn population_of(worms: [Worm], rock: Int) -> Int {
+  count_on(worms, List.filled(worms.size, true), rock)
+}
+
+pub fn watch_touch(worms: [Worm], reaches: [Reach], worm: Int) -> Touch {
+  Touch { worm, sighting: :seen(ducked_after(worms, reaches, worm)) }
+}
+
+pub fn count_touch(worms: [Worm], reaches: [Reach], worm: Int, rock_count: Size) -> Touch {
+  ducked = ducked_after(worms, reaches, worm)
+  Touch {
+    worm,
+    sighting: :counted(List.filled_by(rock_count, rock => count_on(worms, ducked, rock))),
+  }
+}
+
+// Whether worms with these reaches would give just this result.
+pub fn Touch.fits(self, worms: [Worm], reaches: [Reach]) -> Bool {
+  ducked = ducked_after(worms, reaches, @worm)
+  match @sighting {
+    :seen(seen) => seen == ducked
+    :counted(counts) => counts == List.filled_by(counts.size, rock => count_on(worms, ducked, rock))
+  }
+}
+
+// The worms that the result itself shows to have ducked, whatever anyone's reach is.
+pub fn Touch.known_ducked(self, worms: [Worm]) -> List<Bool> {
+  match @sighting {
+    :seen(ducked) => ducked
+    :counted(counts) => {
+      is_emptied = List.filled_by(counts.size, rock => counts[rock] == population_of(worms, rock))
+      List.filled_by(worms.size, worm => worm == @worm or is_emptied[worms[worm].rock])
+    }
+  }
+}
+
+// How many worms ducked in all.
+pub fn Touch.total(self) -> Int {
+  match @sighting {
+    :seen(ducked) => ducked.count(has_ducked => has_ducked)
+    :counted(counts) => counts.sum()
+  }
+}

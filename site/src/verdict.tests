@@ -1,0 +1,37 @@
+import ./helpers { SmallColony, every_filling, in_a_row }
+import ./note { exactly }
+import ./touch { count_touch, watch_touch }
+
+// A touch of the first worm startles the second, and not the third.
+const worms = in_a_row([(0, 0), (2, 1), (5, 1)])
+const watched = watch_touch(worms, [1, 2, 2], 0)
+const counted = count_touch(worms, [1, 2, 2], 0, 2)
+
+const blank = Note {}
+
+test "a touch stays open while a gap in the notes could change its result" {
+  expect judge(worms, [blank, blank, blank], watched) == :open
+  expect judge(worms, [blank, exactly(2), blank], watched) == :open
+  expect judge(worms, [blank, Note { least: 2 }, Note { most: 2 }], watched) == :solved
+  expect judge(worms, [blank, Note { least: 2 }, Note { most: 2 }], counted) == :solved
+}
+
+test "a conflict names the worm or the rock" {
+  expect judge(worms, [blank, blank, exactly(3)], watched) == :broken(:would_duck(2))
+  expect judge(worms, [blank, exactly(1), blank], watched) == :broken(:would_stay(1))
+  expect judge(worms, [blank, exactly(2), exactly(3)], counted) == :broken(:too_many(1, 2, 1))
+  expect judge(worms, [blank, exactly(1), exactly(4)], counted) == :broken(:too_few(1, 0, 1))
+}
+
+test "a verdict agrees with trying every way to fill the notes" (colony: SmallColony) {
+  notes = colony.notes()
+  fillings = every_filling(notes)
+  for touch in colony.touches() {
+    fitting = fillings.count(reaches => touch.fits(colony.worms(), reaches))
+    match judge(colony.worms(), notes, touch) {
+      :solved => expect fitting == fillings.size
+      :broken(_) => expect fitting == 0
+      :open => expect fillings.size > 1 and fitting < fillings.size
+    }
+  }
+}
