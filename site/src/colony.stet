@@ -1,0 +1,108 @@
+// Grows a colony that's worth solving. Worms scattered at random mostly keep their reaches hidden,
+// so this moves and changes them one at a time, and keeps each change that's no worse.
+import random { Rng }
+import ./alarm { Reach, Worm, wave_from }
+import ./grid { Cell }
+import ./level { Level }
+import ./rocks
+import ./touch { ducked_after }
+
+const most_changes = 4000
+
+pub data Colony { worms: List<Worm>, reaches: List<Reach>, rock_centers: List<Cell> }
+
+pub fn grow(level: Level, edit rng: Rng) -> Colony {
+  cells = level.seabed().cells()
+  rock_centers = rocks.scatter_centers(cells, level.rocks, edit rng)
+  homes = cells.map(cell => Worm { cell, rock: rocks.nearest(rock_centers, cell) })
+  var colony = Colony {
+    worms: rng.sample(homes, level.worms),
+    reaches: List.filled_by(level.worms, _ => any_reach(edit rng)),
+    rock_centers,
+  }
+
+  var flaws = colony.flaws()
+  for _ in 0..most_changes {
+    if flaws == 0 { break }
+    changed = colony.changed(homes, edit rng)
+    changed_flaws = changed.flaws()
+    if changed_flaws <= flaws {
+      colony = changed
+      flaws = changed_flaws
+    }
+  }
+
+  colony.in_reading_order()
+}
+
+fn any_reach(edit rng: Rng) -> Reach { rng.between(1, 4) }
+
+fn Colony.changed(self, homes: [Worm], edit rng: Rng) -> Colony {
+  var changed = self
+  worm = rng.below(@worms.size)
+  home = homes[rng.below(homes.size)]
+  if rng.chance(0.6) and not @worms.has(home) { changed.worms[worm] = home }
+  changed.reaches[worm] = any_reach(edit rng)
+  changed
+}
+
+// Worms are named in alphabetical order, so this makes a name easy to find.
+fn Colony.in_reading_order(self) -> Colony {
+  order = List
+    .filled_by(@worms.size, worm => worm)
+    .sorted_by(worm => (@worms[worm].cell.r, @worms[worm].cell.q))
+  Colony {
+    worms: order.map(worm => @worms[worm]),
+    reaches: order.map(worm => @reaches[worm]),
+    rock_centers: @rock_centers,
+  }
+}
+
+// How far the colony is from a good one: few hidden reaches, some of every reach, no lonely rock,
+// and a touch that empties half the reef.
+fn Colony.flaws(self) -> Int {
+  size = @worms.size
+  waves = List.filled_by(size, worm => ducked_after(@worms, @reaches, worm))
+  largest = waves.map(ducked => ducked.count(has_ducked => has_ducked)).max() else 0
+  var flaws = shortfall(largest, size / 2 + 1) + shortfall(size - 1, largest)
+  for reach in 1..=4 {
+    flaws += shortfall(@reaches.count(it => it == reach), max(1, size / 6))
+  }
+
+  for rock in 0..@rock_centers.size {
+    flaws += shortfall(@worms.count(worm => worm.rock == rock), 2)
+  }
+
+  var hidden = 0
+  for worm in 0..size { hidden += Int(not can_reveal(@worms, @reaches, waves, worm)) }
+  flaws + shortfall(1 + size / 12, hidden)
+}
+
+fn shortfall(amount: Int, wanted: Int) -> Int { max(0, wanted - amount) }
+
+// For each worm, whether its reach is one that no touch can reveal: the worm could be a step calmer
+// or a step jumpier, and a touch of any worm at all would still have the same result.
+pub fn Colony.hidden_reaches(self) -> List<Bool> {
+  waves = List.filled_by(@worms.size, worm => ducked_after(@worms, @reaches, worm))
+  List.filled_by(@worms.size, worm => not can_reveal(@worms, @reaches, waves, worm))
+}
+
+// If any touch shows where a reach ends, so does the touch of a worm that's right at that edge.
+fn can_reveal(worms: [Worm], reaches: [Reach], waves: [List<Bool>], worm: Int) -> Bool {
+  reach = reaches[worm]
+  (reach == 4 or at_distance(worms, worm, reach + 1).any(other => not waves[other][worm]))
+    and (reach == 1 or needs_whole_reach(worms, reaches, worm))
+}
+
+fn needs_whole_reach(worms: [Worm], reaches: [Reach], worm: Int) -> Bool {
+  var calmer: List<Reach> = reaches
+  calmer[worm] -= 1
+  at_distance(worms, worm, reaches[worm])
+    .any(other => wave_from(worms, calmer, other)[worm] is none)
+}
+
+fn at_distance(worms: [Worm], worm: Int, distance: Int) -> List<Int> {
+  List
+    .filled_by(worms.size, other => other)
+    .filter(other => worms[other].cell.distance_to(worms[worm].cell) == distance)
+}
