@@ -5,7 +5,7 @@ pub table Level | title: Str | worms: Size | rocks: Size | columns: Int | rows: 
     | most_counted: Int {
   pool   | "Tide pool" | 5  | 2 | 6  | 5 | 0
   lagoon | "Lagoon"    | 8  | 3 | 8  | 7 | 2
-  shelf  | "Shelf"     | 12 | 4 | 10 | 7 | 5
+  shelf  | "Shelf"     | 12 | 4 | 10 | 7 | 3
   trench | "Trench"    | 16 | 5 | 11 | 9 | 16
 }
 

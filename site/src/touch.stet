@@ -67,3 +67,5 @@ pub fn Touch.total(self) -> Int {
     :counted(counts) => counts.sum()
   }
 }
+
+pub fn Touch.is_counted(self) -> Bool { @sighting is :counted(_) }

@@ -1,0 +1,25 @@
+// A reef is known by its level and its number, which always give the same puzzle.
+import random
+import ./colony
+import ./grid { Cell }
+import ./level { Level }
+import ./puzzle { Puzzle }
+import ./setter
+
+pub const last_number = 9999
+
+pub type ReefNumber = Int where 1 <= it <= last_number
+
+pub data ReefId { level: Level = :pool, number: ReefNumber = 1 }
+
+pub data Reef { id: ReefId, puzzle: Puzzle, rock_centers: List<Cell> }
+
+pub fn ReefId.build(self) -> Reef {
+  var rng = random.stream(@number, Int(@level))
+  grown = colony.grow(@level, edit rng)
+  Reef {
+    id: self,
+    puzzle: setter.set_puzzle(grown, @level.most_counted),
+    rock_centers: grown.rock_centers,
+  }
+}
