@@ -1,6 +1,8 @@
 // How an alarm spreads through a colony. A worm is known by its position in the colony's list.
 import ./grid { Cell }
 
+part lemmas/alarm
+
 // A worm's alarm distance. The code calls it a reach, to tell it from the distance between cells.
 pub type Reach = Int where 1 <= it <= 4
 
@@ -35,6 +37,7 @@ spec fn has_cause(worms: [Worm], reaches: [Reach], wave: [Int?], listener: Int) 
 // Follows the whole chain reaction, after the worms marked in `first` duck on beat 0.
 pub fn spread(worms: [Worm], reaches: [Reach], first: [Bool]) -> Wave {
   require reaches.size == worms.size and first.size == worms.size
+  claim never panics
   claim result.size == worms.size
   claim every worm in 0..worms.size { (result[worm] == some(0)) == first[worm] }
 
@@ -44,7 +47,7 @@ pub fn spread(worms: [Worm], reaches: [Reach], first: [Bool]) -> Wave {
   var wave: Wave = first.map(is_first => if is_first { some(0) } else { none })
   var beat = 0
   while wave.has(some(beat)) {
-    invariant wave.size == worms.size and beat >= 0
+    invariant wave.size == worms.size and 0 <= beat <= ducked_before(wave, beat) <= wave.size
     invariant every worm in 0..worms.size { (wave[worm] == some(0)) == first[worm] }
     invariant every worm in 0..worms.size {
       if wave[worm] is some(at) { at <= beat }
@@ -56,6 +59,7 @@ pub fn spread(worms: [Worm], reaches: [Reach], first: [Bool]) -> Wave {
 
     invariant every listener in 0..worms.size { has_cause(worms, reaches, wave, listener) }
 
+    proof each_beat_takes_a_worm(wave, passed_on(worms, reaches, wave, beat), beat)
     wave = passed_on(worms, reaches, wave, beat)
     beat += 1
   }
@@ -65,6 +69,8 @@ pub fn spread(worms: [Worm], reaches: [Reach], first: [Bool]) -> Wave {
 
 // The wave one beat on, once those that duck on `beat` have startled any that are still out.
 fn passed_on(worms: [Worm], reaches: [Reach], wave: [Int?], beat: Int) -> Wave {
+  require reaches.size == worms.size, wave.size == worms.size, 0 <= beat <= worms.size
+
   List.filled_by(worms.size, listener => {
     if wave[listener] is none and is_startled(worms, reaches, wave, beat, listener) {
       some(beat + 1)
@@ -89,3 +95,20 @@ pub fn wave_from(worms: [Worm], reaches: [Reach], touched: Int) -> Wave {
 
 // For each worm, whether it ducks at all.
 pub fn ducked_in(wave: [Int?]) -> List<Bool> { wave.map(beat => beat is not none) }
+
+pub spec fn is_no_jumpier(calm: [Reach], jumpy: [Reach]) -> Bool {
+  calm.size == jumpy.size and every worm in 0..calm.size { calm[worm] <= jumpy[worm] }
+}
+
+// Every worm that's marked in `some_worms` is marked in `more_worms`.
+pub spec fn is_among(some_worms: [Bool], more_worms: [Bool]) -> Bool {
+  some_worms.size == more_worms.size and every worm in 0..some_worms.size {
+    if some_worms[worm] { more_worms[worm] }
+  }
+}
+
+pub spec fn is_wave(worms: [Worm], reaches: [Reach], wave: [Int?]) -> Bool {
+  reaches.size == worms.size and wave.size == worms.size and every worm in 0..worms.size {
+    is_heard(worms, reaches, wave, worm) and has_cause(worms, reaches, wave, worm)
+  }
+}

@@ -12,6 +12,9 @@ pub fn Note.is_exact(self) -> Bool { @least == @most }
 pub fn Note.is_blank(self) -> Bool { @least == 1 and @most == 4 }
 pub fn Note.allows(self, reach: Reach) -> Bool { @least <= reach <= @most }
 
+pub fn Note.is_within(self, other: Note) -> Bool { other.least <= @least and @most <= other.most }
+pub fn Note.is_narrower_than(self, other: Note) -> Bool { @is_within(other) and self != other }
+
 // The calmest and the jumpiest colonies that the notes allow.
 pub fn calmest(notes: [Note]) -> List<Reach> { notes.map(note => note.least) }
 pub fn jumpiest(notes: [Note]) -> List<Reach> { notes.map(note => note.most) }

@@ -1,8 +1,8 @@
 // A reef that's ready to play.
 import ./alarm { Reach, Worm }
-import ./note { Note, calmest }
+import ./note { Note, all_allow, calmest }
 import ./solver
-import ./touch { Touch }
+import ./touch { Touch, all_fit }
 
 // `givens` are the notes that the player starts with: a few exact ones, and the rest blank.
 pub type Puzzle {
@@ -11,9 +11,18 @@ pub type Puzzle {
   pub readonly givens: List<Note>,
   pub readonly answer: List<Reach>,
 }
+  claim @givens.size == @worms.size
+
+  // The answer agrees with the givens and with every touch, and nothing else does.
+  claim all_allow(@givens, @answer) and all_fit(@touches, @worms, @answer)
+  claim every reaches: List<Reach> {
+    if all_allow(@givens, reaches) and all_fit(@touches, @worms, reaches) { reaches == @answer }
+  }
 
 // This is the only way to make a puzzle, and gives none unless reasoning alone solves it.
 pub fn Puzzle.checked(worms: [Worm], touches: [Touch], givens: [Note]) -> Puzzle? {
+  require givens.size == worms.size
+
   notes = solver.solve(worms, touches, givens)
   answer = calmest(notes)
   if not notes.all(note => note.is_exact()) { return none }

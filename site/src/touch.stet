@@ -1,5 +1,7 @@
 // A touch, and what the player is told of its result.
-import ./alarm { Reach, Worm, ducked_in, wave_from }
+import ./alarm { Reach, Worm, ducked_in, is_among, is_inside, is_no_jumpier, wave_from }
+
+part lemmas/touch
 
 // Either every worm was watched, or only the number that ducked on each rock is known. The worm
 // that was touched ducks too, and is counted with the rest.
@@ -9,11 +11,16 @@ pub data Touch { worm: Int, sighting: Sighting }
 
 // For each worm, whether it ducks after a touch of `touched`.
 pub fn ducked_after(worms: [Worm], reaches: [Reach], touched: Int) -> List<Bool> {
+  require reaches.size == worms.size
+  claim never panics
+
   ducked_in(wave_from(worms, reaches, touched))
 }
 
 // How many of the marked worms live on `rock`.
 pub fn count_on(worms: [Worm], marked: [Bool], rock: Int) -> Int {
+  require marked.size == worms.size
+  claim never panics
   claim result == range_list(0, worms.size).count(worm => worms[worm].rock == rock and marked[worm])
 
   var count = 0
@@ -34,30 +41,45 @@ pub fn watch_touch(worms: [Worm], reaches: [Reach], worm: Int) -> Touch {
 
 pub fn count_touch(worms: [Worm], reaches: [Reach], worm: Int, rock_count: Size) -> Touch {
   ducked = ducked_after(worms, reaches, worm)
-  Touch {
-    worm,
-    sighting: :counted(List.filled_by(rock_count, rock => count_on(worms, ducked, rock))),
-  }
+  counts = List.filled_by(rock_count, rock => count_on(worms, ducked, rock))
+  Touch { worm, sighting: :counted(counts) }
 }
 
 // Whether worms with these reaches would give just this result.
 pub fn Touch.fits(self, worms: [Worm], reaches: [Reach]) -> Bool {
+  require reaches.size == worms.size
+  claim never panics
+
   ducked = ducked_after(worms, reaches, @worm)
   match @sighting {
     :seen(seen) => seen == ducked
-    :counted(counts) => counts == List.filled_by(counts.size, rock => count_on(worms, ducked, rock))
+    :counted(counts) => {
+      for rock, count in counts {
+        if count_on(worms, ducked, rock) != count { return false }
+      }
+
+      true
+    }
   }
+}
+
+pub spec fn all_fit(touches: [Touch], worms: [Worm], reaches: [Reach]) -> Bool {
+  every touch in touches { touch.fits(worms, reaches) }
 }
 
 // The worms that the result itself shows to have ducked, whatever anyone's reach is.
 pub fn Touch.known_ducked(self, worms: [Worm]) -> List<Bool> {
   match @sighting {
     :seen(ducked) => ducked
-    :counted(counts) => {
-      is_emptied = List.filled_by(counts.size, rock => counts[rock] == population_of(worms, rock))
-      List.filled_by(worms.size, worm => worm == @worm or is_emptied[worms[worm].rock])
-    }
+    :counted(counts) => List.filled_by(
+      worms.size,
+      worm => worm == @worm or is_emptied(worms, counts, worms[worm].rock),
+    )
   }
+}
+
+fn is_emptied(worms: [Worm], counts: [Int], rock: Size) -> Bool {
+  counts.get(rock) == some(population_of(worms, rock))
 }
 
 // How many worms ducked in all.

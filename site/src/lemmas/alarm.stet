@@ -1,0 +1,51 @@
+part of alarm
+
+// A wave that starts inside another, among worms that are no jumpier, never gets out of it.
+pub proof fn stays_inside(
+  worms: [Worm],
+  calm: [Reach],
+  inner: [Int?],
+  jumpy: [Reach],
+  outer: [Int?],
+  beat: Int,
+) {
+  require is_no_jumpier(calm, jumpy), is_wave(worms, calm, inner), is_wave(worms, jumpy, outer)
+  require every worm in 0..worms.size {
+    if inner[worm] == some(0) { outer[worm] is not none }
+  }
+
+  claim every worm in 0..worms.size {
+    if inner[worm] == some(beat) { outer[worm] is not none }
+  }
+
+  if beat > 0 { stays_inside(worms, calm, inner, jumpy, outer, beat - 1) }
+}
+
+pub proof fn is_inside(worms: [Worm], calm: [Reach], inner: [Int?], jumpy: [Reach], outer: [Int?]) {
+  require is_no_jumpier(calm, jumpy), is_wave(worms, calm, inner), is_wave(worms, jumpy, outer)
+  require every worm in 0..worms.size {
+    if inner[worm] == some(0) { outer[worm] is not none }
+  }
+
+  claim is_among(ducked_in(inner), ducked_in(outer))
+
+  prove every worm in 0..worms.size {
+    if inner[worm] is not none { outer[worm] is not none }
+  } by {
+    stays_inside(worms, calm, inner, jumpy, outer, inner[worm] else 0)
+  }
+}
+
+spec fn ducked_before(wave: [Int?], beat: Int) -> Int {
+  wave.count(it => it is some(at) and at < beat)
+}
+
+proof fn each_beat_takes_a_worm(wave: [Int?], next: [Int?], beat: Int) {
+  require wave.size == next.size
+  require every worm in 0..wave.size { wave[worm] is none or next[worm] == wave[worm] }
+  claim ducked_before(next, beat + 1) >= ducked_before(wave, beat) + Int(wave.has(some(beat)))
+
+  if wave.size > 0 {
+    each_beat_takes_a_worm(wave[..wave.size - 1], next[..next.size - 1], beat)
+  }
+}
