@@ -15,6 +15,14 @@ pub fn Cell.distance_to(self, other: Cell) -> Int {
   max(max(across.abs(), down.abs()), (across + down).abs())
 }
 
+// The six cells around this one, clockwise from the one on its right.
+pub fn Cell.neighbors(self) -> List<Cell> {
+  [(1, 0), (0, 1), (-1, 1), (-1, 0), (0, -1), (1, -1)].map(((across, down)) => Cell {
+    q: @q + across,
+    r: @r + down,
+  })
+}
+
 pub proof fn distance_is_the_same_both_ways(a: Cell, b: Cell) {
   claim a.distance_to(b) == b.distance_to(a)
 }

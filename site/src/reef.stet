@@ -4,6 +4,7 @@ import ./colony
 import ./grid { Cell }
 import ./level { Level }
 import ./puzzle { Puzzle }
+import ./rocks
 import ./setter
 
 pub const last_number = 9999
@@ -23,3 +24,5 @@ pub fn ReefId.build(self) -> Reef {
     rock_centers: grown.rock_centers,
   }
 }
+
+pub fn Reef.rock_at(self, cell: Cell) -> Size? { rocks.rock_at(@rock_centers, @puzzle.worms, cell) }

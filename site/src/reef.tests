@@ -1,6 +1,5 @@
 import ./colony { Colony }
 import ./helpers { every_filling }
-import ./note { Note }
 import ./solver
 
 test "trying every answer finds just one that fits a small reef" {

@@ -1,0 +1,38 @@
+// Where things go in the picture. Its units are hundredths of a cell's width, with y pointing down.
+import math { tau }
+import ./grid { Cell, Seabed }
+
+pub const cell_width = 100.0
+const row_height = 86.6025
+const corner_radius = 57.735
+
+// The top margin leaves room for the first row's plumes.
+const side_margin = 12.0
+const top_margin = 92.0
+const bottom_margin = 78.0
+
+pub data Point { x: F64 = 0.0, y: F64 = 0.0 }
+pub Point is vector
+
+pub fn Point.length(self) -> F64 { @x.hypot(@y) }
+
+pub fn toward(angle: F64) -> Point { Point { x: angle.cos(), y: angle.sin() } }
+
+pub fn size_of(seabed: Seabed) -> Point {
+  Point {
+    x: F64(seabed.columns) * cell_width + 2.0 * side_margin,
+    y: F64(seabed.rows - 1) * row_height + top_margin + bottom_margin,
+  }
+}
+
+pub fn center_of(cell: Cell) -> Point {
+  Point {
+    x: side_margin + (F64(cell.q) + F64(cell.r) / 2.0 + 0.5) * cell_width,
+    y: top_margin + F64(cell.r) * row_height,
+  }
+}
+
+// A side runs from the corner with its number to the next, and faces the neighbor with its number.
+pub fn corner_of(cell: Cell, corner: Int) -> Point {
+  center_of(cell) + toward((F64(corner) - 0.5) * tau / 6.0) * corner_radius
+}

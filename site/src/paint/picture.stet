@@ -1,0 +1,59 @@
+// Paints the whole picture, a frame at a time.
+import browser
+import ../layout { Point, center_of, size_of }
+import ../names { rock_of }
+import ../reef { Reef, ReefId }
+import ./ground { paint_ground }
+import ./shapes { Pen }
+import ./water { paint_water }
+import ./worm { Pose, paint_worm }
+
+// Where the seabed goes on the canvas, in CSS pixels. The style sheet decides this, by placing the
+// element that holds the worms' buttons, so the picture and the buttons can't drift apart.
+pub data Frame { canvas_size: Point, corner: Point, width: F64, pixel_ratio: F64 }
+
+pub type Painter { pen: Pen, ground: HTMLCanvasElement, ground_is_for: (ReefId, Frame)? = none }
+
+pub fn Painter.on(canvas: HTMLCanvasElement) -> Painter? {
+  Painter { pen: try canvas.get_context("2d"), ground: document.create_element("canvas") }
+}
+
+pub fn Painter.paint(edit self, reef: Reef, frame: Frame, seconds: F64) {
+  if @ground_is_for != some((reef.id, frame)) { @start_over(reef, frame) }
+  pen = @pen
+  pen.set_transform(frame.pixel_ratio, 0, 0, frame.pixel_ratio, 0, 0)
+  pen.clear_rect(0, 0, frame.canvas_size.x, frame.canvas_size.y)
+  paint_water(pen, frame.canvas_size, seconds)
+  pen.reset_transform()
+  pen.draw_image(@ground, 0, 0)
+  enter_seabed(pen, reef, frame)
+  for index, worm in reef.puzzle.worms {
+    center = center_of(worm.cell)
+    pen.save()
+    pen.translate(center.x, center.y)
+    paint_worm(pen, Pose { worm: index, hue: rock_of(worm.rock).hue, openness: 1.0, seconds })
+    pen.restore()
+  }
+}
+
+fn Painter.start_over(edit self, reef: Reef, frame: Frame) {
+  pixels = frame.canvas_size * frame.pixel_ratio
+  for canvas in [@pen.canvas, @ground] {
+    canvas.width = pixels.x.round().to_int_clamped(1, 8192)
+    canvas.height = pixels.y.round().to_int_clamped(1, 8192)
+  }
+
+  ground_pen = @ground.get_context("2d") else return
+  enter_seabed(ground_pen, reef, frame)
+  paint_ground(ground_pen, reef)
+  @ground_is_for = (reef.id, frame)
+}
+
+// From here on, the pen works in the layout's units.
+fn enter_seabed(pen: Pen, reef: Reef, frame: Frame) {
+  scale = frame.pixel_ratio * frame.width / size_of(reef.id.level.seabed()).x
+  corner = frame.corner * frame.pixel_ratio
+  pen.set_transform(scale, 0, 0, scale, corner.x, corner.y)
+  pen.line_cap = :round
+  pen.line_join = :round
+}

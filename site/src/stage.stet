@@ -1,0 +1,38 @@
+// The canvas, and the buttons that lie over its worms.
+import browser
+import ./game
+import ./layout { Point, size_of }
+import ./paint/picture { Frame, Painter }
+
+pub view Picture() {
+  <canvas role="img" aria-label="The reef" on.mount={await animate(element)}></canvas>
+}
+
+pub view Seabed() {
+  size = size_of(game.reef.id.level.seabed())
+
+  <div class="seabed-room">
+    <div id="seabed" style.--shape={size.x / size.y}></div>
+  </div>
+}
+
+fn animate(canvas: HTMLCanvasElement) {
+  var painter = Painter.on(canvas) else return
+  loop {
+    now = await Window.next_frame()
+    frame = measure(canvas) else continue
+    is_still = Window.matches_media("(prefers-reduced-motion: reduce)")
+    painter.paint(game.reef, frame, if is_still { 0.0 } else { now / 1000.0 })
+  }
+}
+
+fn measure(canvas: HTMLCanvasElement) -> Frame? {
+  outer = canvas.get_bounding_client_rect()
+  inner = (try document.get_element_by_id("seabed")).get_bounding_client_rect()
+  Frame {
+    canvas_size: Point { x: outer.width, y: outer.height },
+    corner: Point { x: inner.x - outer.x, y: inner.y - outer.y },
+    width: inner.width,
+    pixel_ratio: min(window.device_pixel_ratio, 3.0),
+  }
+}
