@@ -60,3 +60,53 @@ h1 { margin: 0 1rem 0 0; font-size: 1.45rem; font-style: italic; white-space: no
   width: min(100cqw, 100cqh * var(--shape));
   aspect-ratio: var(--shape);
 }
+
+#seabed button {
+  position: absolute;
+  min-width: 0;
+  min-height: 0;
+  padding: 0;
+  aspect-ratio: 1;
+  translate: -50% -50%;
+  border-radius: 50%;
+  background: none;
+  box-shadow: none;
+  cursor: pointer;
+  -webkit-tap-highlight-color: transparent;
+}
+
+#seabed button:hover { background: radial-gradient(closest-side, rgb(255 255 255 / 0.18), transparent) }
+#seabed button[aria-pressed="true"] { outline: none }
+
+/* The pad */
+
+.pad {
+  align-self: center;
+  display: flex;
+  align-items: center;
+  gap: 0.4rem 1rem;
+  padding: 0.5rem 0.6rem 0.5rem 1.1rem;
+  border: 1px solid var(--line);
+  border-radius: 18px;
+  background: rgb(3 24 33 / 0.8);
+}
+
+.pad p { width: 11rem; margin: 0; color: var(--mist); font-size: 0.9rem; line-height: 1.25 }
+.pad strong { color: var(--gold) }
+.pad div { display: flex; gap: 0.35rem }
+.pad button { width: 2.6rem; height: 2.6rem; padding: 0; font-size: 1rem }
+.pad .numbers { --key: #f6ecd6 }
+
+.pad .numbers button {
+  width: 3.1rem;
+  height: 3.1rem;
+  border: none;
+  background: var(--key);
+  color: #0a5f8a;
+  font-size: 1.6rem;
+  font-weight: 700;
+}
+
+.pad .numbers button:hover:enabled { --key: white }
+.pad div button[aria-pressed="true"] { background: var(--gold); color: var(--deep) }
+.pad button:disabled { opacity: 0.3 }

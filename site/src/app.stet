@@ -1,3 +1,5 @@
+import widgets/tooltips
+import ./pad
 import ./stage
 
 view Page() {
@@ -8,6 +10,8 @@ view Page() {
     <main>
       <stage.Picture/>
       <stage.Seabed/>
+      <pad.Pad/>
     </main>
+    <tooltips.Tooltips/>
   </div>
 }

@@ -31,3 +31,15 @@ pub fn Puzzle.checked(worms: [Worm], touches: [Touch], givens: [Note]) -> Puzzle
 }
 
 pub fn Puzzle.is_given(self, worm: Int) -> Bool { @givens[worm].is_exact() }
+
+// The notes after the player writes one. A given stays as it is.
+pub fn Puzzle.with_note(self, notes: [Note], worm: Int, note: Note) -> List<Note> {
+  claim result.size == notes.size
+  claim every other in 0..notes.size {
+    result[other] == if other == worm and not @is_given(worm) { note } else { notes[other] }
+  }
+
+  var written: List<Note> = notes
+  if not @is_given(worm) { written[worm] = note }
+  written
+}

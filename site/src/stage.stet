@@ -1,8 +1,9 @@
 // The canvas, and the buttons that lie over its worms.
 import browser
 import ./game
-import ./layout { Point, size_of }
+import ./layout { Point, cell_width, center_of, size_of }
 import ./paint/picture { Frame, Painter }
+import ./words { describe_worm }
 
 pub view Picture() {
   <canvas role="img" aria-label="The reef" on.mount={await animate(element)}></canvas>
@@ -11,8 +12,26 @@ pub view Picture() {
 pub view Seabed() {
   size = size_of(game.reef.id.level.seabed())
 
-  <div class="seabed-room">
-    <div id="seabed" style.--shape={size.x / size.y}></div>
+  <div class="seabed-room" on.click={game.select(none)}>
+    <div id="seabed" role="group" aria-label="Worms" style.--shape={size.x / size.y}>
+      for index, worm in game.picture.worms key index {
+        center = center_of(worm.cell)
+        <button
+          id="worm-{index}"
+          class="plain"
+          aria-label={describe_worm(game.picture, index)}
+          aria-pressed={game.selected == some(index)}
+          style.left="{100.0 * center.x / size.x}%"
+          style.top="{100.0 * center.y / size.y}%"
+          style.width="{100.0 * cell_width / size.x}%"
+          on.focus={game.select(index)}
+          on.click={
+            event.stop_propagation()
+            game.select(index)
+          }
+        ></button>
+      }
+    </div>
   </div>
 }
 
@@ -22,7 +41,7 @@ fn animate(canvas: HTMLCanvasElement) {
     now = await Window.next_frame()
     frame = measure(canvas) else continue
     is_still = Window.matches_media("(prefers-reduced-motion: reduce)")
-    painter.paint(game.reef, frame, if is_still { 0.0 } else { now / 1000.0 })
+    painter.paint(game.reef, game.picture, frame, if is_still { 0.0 } else { now / 1000.0 })
   }
 }
 

@@ -3,7 +3,9 @@ import browser
 import ../layout { Point, center_of, size_of }
 import ../names { rock_of }
 import ../reef { Reef, ReefId }
+import ../scene { Scene }
 import ./ground { paint_ground }
+import ./notes { paint_name, paint_note, paint_ruler }
 import ./shapes { Pen }
 import ./water { paint_water }
 import ./worm { Pose, paint_worm }
@@ -18,7 +20,7 @@ pub fn Painter.on(canvas: HTMLCanvasElement) -> Painter? {
   Painter { pen: try canvas.get_context("2d"), ground: document.create_element("canvas") }
 }
 
-pub fn Painter.paint(edit self, reef: Reef, frame: Frame, seconds: F64) {
+pub fn Painter.paint(edit self, reef: Reef, scene: Scene, frame: Frame, seconds: F64) {
   if @ground_is_for != some((reef.id, frame)) { @start_over(reef, frame) }
   pen = @pen
   pen.set_transform(frame.pixel_ratio, 0, 0, frame.pixel_ratio, 0, 0)
@@ -27,12 +29,30 @@ pub fn Painter.paint(edit self, reef: Reef, frame: Frame, seconds: F64) {
   pen.reset_transform()
   pen.draw_image(@ground, 0, 0)
   enter_seabed(pen, reef, frame)
-  for index, worm in reef.puzzle.worms {
+  if scene.selected is some(worm) {
+    paint_ruler(pen, reef.id.level.seabed().cells(), scene.worms[worm], scene.worms)
+  }
+
+  paint_worms(pen, scene, seconds)
+  paint_labels(pen, scene, scale_of(reef, frame))
+}
+
+fn paint_worms(pen: Pen, scene: Scene, seconds: F64) {
+  for index, worm in scene.worms {
     center = center_of(worm.cell)
     pen.save()
     pen.translate(center.x, center.y)
     paint_worm(pen, Pose { worm: index, hue: rock_of(worm.rock).hue, openness: 1.0, seconds })
     pen.restore()
+  }
+}
+
+fn paint_labels(pen: Pen, scene: Scene, scale: F64) {
+  // Names shrink less than the reef does, so that they can be read on a phone.
+  size = (12.5 / scale).clamp(12.0, 23.0)
+  for index, worm in scene.worms {
+    paint_note(pen, worm)
+    paint_name(pen, index, worm, scene.distance_from_selected(index), size)
   }
 }
 
@@ -49,9 +69,12 @@ fn Painter.start_over(edit self, reef: Reef, frame: Frame) {
   @ground_is_for = (reef.id, frame)
 }
 
+// CSS pixels to one of the layout's units.
+fn scale_of(reef: Reef, frame: Frame) -> F64 { frame.width / size_of(reef.id.level.seabed()).x }
+
 // From here on, the pen works in the layout's units.
 fn enter_seabed(pen: Pen, reef: Reef, frame: Frame) {
-  scale = frame.pixel_ratio * frame.width / size_of(reef.id.level.seabed()).x
+  scale = frame.pixel_ratio * scale_of(reef, frame)
   corner = frame.corner * frame.pixel_ratio
   pen.set_transform(scale, 0, 0, scale, corner.x, corner.y)
   pen.line_cap = :round

@@ -7,6 +7,7 @@ import ../layout { Point, corner_of }
 pub type Pen = CanvasRenderingContext2D
 
 pub const ink = "#04202b"
+pub const gold = "#ffd773"
 
 pub fn move(pen: Pen, to: Point) { pen.move_to(to.x, to.y) }
 pub fn line(pen: Pen, to: Point) { pen.line_to(to.x, to.y) }
@@ -29,6 +30,17 @@ pub fn oval(pen: Pen, center: Point, radius_x: F64, radius_y: F64) {
 }
 
 pub fn circle(pen: Pen, center: Point, radius: F64) { oval(pen, center, radius, radius) }
+
+pub fn pill(pen: Pen, center: Point, width: F64, height: F64) {
+  pen.begin_path()
+  pen.round_rect(
+    center.x - width / 2.0,
+    center.y - height / 2.0,
+    width,
+    height,
+    min(height / 2.0, 17.0),
+  )
+}
 
 // Begins a path that has each of the cells.
 pub fn hexagons(pen: Pen, cells: [Cell]) {

@@ -1,0 +1,54 @@
+// The buttons that write on the selected worm's tube.
+import icons { Icon }
+import ./game
+import ./mark { Mark }
+import ./names { name_of }
+
+pub view Pad() {
+  <div class="pad" role="group" aria-label="Alarm distance">
+    <p>
+      if game.selected is some(worm) {
+        <strong>{name_of(worm)}</strong>
+        if game.reef.puzzle.is_given(worm) {
+          " is given, as no touch could reveal it"
+        } else {
+          " ducks for any worm within"
+        }
+      } else {
+        "Pick a worm to note its alarm distance"
+      }
+    </p>
+    <div class="numbers">
+      for reach in 1..=4 {
+        <MarkButton mark={:exact(reach)} label="{reach}">"{reach}"</MarkButton>
+      }
+    </div>
+    <div class="bounds">
+      for reach in 2..=3 {
+        <MarkButton mark={:at_most(reach)} label="At most {reach}">"≤{reach}"</MarkButton>
+      }
+      for reach in 2..=3 {
+        <MarkButton mark={:at_least(reach)} label="At least {reach}">"≥{reach}"</MarkButton>
+      }
+      <button
+        aria-label="Erase"
+        data-tip="Erase"
+        disabled={not game.can_mark}
+        on.click={game.make_mark(:erase)}
+      >
+        <Icon name={icons.eraser}/>
+      </button>
+    </div>
+  </div>
+}
+
+view MarkButton(mark: Mark, label: Str, children: view()) {
+  <button
+    aria-label={label}
+    aria-pressed={game.selected is some(worm) and mark.is_in(game.notes[worm])}
+    disabled={not game.can_mark}
+    on.click={game.make_mark(mark)}
+  >
+    children()
+  </button>
+}

@@ -1,0 +1,34 @@
+// What page tests share: ways to act as a player, and to read the reef back.
+import test_tabs { BrowserTab, TestColor, css, open_blank_tab, wait }
+
+pub fn open_game(address: Str = "/") -> BrowserTab {
+  tab = open_blank_tab()
+  tab.resize(1100, 700)
+  tab.set_frame_rate(5)
+  tab.visit(address)
+  tab
+}
+
+pub fn worm(name: Str) -> Text { css("#seabed button[aria-label^='{name},']") }
+
+// What a screen reader is told of the worm.
+pub fn about(tab: BrowserTab, name: Str) -> Text { tab.name_of(worm(name)) }
+
+pub fn write(tab: BrowserTab, name: Str, button: Str) {
+  tab.click(worm(name))
+  tab.click(button)
+}
+
+// The canvas's color at a point that's measured, in cells, from the middle of a worm's button.
+pub fn color_near(tab: BrowserTab, name: Str, right: F64, down: F64) -> TestColor {
+  wait(400ms)
+  canvas = tab.bounding_box(css("main > canvas"))
+  box = tab.bounding_box(worm(name))
+  tab.color_at(
+    css("main > canvas"),
+    box.x - canvas.x + box.width * (0.5 + right),
+    box.y - canvas.y + box.height / 2.0 + box.width * down,
+  )
+}
+
+pub fn brightness(color: TestColor) -> Int { max(color.r, max(color.g, color.b)) }
