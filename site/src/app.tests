@@ -49,3 +49,19 @@ test "the ruler lights the cells that are within the noted distance" {
   expect color_near(tab, "Eli", 2.25, 0.0).r > two_away.r + 20
   expect color_near(tab, "Eli", 3.25, 0.0).r < three_away.r + 20
 }
+
+test "an arrow appears when a note reaches its source, and runs one way only" {
+  tab = open_game()
+  write(tab, "Cleo", "2")
+  expect about(tab, "Cleo").ends_with("startled by Bo")
+  write(tab, "Cleo", "At least 3")
+  expect about(tab, "Cleo").ends_with("startled by Bo and Dot")
+  expect not about(tab, "Dot").contains("startled")
+
+  // Dot is 2.5 cells left of Cleo, and a row down. An arrow from Dot bows up, and one back bows
+  // down.
+  expect color_near(tab, "Cleo", -1.39, 0.155).b > 150
+  expect color_near(tab, "Cleo", -1.11, 0.71).b < 150
+  tab.click("2")
+  expect color_near(tab, "Cleo", -1.39, 0.155).b < 150
+}

@@ -20,15 +20,22 @@ pub fn write(tab: BrowserTab, name: Str, button: Str) {
 }
 
 // The canvas's color at a point that's measured, in cells, from the middle of a worm's button.
+// It's given as it would look over black, since the sand is nearly clear.
 pub fn color_near(tab: BrowserTab, name: Str, right: F64, down: F64) -> TestColor {
   wait(400ms)
   canvas = tab.bounding_box(css("main > canvas"))
   box = tab.bounding_box(worm(name))
-  tab.color_at(
+  color = tab.color_at(
     css("main > canvas"),
     box.x - canvas.x + box.width * (0.5 + right),
     box.y - canvas.y + box.height / 2.0 + box.width * down,
   )
+  TestColor {
+    r: color.r * color.a / 255,
+    g: color.g * color.a / 255,
+    b: color.b * color.a / 255,
+    a: 255,
+  }
 }
 
 pub fn brightness(color: TestColor) -> Int { max(color.r, max(color.g, color.b)) }

@@ -1,11 +1,12 @@
 // Everything that the picture shows, worked out apart from how it's painted.
+import ./arrows { Arrow, arrows_under }
 import ./grid { Cell }
 import ./note { Note }
 import ./puzzle { Puzzle }
 
 pub data WormLook { cell: Cell, rock: Int, note: Note, is_given: Bool }
 
-pub data Scene { worms: List<WormLook>, selected: Int? }
+pub data Scene { worms: List<WormLook>, arrows: List<Arrow>, selected: Int? }
 
 pub fn scene_of(puzzle: Puzzle, notes: [Note], selected: Int?) -> Scene {
   worms = List.filled_by(notes.size, worm => WormLook {
@@ -15,7 +16,7 @@ pub fn scene_of(puzzle: Puzzle, notes: [Note], selected: Int?) -> Scene {
     is_given: puzzle.is_given(worm),
   })
 
-  Scene { worms, selected }
+  Scene { worms, arrows: arrows_under(puzzle.worms, notes), selected }
 }
 
 // This is none if no worm is selected, or if the two are too far apart ever to startle each other.

@@ -12,7 +12,7 @@ pub view Picture() {
 pub view Seabed() {
   size = size_of(game.reef.id.level.seabed())
 
-  <div class="seabed-room" on.click={game.select(none)}>
+  <div class="seabed-room" role="presentation" on.click={game.select(none)}>
     <div id="seabed" role="group" aria-label="Worms" style.--shape={size.x / size.y}>
       for index, worm in game.picture.worms key index {
         center = center_of(worm.cell)
@@ -36,7 +36,8 @@ pub view Seabed() {
 }
 
 fn animate(canvas: HTMLCanvasElement) {
-  var painter = Painter.on(canvas) else return
+  pen = canvas.get_context("2d") else return
+  var painter = Painter(pen)
   loop {
     now = await Window.next_frame()
     frame = measure(canvas) else continue

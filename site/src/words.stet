@@ -27,5 +27,14 @@ pub fn describe_worm(scene: Scene, index: Int) -> Text {
     "distance {words_for(worm.note)}",
   ]
   if worm.is_given { parts.push("given") }
+  sources = scene.arrows.filter(arrow => arrow.listener == index).map(arrow => arrow.source)
+  if not sources.is_empty() { parts.push("startled by {list_of(sources)}") }
   parts.join(", ")
+}
+
+// The worms' names, as in "Ada, Bo and Cleo".
+pub fn list_of(worms: [Int]) -> Text {
+  last = name_of(worms.last() else return "nobody")
+  others = worms[..worms.size - 1].map(worm => name_of(worm))
+  if others.is_empty() { last } else { "{others.join(", ")} and {last}" }
 }

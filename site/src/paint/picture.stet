@@ -4,6 +4,7 @@ import ../layout { Point, center_of, size_of }
 import ../names { rock_of }
 import ../reef { Reef, ReefId }
 import ../scene { Scene }
+import ./arrows { arc_between, paint_arrow }
 import ./ground { paint_ground }
 import ./notes { paint_name, paint_note, paint_ruler }
 import ./shapes { Pen }
@@ -16,8 +17,8 @@ pub data Frame { canvas_size: Point, corner: Point, width: F64, pixel_ratio: F64
 
 pub type Painter { pen: Pen, ground: HTMLCanvasElement, ground_is_for: (ReefId, Frame)? = none }
 
-pub fn Painter.on(canvas: HTMLCanvasElement) -> Painter? {
-  Painter { pen: try canvas.get_context("2d"), ground: document.create_element("canvas") }
+pub fn Painter.new(pen: Pen) -> Painter {
+  Painter { pen, ground: document.create_element("canvas") }
 }
 
 pub fn Painter.paint(edit self, reef: Reef, scene: Scene, frame: Frame, seconds: F64) {
@@ -34,6 +35,7 @@ pub fn Painter.paint(edit self, reef: Reef, scene: Scene, frame: Frame, seconds:
   }
 
   paint_worms(pen, scene, seconds)
+  paint_arrows(pen, scene)
   paint_labels(pen, scene, scale_of(reef, frame))
 }
 
@@ -44,6 +46,13 @@ fn paint_worms(pen: Pen, scene: Scene, seconds: F64) {
     pen.translate(center.x, center.y)
     paint_worm(pen, Pose { worm: index, hue: rock_of(worm.rock).hue, openness: 1.0, seconds })
     pen.restore()
+  }
+}
+
+fn paint_arrows(pen: Pen, scene: Scene) {
+  for arrow in scene.arrows {
+    arc = arc_between(scene.worms[arrow.source].cell, scene.worms[arrow.listener].cell)
+    paint_arrow(pen, arc, "#d9fbff", 3.5)
   }
 }
 
