@@ -110,3 +110,72 @@ h1 { margin: 0 1rem 0 0; font-size: 1.45rem; font-style: italic; white-space: no
 .pad .numbers button:hover:enabled { --key: white }
 .pad div button[aria-pressed="true"] { background: var(--gold); color: var(--deep) }
 .pad button:disabled { opacity: 0.3 }
+
+/* The caption has a fixed height, so that the reef stays still as its words change. */
+
+.caption {
+  display: grid;
+  place-content: center;
+  gap: 0.15rem;
+  height: 4.75rem;
+  text-align: center;
+}
+
+.caption h2 { margin: 0; font-size: 1.5rem; font-weight: 600; letter-spacing: 0; line-height: 1.15 }
+.caption p { margin: 0; color: #c4e4e2; font-size: 0.95rem; line-height: 1.3 }
+.game .solved { color: var(--good) }
+.game .broken { color: var(--bad) }
+
+/* The touches */
+
+aside {
+  grid-area: touches;
+  width: 19rem;
+  padding: 1rem;
+  overflow-y: auto;
+  border-left: 1px solid var(--line);
+}
+
+aside header { display: flex; align-items: baseline; justify-content: space-between }
+aside h2 { margin: 0; font-size: 1.25rem; letter-spacing: 0 }
+aside header p { margin: 0; color: var(--mist); font-size: 0.85rem }
+aside ol { display: grid; gap: 0.5rem; margin: 0.75rem 0 0; padding: 0; list-style: none }
+aside li { margin: 0 }
+
+button.touch {
+  display: grid;
+  grid-template-columns: 1fr auto;
+  gap: 0.4rem;
+  width: 100%;
+  padding: 0.6rem 0.7rem;
+  border: 1px solid var(--line);
+  border-radius: var(--radius);
+  background: rgb(170 230 220 / 0.04);
+  text-align: start;
+  transition: background 0.15s, border-color 0.15s;
+}
+
+button.touch:hover { background: rgb(170 230 220 / 0.1) }
+button.touch[aria-pressed="true"] { border-color: #7fe3ee; background: rgb(60 190 215 / 0.2) }
+.touch strong, .verdict { display: flex; align-items: center; gap: 0.35rem }
+.verdict { position: relative; color: var(--mist); font-size: 0.8rem }
+
+.result {
+  grid-column: 1 / -1;
+  display: flex;
+  flex-wrap: wrap;
+  align-items: center;
+  gap: 0.25rem;
+  color: var(--mist);
+  font-size: 0.8rem;
+}
+
+.tag {
+  padding: 0.05rem 0.45rem;
+  border-radius: 1rem;
+  background: hsl(var(--hue) 45% 24%);
+  color: hsl(var(--hue) 100% 87%);
+  font-weight: 600;
+}
+
+.tag.is-zero { background: none; color: hsl(var(--hue) 35% 68%); font-weight: 400 }

@@ -1,6 +1,8 @@
 import widgets/tooltips
+import ./caption
 import ./pad
 import ./stage
+import ./touch_list
 
 view Page() {
   <div class="game dark">
@@ -9,9 +11,11 @@ view Page() {
     </header>
     <main>
       <stage.Picture/>
+      <caption.Caption/>
       <stage.Seabed/>
       <pad.Pad/>
     </main>
+    <touch_list.TouchList/>
     <tooltips.Tooltips/>
   </div>
 }

@@ -6,7 +6,7 @@
 //     . . . . C .
 //      . D . . .
 //     E . . . . .
-import test_tabs { css }
+import test_tabs { BrowserTab, css }
 import ./player { about, brightness, color_near, open_game, worm, write }
 
 with test_tabs
@@ -60,8 +60,42 @@ test "an arrow appears when a note reaches its source, and runs one way only" {
 
   // Dot is 2.5 cells left of Cleo, and a row down. An arrow from Dot bows up, and one back bows
   // down.
-  expect color_near(tab, "Cleo", -1.39, 0.155).b > 150
-  expect color_near(tab, "Cleo", -1.11, 0.71).b < 150
+  // This one is red, since Dot ducked and Cleo didn't.
+  expect color_near(tab, "Cleo", -1.39, 0.155).r > 240
+  expect color_near(tab, "Cleo", -1.11, 0.71).r < 150
   tab.click("2")
-  expect color_near(tab, "Cleo", -1.39, 0.155).b < 150
+  expect color_near(tab, "Cleo", -1.39, 0.155).r < 170
+}
+
+fn is_plume_painted(tab: BrowserTab, name: Str) -> Bool {
+  brightness(color_near(tab, name, 0.0, -0.38)) > 190
+}
+
+test "the list gives each touch's result, and the reef shows the one that's chosen" {
+  tab = open_game()
+  expect tab.texts(css(".touch strong")) == ["Ada", "Bo", "Cleo"]
+  expect tab.texts(css("#touch-0 .tag")) == ["Dot", "Eli"]
+  expect tab.texts(css("#touch-1 .tag")) == ["Cleo"]
+  expect tab.texts(css("#touch-2 .result")) == ["Nobody else ducked"]
+  expect tab.is_visible("Ada was touched, and 2 other worms ducked.")
+  expect about(tab, "Dot").ends_with(", ducked") and about(tab, "Cleo").ends_with(", out")
+  expect is_plume_painted(tab, "Cleo") and not is_plume_painted(tab, "Dot")
+
+  tab.click(css("#touch-1"))
+  expect tab.is_visible("Bo was touched, and 1 other worm ducked.")
+  expect about(tab, "Bo").ends_with("touched, ducked")
+  expect not is_plume_painted(tab, "Cleo") and is_plume_painted(tab, "Dot")
+}
+
+test "every touch is judged as the notes change, and a conflict says what's wrong" {
+  tab = open_game()
+  expect tab.texts(css(".verdict")) == ["Open", "Open", "Open"]
+  write(tab, "Cleo", "3")
+  expect tab.texts(css(".verdict")) == ["Conflict", "Open", "Open"]
+  expect tab.is_visible("By your notes Cleo would duck, but Cleo stayed out.")
+  tab.click("2")
+  write(tab, "Dot", "1")
+  expect tab.texts(css(".verdict")) == ["Conflict", "Solved", "Open"]
+  expect tab.is_visible("By your notes the alarm can't reach Dot, but Dot ducked.")
+  expect tab.is_visible("1 of 3 solved")
 }

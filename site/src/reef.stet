@@ -26,3 +26,20 @@ pub fn ReefId.build(self) -> Reef {
 }
 
 pub fn Reef.rock_at(self, cell: Cell) -> Size? { rocks.rock_at(@rock_centers, @puzzle.worms, cell) }
+
+// An empty cell for the sign with a rock's count: on the rock if there's room, clear of the worms'
+// plumes and names if it can be, and otherwise near the rock's center.
+pub fn Reef.sign_cell(self, rock: Int) -> Cell {
+  worms = @puzzle.worms
+  @id.level.seabed()
+      .cells()
+      .filter(cell => not worms.any(worm => worm.cell == cell))
+      .min_by(
+        cell => (
+          @rock_at(cell) != some(rock),
+          worms.count(worm => worm.cell.distance_to(cell) == 1 and worm.cell.r != cell.r),
+          cell.distance_to(@rock_centers[rock]),
+        )
+      )
+    else panic("the seabed is full of worms")
+}

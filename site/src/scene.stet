@@ -1,14 +1,34 @@
-// Everything that the picture shows, worked out apart from how it's painted.
+// Everything that the picture shows, worked out apart from how it's painted. None of it reads the
+// puzzle's answer, so the picture can't give that away.
+import ./alarm { Worm }
 import ./arrows { Arrow, arrows_under }
 import ./grid { Cell }
-import ./note { Note }
+import ./note { Note, calmest }
 import ./puzzle { Puzzle }
+import ./touch { Touch, count_on, ducked_after, population_of }
+import ./verdict { Verdict, judge }
 
-pub data WormLook { cell: Cell, rock: Int, note: Note, is_given: Bool }
+// A plume is unknown when a touch's counts don't say whether that worm ducked.
+pub type Plume = out | ducked | unknown
 
-pub data Scene { worms: List<WormLook>, arrows: List<Arrow>, selected: Int? }
+pub data WormLook { cell: Cell, rock: Int, note: Note, is_given: Bool, plume: Plume = :out }
 
-pub fn scene_of(puzzle: Puzzle, notes: [Note], selected: Int?) -> Scene {
+// An arrow is live if its source ducked, and wrong if its listener stayed out all the same.
+pub type ArrowStyle = idle | live | wrong
+
+pub data Tally { rock: Int, ducked: Int, population: Int }
+
+pub data Scene {
+  worms: List<WormLook>,
+  arrows: List<Arrow>,
+  selected: Int?,
+  touched: Int? = none,
+  tallies: List<Tally> = [],
+  verdict: Verdict = :open,
+}
+
+// The reef with every plume out.
+pub fn calm_scene(puzzle: Puzzle, notes: [Note], selected: Int?) -> Scene {
   worms = List.filled_by(notes.size, worm => WormLook {
     cell: puzzle.worms[worm].cell,
     rock: puzzle.worms[worm].rock,
@@ -17,6 +37,59 @@ pub fn scene_of(puzzle: Puzzle, notes: [Note], selected: Int?) -> Scene {
   })
 
   Scene { worms, arrows: arrows_under(puzzle.worms, notes), selected }
+}
+
+// The reef just after a touch. Once the touch is solved, the notes say who its counts stand for.
+pub fn touch_scene(puzzle: Puzzle, notes: [Note], selected: Int?, touch: Touch) -> Scene {
+  var scene = calm_scene(puzzle, notes, selected)
+  scene.touched = touch.worm
+  scene.tallies = tallies_of(puzzle.worms, touch)
+  scene.verdict = judge(puzzle.worms, notes, touch)
+  ducked = if scene.verdict == :solved {
+    ducked_after(puzzle.worms, calmest(notes), touch.worm)
+  } else {
+    touch.known_ducked(puzzle.worms)
+  }
+
+  for index, worm in puzzle.worms {
+    if ducked[index] {
+      scene.worms[index].plume = :ducked
+    } else if scene.tallies.get(worm.rock) is some(tally)
+        and count_on(puzzle.worms, ducked, worm.rock) < tally.ducked {
+      scene.worms[index].plume = :unknown
+    }
+  }
+
+  scene
+}
+
+// One for each rock if the touch was counted, and none if it was watched.
+pub fn tallies_of(worms: [Worm], touch: Touch) -> List<Tally> {
+  :counted(counts) = touch.sighting else return []
+  List.filled_by(counts.size, rock => Tally {
+    rock,
+    ducked: counts[rock],
+    population: population_of(worms, rock),
+  })
+}
+
+pub fn Scene.style_of(self, arrow: Arrow) -> ArrowStyle {
+  if @worms[arrow.source].plume != :ducked { return :idle }
+  if @worms[arrow.listener].plume == :out and @verdict is :broken(_) { :wrong } else { :live }
+}
+
+pub fn Scene.worm_in_conflict(self) -> Int? {
+  match @verdict {
+    :broken(:would_duck(worm)) | :broken(:would_stay(worm)) => worm
+    else => none
+  }
+}
+
+pub fn Scene.rock_in_conflict(self) -> Int? {
+  match @verdict {
+    :broken(:too_many(rock, _, _)) | :broken(:too_few(rock, _, _)) => rock
+    else => none
+  }
 }
 
 // This is none if no worm is selected, or if the two are too far apart ever to startle each other.

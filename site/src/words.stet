@@ -2,6 +2,8 @@
 import ./names { name_of, rock_of }
 import ./note { Note }
 import ./scene { Scene }
+import ./touch { Touch }
+import ./verdict { Verdict }
 
 // A note as it's written on a tube.
 pub fn symbol_for(note: Note) -> Text {
@@ -27,6 +29,13 @@ pub fn describe_worm(scene: Scene, index: Int) -> Text {
     "distance {words_for(worm.note)}",
   ]
   if worm.is_given { parts.push("given") }
+  if scene.touched == some(index) { parts.push("touched") }
+  parts.push(match worm.plume {
+    :out => "out"
+    :ducked => "ducked"
+    :unknown => "may have ducked"
+  })
+
   sources = scene.arrows.filter(arrow => arrow.listener == index).map(arrow => arrow.source)
   if not sources.is_empty() { parts.push("startled by {list_of(sources)}") }
   parts.join(", ")
@@ -37,4 +46,40 @@ pub fn list_of(worms: [Int]) -> Text {
   last = name_of(worms.last() else return "nobody")
   others = worms[..worms.size - 1].map(worm => name_of(worm))
   if others.is_empty() { last } else { "{others.join(", ")} and {last}" }
+}
+
+// The worms that were seen to duck, apart from the one that was touched.
+pub fn followers_of(touch: Touch) -> List<Int> {
+  :seen(ducked) = touch.sighting else return []
+  List.filled_by(ducked.size, worm => worm).filter(worm => ducked[worm] and worm != touch.worm)
+}
+
+pub fn describe_touch(touch: Touch) -> Text { describe_wave(touch.worm, touch.total()) }
+
+pub fn describe_wave(touched: Int, total: Int) -> Text {
+  others = if total == 1 {
+    "nobody else"
+  } else {
+    (total - 1).with_noun("other worm", "other worms")
+  }
+
+  "{name_of(touched)} was touched, and {others} ducked."
+}
+
+pub fn describe_verdict(touch: Touch, verdict: Verdict) -> Text {
+  match verdict {
+    :open if touch.is_counted() => "Each sign counts a rock's ducked worms, {name_of(touch.worm)} included. A pale plume may be either way."
+    :open => "A worm ducks when any worm within its own alarm distance does. Find each distance, from 1 to 4."
+    :solved => "Solved: your notes give just this result."
+    :broken(:would_duck(worm)) =>
+      "By your notes {name_of(worm)} would duck, but {name_of(worm)} stayed out."
+    :broken(:would_stay(worm)) =>
+      "By your notes the alarm can't reach {name_of(worm)}, but {name_of(worm)} ducked."
+    :broken(:too_many(rock, at_least, counted)) => "By your notes at least {at_least} would duck on {rock_of(rock).title} rock, but the count is {counted}."
+    :broken(:too_few(rock, at_most, counted)) => "By your notes {at_most_of(at_most)} could duck on {rock_of(rock).title} rock, but the count is {counted}."
+  }
+}
+
+pub fn at_most_of(count: Int) -> Text {
+  if count == 0 { "none" } else { "at most {count}" }
 }

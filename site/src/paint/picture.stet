@@ -1,13 +1,15 @@
 // Paints the whole picture, a frame at a time.
 import browser
+import ../grid { Cell }
 import ../layout { Point, center_of, size_of }
 import ../names { rock_of }
 import ../reef { Reef, ReefId }
 import ../scene { Scene }
 import ./arrows { arc_between, paint_arrow }
+import ./evidence { paint_conflict, paint_finger, paint_tally }
 import ./ground { paint_ground }
 import ./notes { paint_name, paint_note, paint_ruler }
-import ./shapes { Pen }
+import ./shapes { Pen, alarm_red }
 import ./water { paint_water }
 import ./worm { Pose, paint_worm }
 
@@ -15,7 +17,12 @@ import ./worm { Pose, paint_worm }
 // element that holds the worms' buttons, so the picture and the buttons can't drift apart.
 pub data Frame { canvas_size: Point, corner: Point, width: F64, pixel_ratio: F64 }
 
-pub type Painter { pen: Pen, ground: HTMLCanvasElement, ground_is_for: (ReefId, Frame)? = none }
+pub type Painter {
+  pen: Pen,
+  ground: HTMLCanvasElement,
+  sign_cells: List<Cell> = [],
+  ground_is_for: (ReefId, Frame)? = none,
+}
 
 pub fn Painter.new(pen: Pen) -> Painter {
   Painter { pen, ground: document.create_element("canvas") }
@@ -34,17 +41,31 @@ pub fn Painter.paint(edit self, reef: Reef, scene: Scene, frame: Frame, seconds:
     paint_ruler(pen, reef.id.level.seabed().cells(), scene.worms[worm], scene.worms)
   }
 
+  if scene.worm_in_conflict() is some(worm) { paint_conflict(pen, scene.worms[worm].cell, seconds) }
   paint_worms(pen, scene, seconds)
   paint_arrows(pen, scene)
+  for tally in scene.tallies {
+    paint_tally(pen, tally, @sign_cells[tally.rock], scene.rock_in_conflict() == some(tally.rock))
+  }
+
   paint_labels(pen, scene, scale_of(reef, frame))
+  if scene.touched is some(worm) { paint_finger(pen, scene.worms[worm].cell, seconds) }
 }
 
 fn paint_worms(pen: Pen, scene: Scene, seconds: F64) {
   for index, worm in scene.worms {
     center = center_of(worm.cell)
+    openness = if worm.plume == :ducked { 0.0 } else { 1.0 }
     pen.save()
     pen.translate(center.x, center.y)
-    paint_worm(pen, Pose { worm: index, hue: rock_of(worm.rock).hue, openness: 1.0, seconds })
+    paint_worm(pen, Pose {
+      worm: index,
+      hue: rock_of(worm.rock).hue,
+      openness,
+      is_pale: worm.plume == :unknown,
+      seconds,
+    })
+
     pen.restore()
   }
 }
@@ -52,7 +73,12 @@ fn paint_worms(pen: Pen, scene: Scene, seconds: F64) {
 fn paint_arrows(pen: Pen, scene: Scene) {
   for arrow in scene.arrows {
     arc = arc_between(scene.worms[arrow.source].cell, scene.worms[arrow.listener].cell)
-    paint_arrow(pen, arc, "#d9fbff", 3.5)
+    match scene.style_of(arrow) {
+      :wrong => paint_arrow(pen, arc, alarm_red, 4.5)
+      :live => paint_arrow(pen, arc, "#d9fbff", 3.5)
+      :idle if scene.selected == some(arrow.listener) => paint_arrow(pen, arc, "#a5d8e2", 3.0)
+      :idle => paint_arrow(pen, arc, "rgb(165 216 226 / 0.6)", 2.0)
+    }
   }
 }
 
@@ -75,6 +101,7 @@ fn Painter.start_over(edit self, reef: Reef, frame: Frame) {
   ground_pen = @ground.get_context("2d") else return
   enter_seabed(ground_pen, reef, frame)
   paint_ground(ground_pen, reef)
+  @sign_cells = List.filled_by(reef.rock_centers.size, rock => reef.sign_cell(rock))
   @ground_is_for = (reef.id, frame)
 }
 

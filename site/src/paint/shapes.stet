@@ -7,6 +7,7 @@ import ../layout { Point, corner_of }
 pub type Pen = CanvasRenderingContext2D
 
 pub const ink = "#04202b"
+pub const alarm_red = "#ff7a68"
 pub const gold = "#ffd773"
 
 pub fn move(pen: Pen, to: Point) { pen.move_to(to.x, to.y) }

@@ -9,7 +9,7 @@ const feather_count = 11
 const feather_length = 55.0
 
 // `openness` runs from 0, when the plume is inside the tube, to 1.
-pub data Pose { worm: Int, hue: Int, openness: F64, seconds: F64 }
+pub data Pose { worm: Int, hue: Int, openness: F64, is_pale: Bool, seconds: F64 }
 
 pub fn paint_worm(pen: Pen, pose: Pose) {
   oval(pen, Point { x: 3.0, y: 27.0 }, 30.0, 9.0)
@@ -46,7 +46,7 @@ fn paint_plume(pen: Pen, pose: Pose) {
   bands.add_color_stop(0.8, "hsl({hue} 100% 68%)")
   bands.add_color_stop(1, "hsl({hue + 14.0} 100% 84%)")
   pen.save()
-  pen.stroke_style = bands
+  if pose.is_pale { pen.stroke_style = "rgb(225 240 245 / 0.38)" } else { pen.stroke_style = bands }
   trace_feathers(pen, pose, length)
   pen.line_width = 2
   pen.stroke()
@@ -81,7 +81,7 @@ fn paint_face(pen: Pen, pose: Pose) {
   center = mouth + Point { y: -6.0 * pose.openness }
   if pose.openness > 0.3 {
     oval(pen, center, 14.0, 11.0 * pose.openness)
-    fill(pen, "hsl({pose.hue} 80% 56%)")
+    fill(pen, if pose.is_pale { "#74878f" } else { "hsl({pose.hue} 80% 56%)" })
   }
 
   is_blinking = (pose.seconds * 0.6 + 20.0 * scatter(pose.worm, 3)).sin() > 0.999
