@@ -39,6 +39,8 @@ body { background: var(--deep); color: var(--foam) }
 
 h1 { margin: 0 1rem 0 0; font-size: 1.45rem; font-style: italic; white-space: nowrap }
 
+.tools { display: flex; align-items: center; gap: 0.15rem; margin-inline-start: auto }
+
 .game > main {
   grid-area: main;
   position: relative;

@@ -2,13 +2,12 @@ import widgets/tooltips
 import ./caption
 import ./pad
 import ./stage
+import ./toolbar
 import ./touch_list
 
 view Page() {
   <div class="game dark">
-    <header>
-      <h1>"The Shyest Tube Worms"</h1>
-    </header>
+    <toolbar.Toolbar/>
     <main>
       <stage.Picture/>
       <caption.Caption/>

@@ -1,18 +1,24 @@
 // The state of the game that's being played.
+import storage
+import extra/undo
 import ./mark { Mark }
 import ./note { Note }
+import ./progress { Progress }
 import ./reef { ReefId }
 import ./scene { touch_scene }
 import ./verdict { judge }
 
+pub live saved = storage.slot("tube-worms", Progress {}, on.outside_change: take_other_tabs_notes())
+
 pub var reef = ReefId {}.build()
-pub var notes: List<Note> = @reef.puzzle.givens
+pub var notes = @saved.value.notes_for(@reef)
+pub var history = undo.History<List<Note>>.new()
 pub var selected: Int? = none
 pub var shown_touch = 0
 
 pub live verdicts = @reef.puzzle.touches.map(touch => judge(@reef.puzzle.worms, @notes, touch))
-pub live picture = touch_scene(@reef.puzzle, @notes, @selected, @reef.puzzle.touches[@shown_touch])
 pub live can_mark = @selected is some(worm) and not @reef.puzzle.is_given(worm)
+pub live picture = touch_scene(@reef.puzzle, @notes, @selected, @reef.puzzle.touches[@shown_touch])
 
 pub fn select(worm: Int?) { @selected = worm }
 
@@ -20,5 +26,35 @@ pub fn show_touch(index: Int) { @shown_touch = index }
 
 pub fn make_mark(mark: Mark) {
   worm = @selected else return
-  @notes = @reef.puzzle.with_note(@notes, worm, mark.made_on(@notes[worm]))
+  write(@reef.puzzle.with_note(@notes, worm, mark.made_on(@notes[worm])))
+}
+
+pub fn start_over() { write(@reef.puzzle.givens) }
+
+pub fn step_back() {
+  if @history.undo(edit @notes) { after_writing() }
+}
+
+pub fn step_forward() {
+  if @history.redo(edit @notes) { after_writing() }
+}
+
+fn write(written: [Note]) {
+  if written == @notes { return }
+  @history.record(@notes)
+  @notes = written
+  after_writing()
+}
+
+fn after_writing() {
+  (played, written) = (@reef, @notes)
+  @saved.change(it => it.keep(played, written))
+}
+
+// Undo is cleared, or it could erase what was written there.
+fn take_other_tabs_notes() {
+  theirs = @saved.value.notes_for(@reef)
+  if theirs == @notes { return }
+  @notes = theirs
+  @history.clear()
 }

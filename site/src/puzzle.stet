@@ -1,6 +1,6 @@
 // A reef that's ready to play.
 import ./alarm { Reach, Worm }
-import ./note { Note, all_allow, calmest }
+import ./note { Note, all_allow, calmest, jumpiest }
 import ./solver
 import ./touch { Touch, all_fit }
 
@@ -42,4 +42,19 @@ pub fn Puzzle.with_note(self, notes: [Note], worm: Int, note: Note) -> List<Note
   var written: List<Note> = notes
   if not @is_given(worm) { written[worm] = note }
   written
+}
+
+// Notes that were saved, made safe to play on. They may have been edited by hand.
+pub fn Puzzle.restored(self, saved: [Note]) -> List<Note> {
+  claim result.size == @worms.size
+  claim every worm in 0..result.size {
+    if @is_given(worm) { result[worm] == @givens[worm] }
+  }
+
+  if saved.size != @worms.size { return @givens }
+  List.filled_by(saved.size, worm => if @is_given(worm) { @givens[worm] } else { saved[worm] })
+}
+
+pub fn Puzzle.is_solved_by(self, notes: [Note]) -> Bool {
+  calmest(notes) == @answer and jumpiest(notes) == @answer
 }

@@ -15,6 +15,9 @@ pub data ReefId { level: Level = :pool, number: ReefNumber = 1 }
 
 pub data Reef { id: ReefId, puzzle: Puzzle, rock_centers: List<Cell> }
 
+// The reef's name in an address, such as "lagoon-3".
+pub fn ReefId.slug(self) -> Text { "{@level.name}-{@number}" }
+
 pub fn ReefId.build(self) -> Reef {
   var rng = random.stream(@number, Int(@level))
   grown = colony.grow(@level, edit rng)

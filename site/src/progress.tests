@@ -1,0 +1,64 @@
+import test_tabs { wait }
+import ./player { about, open_game, write }
+
+with test_tabs
+
+test "notes outlast a reload" {
+  tab = open_game()
+  write(tab, "Dot", "At most 2")
+  tab.reload()
+  expect about(tab, "Dot").contains("distance at most 2")
+  expect tab.is_disabled("Undo")
+}
+
+test "Undo takes back a mark or a fresh start, and that's saved too" {
+  tab = open_game()
+  expect tab.is_disabled("Start over")
+  write(tab, "Dot", "2")
+  write(tab, "Bo", "4")
+  tab.click("Start over")
+  expect about(tab, "Dot").contains("not known") and about(tab, "Ada").contains("distance 3")
+  tab.click("Undo")
+  tab.click("Undo")
+  expect about(tab, "Dot").contains("distance 2") and about(tab, "Bo").contains("not known")
+  tab.click("Redo")
+  tab.reload()
+  expect about(tab, "Bo").contains("distance 4")
+}
+
+test "two tabs on one reef share their notes, and neither can undo the other's" {
+  first = open_game()
+  second = open_game()
+  write(first, "Dot", "2")
+  wait(100ms)
+  write(second, "Bo", "1")
+  wait(100ms)
+  for tab in [first, second] {
+    expect about(tab, "Dot").contains("distance 2") and about(tab, "Bo").contains("distance 1")
+  }
+
+  expect first.is_disabled("Undo") and second.is_enabled("Undo")
+}
+
+test "saved notes that are damaged, or that would change a given, do no harm" {
+  tab = open_game()
+  for text in [
+    "nonsense",
+    `{"notes":{"pool-1":[{"least":2,"most":2}]}}`,
+    `{"notes":{"pool-1":[{"least":4,"most":1},{},{},{},{}]}}`,
+    `{"notes":{"pool-1":[{"least":1,"most":1},{},{},{},{}]}}`,
+  ] {
+    tab.store(:local, "tube-worms", text)
+    tab.reload()
+    expect about(tab, "Ada").contains("distance 3, given")
+    expect about(tab, "Bo").contains("not known")
+  }
+}
+
+test "the game goes on when nothing can be saved" {
+  tab = open_game()
+  tab.set_storage_full(true)
+  write(tab, "Dot", "2")
+  write(tab, "Bo", "1")
+  expect about(tab, "Dot").contains("distance 2") and about(tab, "Bo").contains("distance 1")
+}
