@@ -181,3 +181,25 @@ button.touch[aria-pressed="true"] { border-color: #7fe3ee; background: rgb(60 19
 }
 
 .tag.is-zero { background: none; color: hsl(var(--hue) 35% 68%); font-weight: 400 }
+
+/* Dialogs */
+
+dialog { border: 1px solid var(--line); background: #072c3a; color: var(--foam) }
+dialog::backdrop { background: rgb(1 14 20 / 0.65) }
+dialog header { display: flex; align-items: center; justify-content: space-between }
+dialog h2, dialog h3 { margin: 0; letter-spacing: 0 }
+.reef-name { border-color: var(--line); background: rgb(170 230 220 / 0.07); white-space: nowrap }
+
+/* The picker's levels get darker as they go deeper. */
+
+.picker section { margin: 0.5rem 0 0; padding: 0.7rem 0.8rem; border: none; border-radius: var(--radius) }
+.picker p { margin: 0 0 0.5rem; color: #d2ecea; font-size: 0.85rem }
+.depth-pool { background: #136f7d }
+.depth-lagoon { background: #0f5670 }
+.depth-shelf { background: #0c3c5c }
+.depth-trench { background: #0a1d3d }
+.reefs { display: grid; grid-template-columns: repeat(8, 1fr); gap: 0.3rem }
+.reefs button { min-width: 0; padding: 0; border-color: rgb(255 255 255 / 0.25); background: rgb(0 15 25 / 0.35) }
+.reefs button:hover { background: rgb(255 255 255 / 0.18) }
+.reefs button.is-solved { background: var(--good); color: var(--deep) }
+.reefs button[aria-current="true"] { border: 2px solid var(--gold) }

@@ -61,10 +61,10 @@ test "an arrow appears when a note reaches its source, and runs one way only" {
   // Dot is 2.5 cells left of Cleo, and a row down. An arrow from Dot bows up, and one back bows
   // down.
   // This one is red, since Dot ducked and Cleo didn't.
-  expect color_near(tab, "Cleo", -1.39, 0.155).r > 240
-  expect color_near(tab, "Cleo", -1.11, 0.71).r < 150
+  expect color_near(tab, "Cleo", -1.33, 0.208).r > 240
+  expect color_near(tab, "Cleo", -1.17, 0.658).r < 150
   tab.click("2")
-  expect color_near(tab, "Cleo", -1.39, 0.155).r < 170
+  expect color_near(tab, "Cleo", -1.33, 0.208).r < 170
 }
 
 fn is_plume_painted(tab: BrowserTab, name: Str) -> Bool {

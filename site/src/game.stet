@@ -1,4 +1,5 @@
 // The state of the game that's being played.
+import router
 import storage
 import extra/undo
 import ./mark { Mark }
@@ -10,7 +11,7 @@ import ./verdict { judge }
 
 pub live saved = storage.slot("tube-worms", Progress {}, on.outside_change: take_other_tabs_notes())
 
-pub var reef = ReefId {}.build()
+pub var reef = wanted_reef().build()
 pub var notes = @saved.value.notes_for(@reef)
 pub var history = undo.History<List<Note>>.new()
 pub var selected: Int? = none
@@ -19,6 +20,34 @@ pub var shown_touch = 0
 pub live verdicts = @reef.puzzle.touches.map(touch => judge(@reef.puzzle.worms, @notes, touch))
 pub live can_mark = @selected is some(worm) and not @reef.puzzle.is_given(worm)
 pub live picture = touch_scene(@reef.puzzle, @notes, @selected, @reef.puzzle.touches[@shown_touch])
+
+// The address decides which reef is open, so links and the Back button work.
+task follow_address {
+  restart on router.url
+
+  id = wanted_reef()
+  if id != @reef.id { open(id) }
+  slug = id.slug()
+  if router.query("reef") != some(slug) { router.replace("?reef={slug}") }
+  if @saved.value.last_reef != slug { @saved.change(it => it.last_reef = copy slug) }
+}
+
+fn wanted_reef() -> ReefId {
+  if ReefId.from_slug(router.query("reef") else "") is some(id) { return id }
+  ReefId.from_slug(@saved.value.last_reef) else ReefId {}
+}
+
+fn open(id: ReefId) {
+  @reef = id.build()
+  @notes = @saved.value.notes_for(@reef)
+  @history.clear()
+  @selected = none
+  show_touch(0)
+}
+
+pub fn go_to(id: ReefId) {
+  if id != @reef.id { router.push("?reef={id.slug()}") }
+}
 
 pub fn select(worm: Int?) { @selected = worm }
 

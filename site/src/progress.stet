@@ -1,7 +1,10 @@
 // What the browser keeps between visits. Reefs are named here as they are in an address.
 import json { Json }
+import ./level { Level }
 import ./note { Note }
-import ./reef { Reef }
+import ./reef { Reef, ReefId, last_number }
+
+const reefs_in_a_row = 8
 
 pub data Progress {
   last_reef: Text = "",
@@ -20,4 +23,16 @@ pub fn Progress.keep(edit self, reef: Reef, notes: [Note]) {
   slug = reef.id.slug()
   @notes[slug] = notes
   if reef.puzzle.is_solved_by(notes) and not @solved.has(slug) { @solved.push(slug) }
+}
+
+pub fn Progress.has_solved(self, id: ReefId) -> Bool { @solved.has(id.slug()) }
+
+// A level's reefs for the picker. Another row is added once half of the last is solved.
+pub fn Progress.on_offer(self, level: Level) -> List<ReefId> {
+  solved = @solved.count(slug => ReefId.from_slug(slug)?.level == some(level))
+  rows = (solved + reefs_in_a_row / 2) / reefs_in_a_row + 1
+  List.filled_by(min(rows * reefs_in_a_row, last_number), index => ReefId {
+    level,
+    number: index + 1,
+  })
 }

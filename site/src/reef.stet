@@ -18,6 +18,13 @@ pub data Reef { id: ReefId, puzzle: Puzzle, rock_centers: List<Cell> }
 // The reef's name in an address, such as "lagoon-3".
 pub fn ReefId.slug(self) -> Text { "{@level.name}-{@number}" }
 
+pub fn ReefId.from_slug(slug: Str) -> ReefId? {
+  (level, number) = slug.cut('-')
+  ReefId { level: try Level.from_name(level), number: try ReefNumber.of(try (try number).to_int()) }
+}
+
+pub fn ReefId.title(self) -> Text { "{@level.title} {@number}" }
+
 pub fn ReefId.build(self) -> Reef {
   var rng = random.stream(@number, Int(@level))
   grown = colony.grow(@level, edit rng)

@@ -1,10 +1,18 @@
 // The bar along the top.
 import icons { Icon }
 import ./game
+import ./picker
 
 pub view Toolbar() {
+  var is_picking = false
+
   <header>
     <h1>"The Shyest Tube Worms"</h1>
+    <button class="reef-name" aria-haspopup="dialog" on.click={@is_picking = true}>
+      {game.reef.id.title()}
+      <Icon name={icons.chevron_down}/>
+    </button>
+    if @is_picking { <picker.Picker on.close={@is_picking = false}/> }
     <div class="tools">
       <Tool label="Undo" disabled={not game.history.can_undo()} on.click={game.step_back()}>
         <Icon name={icons.undo_2}/>

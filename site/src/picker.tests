@@ -1,0 +1,45 @@
+import test_tabs { css }
+import ./player { about, open_game, write }
+
+with test_tabs
+
+test "each reef has its own address and notes, and Back returns to the last" {
+  tab = open_game()
+  expect tab.address().ends_with("?reef=pool-1")
+  write(tab, "Dot", "2")
+  tab.click(css("#touch-2"))
+  tab.click("Tide pool 1")
+  tab.click("Trench 2")
+  expect tab.address().ends_with("?reef=trench-2")
+  expect tab.count(css("#seabed button")) == 16
+  expect tab.is_disabled("Undo") and tab.is_disabled("Start over")
+  write(tab, "Pip", "At least 2")
+  tab.back()
+  expect tab.count(css("#seabed button")) == 5 and tab.is_disabled("1")
+  expect about(tab, "Dot").contains("distance 2")
+}
+
+test "the bare address opens the last reef that was played" {
+  tab = open_game("/?reef=shelf-77")
+  expect tab.is_visible("Shelf 77")
+  tab.visit("/")
+  expect tab.is_visible("Shelf 77")
+}
+
+test "an address that names no reef opens one that exists" {
+  for slug in ["pool-0", "pool-10000", "pool-", "abyss-1", "-", "pool-99999999999999999999999"] {
+    tab = open_game("/?reef={slug}")
+    expect tab.is_visible("Tide pool 1") and tab.address().ends_with("?reef=pool-1")
+    tab.close()
+  }
+}
+
+test "the picker marks solved reefs, and offers more as they're used up" {
+  tab = open_game()
+  solved = List.filled_by(7, i => "\"lagoon-{i + 1}\"").join(",")
+  tab.store(:local, "tube-worms", "\{\"solved\":[{solved},\"lagoon-9\"]}")
+  tab.click("Tide pool 1")
+  expect tab.texts(css(".depth-pool button")) == ["1", "2", "3", "4", "5", "6", "7", "8"]
+  expect tab.texts(css(".depth-lagoon button:not(.is-solved)"))
+    == ["8", "10", "11", "12", "13", "14", "15", "16"]
+}
