@@ -3,9 +3,10 @@ import router
 import storage
 import extra/undo
 import ./mark { Mark }
-import ./note { Note }
+import ./note { Note, calmest }
 import ./progress { Progress }
 import ./reef { ReefId }
+import ./replay
 import ./scene { touch_scene }
 import ./verdict { judge }
 
@@ -19,7 +20,8 @@ pub var shown_touch = 0
 
 pub live verdicts = @reef.puzzle.touches.map(touch => judge(@reef.puzzle.worms, @notes, touch))
 pub live can_mark = @selected is some(worm) and not @reef.puzzle.is_given(worm)
-pub live picture = touch_scene(@reef.puzzle, @notes, @selected, @reef.puzzle.touches[@shown_touch])
+live still = touch_scene(@reef.puzzle, @notes, @selected, @reef.puzzle.touches[@shown_touch])
+pub live picture = if replay.playback is some(moment) { @still.during(moment) } else { @still }
 
 // The address decides which reef is open, so links and the Back button work.
 task follow_address {
@@ -51,7 +53,14 @@ pub fn go_to(id: ReefId) {
 
 pub fn select(worm: Int?) { @selected = worm }
 
-pub fn show_touch(index: Int) { @shown_touch = index }
+// A touch that's solved is replayed, and any other is shown as it ended.
+pub fn show_touch(index: Int) {
+  @shown_touch = index
+  replay.stop()
+  if @verdicts[index] == :solved {
+    replay.play(@reef.puzzle.worms, calmest(@notes), @reef.puzzle.touches[index].worm)
+  }
+}
 
 pub fn make_mark(mark: Mark) {
   worm = @selected else return
@@ -61,29 +70,39 @@ pub fn make_mark(mark: Mark) {
 pub fn start_over() { write(@reef.puzzle.givens) }
 
 pub fn step_back() {
-  if @history.undo(edit @notes) { after_writing() }
+  var earlier = copy @notes
+  if @history.undo(edit earlier) { play_on(earlier) }
 }
 
 pub fn step_forward() {
-  if @history.redo(edit @notes) { after_writing() }
+  var later = copy @notes
+  if @history.redo(edit later) { play_on(later) }
 }
 
 fn write(written: [Note]) {
   if written == @notes { return }
   @history.record(@notes)
-  @notes = written
-  after_writing()
+  play_on(written)
 }
 
-fn after_writing() {
-  (played, written) = (@reef, @notes)
+// Every change that the player makes to the notes ends here.
+fn play_on(written: [Note]) {
+  show_notes(written)
+  played = @reef
   @saved.change(it => it.keep(played, written))
+}
+
+fn show_notes(written: [Note]) {
+  was_solved = @verdicts[@shown_touch] == :solved
+  @notes = written
+  replay.stop()
+  if not was_solved { show_touch(@shown_touch) }
 }
 
 // Undo is cleared, or it could erase what was written there.
 fn take_other_tabs_notes() {
   theirs = @saved.value.notes_for(@reef)
   if theirs == @notes { return }
-  @notes = theirs
+  show_notes(theirs)
   @history.clear()
 }

@@ -22,7 +22,7 @@ pub fn write(tab: BrowserTab, name: Str, button: Str) {
 // The canvas's color at a point that's measured, in cells, from the middle of a worm's button.
 // It's given as it would look over black, since the sand is nearly clear.
 pub fn color_near(tab: BrowserTab, name: Str, right: F64, down: F64) -> TestColor {
-  wait(400ms)
+  wait(800ms)
   canvas = tab.bounding_box(css("main > canvas"))
   box = tab.bounding_box(worm(name))
   color = tab.color_at(

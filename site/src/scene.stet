@@ -1,6 +1,6 @@
 // Everything that the picture shows, worked out apart from how it's painted. None of it reads the
 // puzzle's answer, so the picture can't give that away.
-import ./alarm { Worm }
+import ./alarm { Wave, Worm }
 import ./arrows { Arrow, arrows_under }
 import ./grid { Cell }
 import ./note { Note, calmest }
@@ -25,7 +25,14 @@ pub data Scene {
   touched: Int? = none,
   tallies: List<Tally> = [],
   verdict: Verdict = :open,
+  is_replay: Bool = false,
+
+  // The arrows that the alarm is traveling along at this moment of a replay.
+  sparks: List<Arrow> = [],
 }
+
+// A moment in a replay. The beat is -1 until the worm is touched.
+pub data Playback { touched: Int, wave: Wave, beat: Int }
 
 // The reef with every plume out.
 pub fn calm_scene(puzzle: Puzzle, notes: [Note], selected: Int?) -> Scene {
@@ -60,6 +67,24 @@ pub fn touch_scene(puzzle: Puzzle, notes: [Note], selected: Int?, touch: Touch) 
     }
   }
 
+  scene
+}
+
+// The same reef partway through a replay. Its signs count up as the worms duck.
+pub fn Scene.during(self, playback: Playback) -> Scene {
+  Playback { touched, wave, beat } = playback
+  var scene = Scene { ..self, touched, is_replay: true }
+  for index, ducks_on in wave {
+    scene.worms[index].plume = if ducks_on is some(at) and at <= beat { :ducked } else { :out }
+  }
+
+  for edit tally in scene.tallies {
+    tally.ducked = scene.worms.count(worm => worm.rock == tally.rock and worm.plume == :ducked)
+  }
+
+  scene.sparks = @arrows.filter(
+    arrow => wave[arrow.source] == some(beat) and wave[arrow.listener] == some(beat + 1)
+  )
   scene
 }
 

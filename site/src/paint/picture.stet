@@ -2,14 +2,17 @@
 import browser
 import ../grid { Cell }
 import ../layout { Point, center_of, size_of }
+import ../motion { Motion, advance }
 import ../names { rock_of }
 import ../reef { Reef, ReefId }
+import ../replay { beat_length }
 import ../scene { Scene }
 import ./arrows { arc_between, paint_arrow }
 import ./evidence { paint_conflict, paint_finger, paint_tally }
 import ./ground { paint_ground }
 import ./notes { paint_name, paint_note, paint_ruler }
 import ./shapes { Pen, alarm_red }
+import ./splash { paint_ripple, paint_spark }
 import ./water { paint_water }
 import ./worm { Pose, paint_worm }
 
@@ -20,12 +23,17 @@ pub data Frame { canvas_size: Point, corner: Point, width: F64, pixel_ratio: F64
 pub type Painter {
   pen: Pen,
   ground: HTMLCanvasElement,
+  motions: List<Motion> = [],
   sign_cells: List<Cell> = [],
   ground_is_for: (ReefId, Frame)? = none,
 }
 
 pub fn Painter.new(pen: Pen) -> Painter {
   Painter { pen, ground: document.create_element("canvas") }
+}
+
+pub fn Painter.let_time_pass(edit self, scene: Scene, seconds: F64) {
+  @motions = advance(@motions, scene, seconds)
 }
 
 pub fn Painter.paint(edit self, reef: Reef, scene: Scene, frame: Frame, seconds: F64) {
@@ -42,8 +50,9 @@ pub fn Painter.paint(edit self, reef: Reef, scene: Scene, frame: Frame, seconds:
   }
 
   if scene.worm_in_conflict() is some(worm) { paint_conflict(pen, scene.worms[worm].cell, seconds) }
-  paint_worms(pen, scene, seconds)
+  paint_worms(pen, scene, @motions, seconds)
   paint_arrows(pen, scene)
+  paint_splashes(pen, scene, @motions)
   for tally in scene.tallies {
     paint_tally(pen, tally, @sign_cells[tally.rock], scene.rock_in_conflict() == some(tally.rock))
   }
@@ -52,16 +61,15 @@ pub fn Painter.paint(edit self, reef: Reef, scene: Scene, frame: Frame, seconds:
   if scene.touched is some(worm) { paint_finger(pen, scene.worms[worm].cell, seconds) }
 }
 
-fn paint_worms(pen: Pen, scene: Scene, seconds: F64) {
+fn paint_worms(pen: Pen, scene: Scene, motions: [Motion], seconds: F64) {
   for index, worm in scene.worms {
     center = center_of(worm.cell)
-    openness = if worm.plume == :ducked { 0.0 } else { 1.0 }
     pen.save()
     pen.translate(center.x, center.y)
     paint_worm(pen, Pose {
       worm: index,
       hue: rock_of(worm.rock).hue,
-      openness,
+      openness: motions[index].extent(),
       is_pale: worm.plume == :unknown,
       seconds,
     })
@@ -77,8 +85,22 @@ fn paint_arrows(pen: Pen, scene: Scene) {
       :wrong => paint_arrow(pen, arc, alarm_red, 4.5)
       :live => paint_arrow(pen, arc, "#d9fbff", 3.5)
       :idle if scene.selected == some(arrow.listener) => paint_arrow(pen, arc, "#a5d8e2", 3.0)
-      :idle => paint_arrow(pen, arc, "rgb(165 216 226 / 0.6)", 2.0)
+      :idle => paint_arrow(pen, arc, "rgb(175 224 232 / 0.75)", 2.4)
     }
+  }
+}
+
+fn paint_splashes(pen: Pen, scene: Scene, motions: [Motion]) {
+  for index, worm in scene.worms {
+    if motions[index].startled_for is some(seconds) {
+      paint_ripple(pen, center_of(worm.cell), index, seconds)
+    }
+  }
+
+  for arrow in scene.sparks {
+    share = (motions[arrow.source].startled_for else continue) * 1000.0 / F64(beat_length.ms())
+    arc = arc_between(scene.worms[arrow.source].cell, scene.worms[arrow.listener].cell)
+    paint_spark(pen, arc.at(min(share, 1.0)))
   }
 }
 

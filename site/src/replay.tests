@@ -1,0 +1,63 @@
+import test_tabs { BrowserTab, css, wait }
+import ./player { about, open_game, write }
+
+with test_tabs
+
+fn ducked(tab: BrowserTab) -> List<Text> {
+  names: List<Text> = ["Ada", "Bo", "Cleo", "Dot", "Eli"]
+  names.filter(name => about(tab, name).contains(", ducked"))
+}
+
+fn open_solved_touch() -> BrowserTab {
+  tab = open_game()
+  write(tab, "Cleo", "2")
+  write(tab, "Dot", "At most 2")
+  tab.click(css("#touch-1"))
+  expect ducked(tab).is_empty()
+  tab
+}
+
+test "a touch replays a beat at a time as soon as it's solved" {
+  tab = open_game()
+  write(tab, "Cleo", "2")
+  write(tab, "Dot", "2")
+  expect ducked(tab) == ["Ada", "Dot", "Eli"] and not tab.is_visible("Replay")
+
+  // Dot is nearer to Ada than Eli is, but only hears of the touch through Eli.
+  write(tab, "Eli", "4")
+  expect ducked(tab).is_empty()
+  wait(1200ms)
+  expect ducked(tab) == ["Ada"]
+  wait(520ms)
+  expect ducked(tab) == ["Ada", "Eli"]
+  wait(520ms)
+  expect ducked(tab) == ["Ada", "Dot", "Eli"]
+  wait(3s)
+  expect ducked(tab) == ["Ada", "Dot", "Eli"]
+  tab.click("Replay")
+  expect ducked(tab).is_empty()
+}
+
+test "a replay gives way to another touch" {
+  tab = open_solved_touch()
+  tab.click(css("#touch-0"))
+  for _ in 0..4 {
+    expect ducked(tab) == ["Ada", "Dot", "Eli"]
+    wait(600ms)
+  }
+}
+
+test "a replay stops if its notes are undone" {
+  tab = open_solved_touch()
+  tab.click("Undo")
+  expect ducked(tab) == ["Bo", "Cleo"]
+}
+
+test "a replay doesn't follow the player to another reef" {
+  tab = open_solved_touch()
+  tab.click("Tide pool 1")
+  tab.click("Shelf 1")
+  before = about(tab, "Bo")
+  wait(2s)
+  expect about(tab, "Bo") == before
+}
