@@ -112,6 +112,9 @@ h1 { margin: 0 1rem 0 0; font-size: 1.45rem; font-style: italic; white-space: no
 .pad .numbers button:hover:enabled { --key: white }
 .pad div button[aria-pressed="true"] { background: var(--gold); color: var(--deep) }
 .pad button:disabled { opacity: 0.3 }
+.onward { column-gap: 0.5rem }
+.onward p { width: auto; margin-inline-end: 0.75rem }
+.onward button { width: auto; height: 3.1rem; padding: 0 1.1rem }
 
 /* The caption has a fixed height, so that the reef stays still as its words change. */
 

@@ -1,5 +1,6 @@
 import widgets/tooltips
 import ./caption
+import ./game
 import ./pad
 import ./stage
 import ./toolbar
@@ -12,7 +13,7 @@ view Page() {
       <stage.Picture/>
       <caption.Caption/>
       <stage.Seabed/>
-      <pad.Pad/>
+      if game.is_finished { <pad.Onward/> } else { <pad.Pad/> }
     </main>
     <touch_list.TouchList/>
     <tooltips.Tooltips/>

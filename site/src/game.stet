@@ -7,7 +7,7 @@ import ./note { Note, calmest }
 import ./progress { Progress }
 import ./reef { ReefId }
 import ./replay
-import ./scene { touch_scene }
+import ./scene { calm_scene, touch_scene }
 import ./verdict { judge }
 
 pub live saved = storage.slot("tube-worms", Progress {}, on.outside_change: take_other_tabs_notes())
@@ -16,11 +16,19 @@ pub var reef = wanted_reef().build()
 pub var notes = @saved.value.notes_for(@reef)
 pub var history = undo.History<List<Note>>.new()
 pub var selected: Int? = none
-pub var shown_touch = 0
+
+// This is none only on a finished reef, where the player may touch any worm.
+pub var shown_touch: Int? = if @reef.puzzle.is_solved_by(@notes) { none } else { 0 }
 
 pub live verdicts = @reef.puzzle.touches.map(touch => judge(@reef.puzzle.worms, @notes, touch))
 pub live can_mark = @selected is some(worm) and not @reef.puzzle.is_given(worm)
-live still = touch_scene(@reef.puzzle, @notes, @selected, @reef.puzzle.touches[@shown_touch])
+pub live is_finished = @reef.puzzle.is_solved_by(@notes)
+
+live still = match @shown_touch {
+  some(index) => touch_scene(@reef.puzzle, @notes, @selected, @reef.puzzle.touches[index])
+  none => calm_scene(@reef.puzzle, @notes, @selected)
+}
+
 pub live picture = if replay.playback is some(moment) { @still.during(moment) } else { @still }
 
 // The address decides which reef is open, so links and the Back button work.
@@ -44,14 +52,25 @@ fn open(id: ReefId) {
   @notes = @saved.value.notes_for(@reef)
   @history.clear()
   @selected = none
-  show_touch(0)
+  replay.stop()
+  @shown_touch = if @is_finished { none } else { 0 }
 }
 
 pub fn go_to(id: ReefId) {
   if id != @reef.id { router.push("?reef={id.slug()}") }
 }
 
-pub fn select(worm: Int?) { @selected = worm }
+pub fn select(worm: Int?) {
+  @selected = if @is_finished { none } else { worm }
+}
+
+pub fn press_worm(worm: Int) {
+  select(worm)
+  if @is_finished {
+    @shown_touch = none
+    replay.play(@reef.puzzle.worms, calmest(@notes), worm)
+  }
+}
 
 // A touch that's solved is replayed, and any other is shown as it ended.
 pub fn show_touch(index: Int) {
@@ -93,10 +112,15 @@ fn play_on(written: [Note]) {
 }
 
 fn show_notes(written: [Note]) {
-  was_solved = @verdicts[@shown_touch] == :solved
+  was_solved = @shown_touch is some(shown) and @verdicts[shown] == :solved
   @notes = written
   replay.stop()
-  if not was_solved { show_touch(@shown_touch) }
+  if @is_finished { celebrate() } else if not was_solved { show_touch(@shown_touch else 0) }
+}
+
+// Plays the widest wave that the player was shown.
+fn celebrate() {
+  if @reef.puzzle.touches.max_by(touch => touch.total()) is some(widest) { press_worm(widest.worm) }
 }
 
 // Undo is cleared, or it could erase what was written there.

@@ -10,3 +10,5 @@ pub table Level | title: Str | worms: Size | rocks: Size | columns: Int | rows: 
 }
 
 pub fn Level.seabed(self) -> Seabed { Seabed { columns: @columns, rows: @rows } }
+
+pub fn Level.deeper(self) -> Level? { Level.all.get(Int(self) + 1) }

@@ -1,4 +1,4 @@
-// The buttons that write on the selected worm's tube.
+// The buttons below the reef, which write on the selected worm's tube or lead on to another reef.
 import icons { Icon }
 import ./game
 import ./mark { Mark }
@@ -51,4 +51,21 @@ view MarkButton(mark: Mark, label: Str, children: view()) {
   >
     children()
   </button>
+}
+
+pub view Onward() {
+  id = game.reef.id
+
+  <div class="pad onward">
+    <p><strong>"{id.title()} is solved."</strong></p>
+    if game.saved.value.next_unsolved(id.level, id.number) is some(next) {
+      <button class="primary" on.click={game.go_to(next)}>
+        "Next reef" <Icon name={icons.arrow_right}/>
+      </button>
+    }
+    if id.level.deeper() is some(level)
+        and game.saved.value.next_unsolved(level, 0) is some(deeper) {
+      <button on.click={game.go_to(deeper)}>"Go deeper" <Icon name={icons.arrow_down}/></button>
+    }
+  </div>
 }

@@ -36,3 +36,13 @@ pub fn Progress.on_offer(self, level: Level) -> List<ReefId> {
     number: index + 1,
   })
 }
+
+// The level's first unsolved reef after this number, going round to the start if need be.
+pub fn Progress.next_unsolved(self, level: Level, after: Int) -> ReefId? {
+  for step in 0..last_number {
+    id = ReefId { level, number: (after + step) % last_number + 1 }
+    if not @has_solved(id) { return id }
+  }
+
+  none
+}

@@ -27,7 +27,7 @@ pub view Seabed() {
           on.focus={game.select(index)}
           on.click={
             event.stop_propagation()
-            game.select(index)
+            game.press_worm(index)
           }
         ></button>
       }

@@ -21,7 +21,7 @@ pub view TouchList() {
           <button
             id="touch-{index}"
             class="plain touch"
-            aria-pressed={game.shown_touch == index}
+            aria-pressed={game.shown_touch == some(index)}
             on.click={game.show_touch(index)}
           >
             <strong><Icon name={icons.pointer}/>{name_of(touch.worm)}</strong>

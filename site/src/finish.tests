@@ -1,0 +1,65 @@
+import test_tabs { BrowserTab, css, wait }
+import ./player { about, open_game, worm, write }
+
+with test_tabs
+
+const praise = "You know every worm here!"
+
+fn solved_game() -> BrowserTab {
+  tab = open_game()
+  for (name, distance) in [("Bo", "1"), ("Cleo", "2"), ("Dot", "2"), ("Eli", "4")] {
+    expect not tab.is_visible(praise)
+    write(tab, name, distance)
+  }
+
+  tab
+}
+
+test "the last right distance finishes the reef, and it stays finished" {
+  tab = solved_game()
+  expect tab.is_visible(praise) and tab.is_visible("3 of 3 solved")
+  tab.reload()
+  expect tab.is_visible(praise)
+  tab.click("Next reef")
+  expect tab.is_visible("Tide pool 2") and not tab.is_visible(praise)
+  tab.click("Tide pool 2")
+  expect tab.texts(css(".is-solved")) == ["1"]
+}
+
+test "a full reef with one wrong distance isn't finished" {
+  tab = open_game()
+  for (name, distance) in [("Bo", "2"), ("Cleo", "2"), ("Dot", "2"), ("Eli", "4")] {
+    write(tab, name, distance)
+  }
+
+  expect not tab.is_visible(praise) and not tab.is_visible("Next reef")
+  expect tab.texts(css(".verdict")) == ["Solved", "Solved", "Conflict"]
+}
+
+test "on a finished reef any worm can be touched, and the plumes come back" {
+  tab = solved_game()
+  tab.click(worm("Dot"))
+  wait(1800ms)
+  expect tab.is_visible("Dot was touched, and 2 other worms ducked.")
+  expect about(tab, "Ada").contains(", ducked") and about(tab, "Cleo").contains(", out")
+  wait(3s)
+  expect about(tab, "Ada").contains(", out")
+  expect about(tab, "Dot").contains("distance 2")
+}
+
+test "Undo takes a finished reef back into play" {
+  tab = solved_game()
+  tab.click("Undo")
+  expect not tab.is_visible(praise)
+  expect tab.is_visible("Ada was touched, and 2 other worms ducked.")
+  write(tab, "Eli", "4")
+  expect tab.is_visible(praise)
+}
+
+test "going deeper opens the next level's first unsolved reef" {
+  tab = solved_game()
+  saved = tab.stored(:local, "tube-worms") else panic("nothing is saved")
+  tab.store(:local, "tube-worms", saved.replace(`"solved":[`, `"solved":["lagoon-1",`))
+  tab.click("Go deeper")
+  expect tab.is_visible("Lagoon 2")
+}
