@@ -129,6 +129,7 @@ h1 { margin: 0 1rem 0 0; font-size: 1.45rem; font-style: italic; white-space: no
 .caption h2 { margin: 0; font-size: 1.5rem; font-weight: 600; letter-spacing: 0; line-height: 1.15 }
 .caption p { margin: 0; color: #c4e4e2; font-size: 0.95rem; line-height: 1.3 }
 .caption button { margin-inline-start: 0.6rem; border-color: var(--line); background: rgb(3 24 33 / 0.6); vertical-align: middle }
+.caption .hint, .tools .ask { color: var(--gold) }
 .game .solved { color: var(--good) }
 .game .broken { color: var(--bad) }
 

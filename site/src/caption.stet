@@ -1,6 +1,8 @@
 // The lines above the reef, which say what it's showing.
 import icons { Icon }
 import ./game
+import ./hint { Hint }
+import ./hint_words { explain }
 import ./replay
 import ./words { describe_touch, describe_verdict, describe_wave }
 
@@ -12,16 +14,30 @@ pub view Caption() {
 
 view TouchCaption(index: Int) {
   touch = game.reef.puzzle.touches[index]
-  verdict = game.verdicts[index]
 
   <h2>{describe_touch(touch)}</h2>
+  if game.advice is some(hint) { <HintLine hint={hint}/> } else { <VerdictLine index={index}/> }
+}
+
+view VerdictLine(index: Int) {
+  verdict = game.verdicts[index]
+
   <p class.solved={verdict == :solved} class.broken={verdict is :broken(_)}>
-    {describe_verdict(touch, verdict)}
+    {describe_verdict(game.reef.puzzle.touches[index], verdict)}
     if verdict == :solved {
       <button class="small" on.click={game.show_touch(index)}>
         <Icon name={icons.play}/>"Replay"
       </button>
     }
+  </p>
+}
+
+view HintLine(hint: Hint) {
+  <p class="hint">
+    <span>{explain(game.reef.puzzle, hint)}</span>
+    <button class="small" on.click={game.take_hint()}>
+      if hint is :mistake(_) { "Erase it" } else { "Write it in" }
+    </button>
   </p>
 }
 

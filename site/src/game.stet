@@ -2,6 +2,7 @@
 import router
 import storage
 import extra/undo
+import ./hint { Hint, hint_for }
 import ./mark { Mark }
 import ./note { Note, calmest }
 import ./progress { Progress }
@@ -16,6 +17,7 @@ pub var reef = wanted_reef().build()
 pub var notes = @saved.value.notes_for(@reef)
 pub var history = undo.History<List<Note>>.new()
 pub var selected: Int? = none
+pub var advice: Hint? = none
 
 // This is none only on a finished reef, where the player may touch any worm.
 pub var shown_touch: Int? = if @reef.puzzle.is_solved_by(@notes) { none } else { 0 }
@@ -52,7 +54,7 @@ fn open(id: ReefId) {
   @notes = @saved.value.notes_for(@reef)
   @history.clear()
   @selected = none
-  replay.stop()
+  clear_stage()
   @shown_touch = if @is_finished { none } else { 0 }
 }
 
@@ -75,10 +77,29 @@ pub fn press_worm(worm: Int) {
 // A touch that's solved is replayed, and any other is shown as it ended.
 pub fn show_touch(index: Int) {
   @shown_touch = index
-  replay.stop()
+  clear_stage()
   if @verdicts[index] == :solved {
     replay.play(@reef.puzzle.worms, calmest(@notes), @reef.puzzle.touches[index].worm)
   }
+}
+
+// A replay or a hint is about one touch and one set of notes, so it ends when either changes.
+fn clear_stage() {
+  replay.stop()
+  @advice = none
+}
+
+pub fn ask_for_hint() {
+  found = hint_for(@reef.puzzle, @notes, @shown_touch else 0) else return
+  if found is :deduction(touch, _) { show_touch(touch) }
+  select(found.worm())
+  @advice = found
+}
+
+pub fn take_hint() {
+  taken = @advice else return
+  select(taken.worm())
+  write(@reef.puzzle.with_note(@notes, taken.worm(), taken.note()))
 }
 
 pub fn make_mark(mark: Mark) {
@@ -114,7 +135,7 @@ fn play_on(written: [Note]) {
 fn show_notes(written: [Note]) {
   was_solved = @shown_touch is some(shown) and @verdicts[shown] == :solved
   @notes = written
-  replay.stop()
+  clear_stage()
   if @is_finished { celebrate() } else if not was_solved { show_touch(@shown_touch else 0) }
 }
 

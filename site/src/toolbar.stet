@@ -14,6 +14,15 @@ pub view Toolbar() {
     </button>
     if @is_picking { <picker.Picker on.close={@is_picking = false}/> }
     <div class="tools">
+      <button
+        class="ghost ask"
+        aria-label="Hint"
+        disabled={game.is_finished}
+        on.click={game.ask_for_hint()}
+      >
+        <Icon name={icons.lightbulb}/>
+        <span>"Hint"</span>
+      </button>
       <Tool label="Undo" disabled={not game.history.can_undo()} on.click={game.step_back()}>
         <Icon name={icons.undo_2}/>
       </Tool>

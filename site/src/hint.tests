@@ -1,0 +1,86 @@
+import test_tabs { css }
+import ./alarm { Reach }
+import ./helpers { in_a_row }
+import ./hint_words { explain }
+import ./level { Level }
+import ./note { exactly }
+import ./player { about, open_game, worm, write }
+import ./reef { ReefId }
+import ./touch { count_touch }
+
+test "hints alone finish a reef, whatever the notes began as" (
+  level: Level,
+  seed: u8,
+  scribbles: [Note; 16],
+) {
+  set_time_limit(120s)
+  puzzle = ReefId { level, number: Int(seed) + 1 }.build().puzzle
+  var notes = puzzle.restored(scribbles[..level.worms])
+  while hint_for(puzzle, notes, 0) is some(hint) {
+    expect not puzzle.is_given(hint.worm())
+    notes = puzzle.with_note(notes, hint.worm(), hint.note())
+  }
+
+  expect puzzle.is_solved_by(notes)
+}
+
+test "a hint about counts says what would go wrong" {
+  worms = in_a_row([(0, 0), (3, 1), (6, 1)])
+  reaches: List<Reach> = [2, 3, 2]
+  touches = [count_touch(worms, reaches, 0, 2), count_touch(worms, reaches, 2, 2)]
+  puzzle =
+    Puzzle.checked(worms, touches, reaches.map(reach => exactly(reach))) else panic("no puzzle")
+  unsure_of_bo = hint_for(puzzle, [exactly(2), Note {}, exactly(2)], 0) else panic("no hint")
+  expect explain(puzzle, unsure_of_bo)
+    == "If Bo were 2 or less, none could duck on Amber rock, not 1. So Bo is at least 3."
+  unsure_of_cleo = hint_for(puzzle, [exactly(2), exactly(3), Note {}], 0) else panic("no hint")
+  expect explain(puzzle, unsure_of_cleo)
+    == "If Cleo were 3 or more, at least 2 would duck on Amber rock, not 1. So Cleo is at most 2."
+}
+
+test "the page's hints talk a player through the first reef" with test_tabs {
+  tab = open_game()
+  var reasons = List<Text>()
+  while tab.is_enabled("Hint") {
+    tab.click("Hint")
+    reasons.extend(tab.texts(css(".hint span")))
+    tab.click("Write it in")
+  }
+
+  expect reasons == [
+    "Cleo stayed out, though Dot ducked 3 cells away. So Cleo is at most 2.",
+    "Dot ducked, and no worm nearer than 2 cells could have ducked first. So Dot is at least 2.",
+    "Eli ducked, and no worm nearer than 2 cells could have ducked first. So Eli is at least 2.",
+    "Dot stayed out, though Cleo ducked 3 cells away. So Dot is 2.",
+    "Cleo ducked, and no worm nearer than 2 cells could have ducked first. So Cleo is 2.",
+    "Bo stayed out, though Cleo ducked 2 cells away. So Bo is 1.",
+    "Eli ducked, and no worm nearer than 4 cells could have ducked first. So Eli is 4.",
+  ]
+  expect tab.is_visible("3 of 3 solved")
+}
+
+test "a hint points out a wrong note, even one that's in no conflict yet" with test_tabs {
+  tab = open_game()
+  write(tab, "Eli", "1")
+  tab.click("Hint")
+  expect tab.is_visible("Your note on Eli is wrong.")
+
+  // The hint is still about Eli, whoever is selected.
+  tab.click(worm("Bo"))
+  tab.click("Erase it")
+  expect about(tab, "Eli").contains("not known")
+}
+
+test "a hint goes when the notes, the touch or the reef change" with test_tabs {
+  tab = open_game()
+  for steps in [
+    ["At most 3", "Undo"],
+    [css("#touch-1"), css("#touch-0")],
+    ["Tide pool 1", "Lagoon 1"],
+  ] {
+    tab.click("Hint")
+    expect tab.is_visible("Write it in")
+    for target in steps { tab.click(target) }
+    expect not tab.is_visible("Write it in")
+  }
+}

@@ -1,0 +1,47 @@
+// Puts a hint's reasoning into words.
+import ./hint { Hint }
+import ./names { name_of, rock_of }
+import ./puzzle { Puzzle }
+import ./solver { Step }
+import ./touch { Touch }
+import ./words { at_most_of, words_for }
+
+pub fn explain(puzzle: Puzzle, hint: Hint) -> Text {
+  name = name_of(hint.worm())
+  match hint {
+    :mistake(_) => "Your note on {name} is wrong."
+    :deduction(touch, step) =>
+      "{reason_for(puzzle, puzzle.touches[touch], step)} So {name} is {words_for(step.note)}."
+  }
+}
+
+fn reason_for(puzzle: Puzzle, touch: Touch, step: Step) -> Text {
+  name = name_of(step.worm)
+  match step.conflict {
+    :would_duck(_) => {
+      (distance, nearest) = nearest_ducked(puzzle, touch, step.worm)
+      "{name} stayed out, though {name_of(nearest)} ducked {distance} cells away."
+    }
+    :would_stay(_) =>
+      "{name} ducked, and no worm nearer than {step.note.least} cells could have ducked first."
+    :too_many(rock, at_least, counted) => {
+      supposed = if step.note.most == 3 { "4" } else { "{step.note.most + 1} or more" }
+      "If {name} were {supposed}, at least {at_least} would duck on {rock_of(rock).title} rock, not {counted}."
+    }
+    :too_few(rock, at_most, counted) => {
+      supposed = if step.note.least == 2 { "1" } else { "{step.note.least - 1} or less" }
+      "If {name} were {supposed}, {at_most_of(at_most)} could duck on {rock_of(rock).title} rock, not {counted}."
+    }
+  }
+}
+
+// The distance to the nearest worm that was seen to duck, and which worm that is.
+fn nearest_ducked(puzzle: Puzzle, touch: Touch, worm: Int) -> (Int, Int) {
+  ducked = touch.known_ducked(puzzle.worms)
+  List
+      .filled_by(ducked.size, other => other)
+      .filter(other => ducked[other])
+      .map(other => (puzzle.worms[other].cell.distance_to(puzzle.worms[worm].cell), other))
+      .min()
+    else panic("the worm that's touched always ducks")
+}
