@@ -137,6 +137,8 @@ h1 { margin: 0 1rem 0 0; font-size: 1.45rem; font-style: italic; white-space: no
 
 aside {
   grid-area: touches;
+  display: flex;
+  flex-direction: column;
   width: 19rem;
   padding: 1rem;
   overflow-y: auto;
@@ -208,3 +210,14 @@ dialog h2, dialog h3 { margin: 0; letter-spacing: 0 }
 .reefs button:hover { background: rgb(255 255 255 / 0.18) }
 .reefs button.is-solved { background: var(--good); color: var(--deep) }
 .reefs button[aria-current="true"] { border: 2px solid var(--gold) }
+
+/* The rules */
+
+.primer { margin-top: auto; padding-top: 1.25rem; color: var(--mist); font-size: 0.875rem }
+.primer h2 { color: var(--foam); font-size: 1rem }
+.primer p { margin: 0.4rem 0 }
+.primer strong, .help strong { color: var(--gold); font-weight: 600 }
+dialog.help { width: min(40rem, 100vw - 1.5rem); max-width: none }
+.help ul { display: grid; gap: 0.5rem; padding-inline-start: 1.1rem }
+.help li { margin: 0 }
+.help dl { margin-top: 0.5rem }

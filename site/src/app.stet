@@ -1,13 +1,23 @@
+import widgets/shortcuts
 import widgets/tooltips
 import ./caption
+import ./commands
 import ./game
+import ./help
 import ./pad
 import ./stage
 import ./toolbar
 import ./touch_list
 
 view Page() {
-  <div class="game dark">
+  var listener = shortcuts.Listener()
+
+  <div
+    class="game dark"
+    on.keydown={
+      if @listener.press(event, commands.commands) is some(chosen) { commands.run(chosen) }
+    }
+  >
     <toolbar.Toolbar/>
     <main>
       <stage.Picture/>
@@ -16,6 +26,7 @@ view Page() {
       if game.is_finished { <pad.Onward/> } else { <pad.Pad/> }
     </main>
     <touch_list.TouchList/>
+    if commands.is_help_open { <help.Help on.close={commands.set_help_open(false)}/> }
     <tooltips.Tooltips/>
   </div>
 }

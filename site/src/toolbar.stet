@@ -1,5 +1,6 @@
 // The bar along the top.
 import icons { Icon }
+import ./commands
 import ./game
 import ./picker
 
@@ -35,6 +36,9 @@ pub view Toolbar() {
         on.click={game.start_over()}
       >
         <Icon name={icons.trash_2}/>
+      </Tool>
+      <Tool label="How to play" on.click={commands.set_help_open(true)}>
+        <Icon name={icons.circle_question_mark}/>
       </Tool>
     </div>
   </header>

@@ -1,6 +1,7 @@
 // The list of touches, with what each one showed and how the notes fare against it.
 import icons { Icon }
 import ./game
+import ./help
 import ./names { name_of, rock_of }
 import ./scene { tallies_of }
 import ./touch { Touch }
@@ -31,6 +32,7 @@ pub view TouchList() {
         </li>
       }
     </ol>
+    <help.Primer/>
   </aside>
 }
 

@@ -1,0 +1,69 @@
+// What the keyboard can do.
+import widgets/shortcuts { Command }
+import ./game
+import ./layout { Point, center_of, next_toward }
+import ./mark { Mark }
+
+pub type Action = mark(Mark) | move(Point) | turn(by: Int) | hint | undo | redo | let_go | help
+
+pub const commands: List<Command<Action>> = [
+  Command { id: :mark(:exact(1)), label: "Write 1", keys: "1" },
+  Command { id: :mark(:exact(2)), label: "Write 2", keys: "2" },
+  Command { id: :mark(:exact(3)), label: "Write 3", keys: "3" },
+  Command { id: :mark(:exact(4)), label: "Write 4", keys: "4" },
+  Command { id: :mark(:at_most(2)), label: "At most 2", keys: "q" },
+  Command { id: :mark(:at_most(3)), label: "At most 3", keys: "w" },
+  Command { id: :mark(:at_least(2)), label: "At least 2", keys: "e" },
+  Command { id: :mark(:at_least(3)), label: "At least 3", keys: "r" },
+  Command { id: :mark(:erase), label: "Erase", keys: "backspace" },
+  Command { id: :let_go, label: "Let go of the worm", keys: "escape" },
+  Command { id: :move(Point { x: -1.0 }), label: "Worm to the left", keys: "left" },
+  Command { id: :move(Point { x: 1.0 }), label: "Worm to the right", keys: "right" },
+  Command { id: :move(Point { y: -1.0 }), label: "Worm above", keys: "up" },
+  Command { id: :move(Point { y: 1.0 }), label: "Worm below", keys: "down" },
+  Command { id: :turn(-1), label: "Previous touch", keys: "p" },
+  Command { id: :turn(1), label: "Next touch", keys: "n" },
+  Command { id: :undo, label: "Undo", keys: "mod+z" },
+  Command { id: :redo, label: "Redo", keys: "mod+shift+z" },
+  Command { id: :hint, label: "Hint", keys: "h" },
+  Command { id: :help, label: "How to play", keys: "?" },
+]
+
+pub var is_help_open = false
+
+pub fn set_help_open(is_open: Bool) { @is_help_open = is_open }
+
+pub fn run(chosen: Action) {
+  match chosen {
+    :mark(made) => game.make_mark(made)
+    :move(direction) => move_toward(direction)
+    :turn(by) => turn_touches(by)
+    :hint => game.ask_for_hint()
+    :undo => game.step_back()
+    :redo => game.step_forward()
+    :let_go => game.select(none)
+    :help => @is_help_open = true
+  }
+}
+
+fn move_toward(direction: Point) {
+  places = game.reef.puzzle.worms.map(worm => center_of(worm.cell))
+  next = if game.selected is some(from) {
+    next_toward(places, from, direction) else from
+  } else {
+    0
+  }
+
+  game.select(next)
+  Window.focus("worm-{next}")
+}
+
+fn turn_touches(by: Int) {
+  next = if game.shown_touch is some(shown) {
+    (shown + by).floor_mod(game.verdicts.size)
+  } else {
+    0
+  }
+
+  game.show_touch(next)
+}

@@ -1,0 +1,43 @@
+import test_tabs { css, role }
+import ./player { about, open_game, worm }
+
+with test_tabs
+
+test "the first reef can be solved with the keyboard alone" {
+  tab = open_game()
+  for key in ["down", "down", "4", "right", "2", "right", "2", "up", "1"] { tab.press(key) }
+  expect tab.is_visible("3 of 3 solved")
+}
+
+test "keys write bounds, erase and undo" {
+  tab = open_game()
+  tab.press("3")
+  expect tab.is_disabled("Undo")
+  tab.click(worm("Bo"))
+  for (key, note) in [
+    ("q", "at most 2"), ("w", "at most 3"), ("e", "2 or 3"), ("backspace", "not known"),
+    ("ctrl+z", "2 or 3"), ("ctrl+shift+z", "not known"), ("r", "at least 3"),
+    ("escape", "at least 3"), ("1", "at least 3"),
+  ] {
+    tab.press(key)
+    expect about(tab, "Bo").contains("distance {note},")
+  }
+}
+
+test "keys go round the touches in both directions" {
+  tab = open_game()
+  for (key, name) in [("p", "Cleo"), ("n", "Ada"), ("n", "Bo")] {
+    tab.press(key)
+    expect tab.texts(css(".touch[aria-pressed=true] strong")) == [name]
+  }
+}
+
+test "keys don't write on the reef while the help is open" {
+  tab = open_game()
+  tab.click(worm("Bo"))
+  tab.press("?")
+  expect tab.is_visible(role(:dialog))
+  tab.press("3")
+  tab.press("escape")
+  expect not tab.is_visible(role(:dialog)) and about(tab, "Bo").contains("not known")
+}

@@ -1,0 +1,62 @@
+// The rules, in brief beside the reef and in full in a dialog.
+import icons { Icon }
+import widgets/dialog
+import widgets/shortcuts
+import ./commands
+
+pub view Primer() {
+  <section class="primer">
+    <h2>"Who is how jumpy?"</h2>
+    <p>
+      "Each worm has an " <strong>"alarm distance"</strong>
+      " of 1 to 4 cells, and ducks when any worm that near does. That may set off others."
+    </p>
+    <p>"Look at what each touch did. Then pick a worm, and write in its distance."</p>
+    <button class="link" on.click={commands.set_help_open(true)}>"More about the rules"</button>
+  </section>
+}
+
+pub view Help(on.close) {
+  <dialog.Dialog class="help" aria-label="How to play" on.close={on.close()}>
+    <header>
+      <h2>"How to play"</h2>
+      <button class="ghost icon" aria-label="Close" on.click={on.close()}>
+        <Icon name={icons.x}/>
+      </button>
+    </header>
+    <p>
+      "Every worm has its own " <strong>"alarm distance"</strong>
+      ", from 1 to 4 cells. It ducks whenever another worm ducks within that distance. Find them all."
+    </p>
+    <ul>
+      <li>
+        <strong>"Only the listener's distance counts. "</strong>
+        "If a 1 and a 3 are three cells apart, the 1 startles the 3, but the 3 can't startle the 1."
+      </li>
+      <li>
+        <strong>"A touch shows the whole chain reaction, "</strong>
+        "but not its order. A worm that stayed out is too far from all that ducked. One that ducked was near enough to at least one."
+      </li>
+      <li>
+        <strong>"Some touches were only counted. "</strong>
+        "A sign that says 2/3 means that two of that rock's three worms ducked. The touched worm counts too, and a pale plume could be either way."
+      </li>
+      <li>
+        <strong>"Arrows follow your notes, "</strong>
+        "from a worm to each one that it's sure to startle. Use ≤ and ≥ for what you only partly know."
+      </li>
+      <li>
+        <strong>"A touch is solved "</strong>
+        "once your notes leave it no other way to go, and then it replays as a wave."
+      </li>
+      <li>
+        <strong>"You never have to guess. "</strong>
+        "There's one answer, and a distance that no touch could reveal is given, on a dark plate."
+      </li>
+    </ul>
+    <details>
+      <summary>"Keys"</summary>
+      <shortcuts.Sheet commands={commands.commands}/>
+    </details>
+  </dialog.Dialog>
+}
