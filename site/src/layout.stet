@@ -18,6 +18,8 @@ pub fn Point.length(self) -> F64 { @x.hypot(@y) }
 
 pub fn toward(angle: F64) -> Point { Point { x: angle.cos(), y: angle.sin() } }
 
+pub fn between(from: Point, to: Point, share: F64) -> Point { from + (to - from) * share }
+
 pub fn size_of(seabed: Seabed) -> Point {
   Point {
     x: F64(seabed.columns) * cell_width + 2.0 * side_margin,

@@ -1,7 +1,8 @@
 // Everything that the picture shows, worked out apart from how it's painted. None of it reads the
 // puzzle's answer, so the picture can't give that away.
-import ./alarm { Wave, Worm }
-import ./arrows { Arrow, arrows_under }
+import ./alarm { Wave, Worm, ducked_in, spread }
+import ./arc { Arc, arc_between }
+import ./arrows { arrows_under }
 import ./grid { Cell }
 import ./note { Note, calmest }
 import ./puzzle { Puzzle }
@@ -11,16 +12,26 @@ import ./verdict { Verdict, judge }
 // A plume is unknown when a touch's counts don't say whether that worm ducked.
 pub type Plume = out | ducked | unknown
 
-pub data WormLook { cell: Cell, rock: Int, note: Note, is_given: Bool, plume: Plume = :out }
+// `passes_alarm` is true if the worm is known to have ducked, or the notes say that it must have.
+pub data WormLook {
+  cell: Cell,
+  rock: Int,
+  note: Note,
+  is_given: Bool,
+  plume: Plume = :out,
+  passes_alarm: Bool = false,
+}
 
-// An arrow is live if its source ducked, and wrong if its listener stayed out all the same.
+pub data ArrowLook { source: Int, listener: Int, arc: Arc }
+
+// An arrow is live if the alarm passed along it, and wrong if it should have and didn't.
 pub type ArrowStyle = idle | live | wrong
 
 pub data Tally { rock: Int, ducked: Int, population: Int }
 
 pub data Scene {
   worms: List<WormLook>,
-  arrows: List<Arrow>,
+  arrows: List<ArrowLook>,
   selected: Int?,
   touched: Int? = none,
   tallies: List<Tally> = [],
@@ -28,7 +39,7 @@ pub data Scene {
   is_replay: Bool = false,
 
   // The arrows that the alarm is traveling along at this moment of a replay.
-  sparks: List<Arrow> = [],
+  sparks: List<ArrowLook> = [],
 }
 
 // A moment in a replay. The beat is -1 until the worm is touched.
@@ -43,7 +54,14 @@ pub fn calm_scene(puzzle: Puzzle, notes: [Note], selected: Int?) -> Scene {
     is_given: puzzle.is_given(worm),
   })
 
-  Scene { worms, arrows: arrows_under(puzzle.worms, notes), selected }
+  cells = worms.map(worm => worm.cell)
+  arrows = arrows_under(puzzle.worms, notes).map(arrow => ArrowLook {
+    source: arrow.source,
+    listener: arrow.listener,
+    arc: arc_between(cells[arrow.source], cells[arrow.listener], cells),
+  })
+
+  Scene { worms, arrows, selected }
 }
 
 // The reef just after a touch. Once the touch is solved, the notes say who its counts stand for.
@@ -58,13 +76,13 @@ pub fn touch_scene(puzzle: Puzzle, notes: [Note], selected: Int?, touch: Touch) 
     touch.known_ducked(puzzle.worms)
   }
 
+  must_duck = ducked_in(spread(puzzle.worms, calmest(notes), ducked))
   for index, worm in puzzle.worms {
-    if ducked[index] {
-      scene.worms[index].plume = :ducked
-    } else if scene.tallies.get(worm.rock) is some(tally)
-        and count_on(puzzle.worms, ducked, worm.rock) < tally.ducked {
-      scene.worms[index].plume = :unknown
-    }
+    has_spare_count = scene.tallies.get(worm.rock) is some(tally)
+      and count_on(puzzle.worms, ducked, worm.rock) < tally.ducked
+    edit look = scene.worms[index]
+    look.plume = if ducked[index] { :ducked } else if has_spare_count { :unknown } else { :out }
+    look.passes_alarm = must_duck[index] and look.plume != :out
   }
 
   scene
@@ -75,7 +93,9 @@ pub fn Scene.during(self, playback: Playback) -> Scene {
   Playback { touched, wave, beat } = playback
   var scene = Scene { ..self, touched, is_replay: true }
   for index, ducks_on in wave {
-    scene.worms[index].plume = if ducks_on is some(at) and at <= beat { :ducked } else { :out }
+    edit look = scene.worms[index]
+    look.passes_alarm = ducks_on is some(at) and at <= beat
+    look.plume = if look.passes_alarm { :ducked } else { :out }
   }
 
   for edit tally in scene.tallies {
@@ -98,8 +118,8 @@ pub fn tallies_of(worms: [Worm], touch: Touch) -> List<Tally> {
   })
 }
 
-pub fn Scene.style_of(self, arrow: Arrow) -> ArrowStyle {
-  if @worms[arrow.source].plume != :ducked { return :idle }
+pub fn Scene.style_of(self, arrow: ArrowLook) -> ArrowStyle {
+  if not @worms[arrow.source].passes_alarm { return :idle }
   if @worms[arrow.listener].plume == :out and @verdict is :broken(_) { :wrong } else { :live }
 }
 

@@ -7,7 +7,7 @@ import ../names { rock_of }
 import ../reef { Reef, ReefId }
 import ../replay { beat_length }
 import ../scene { Scene }
-import ./arrows { arc_between, paint_arrow }
+import ./arrows { paint_arrow }
 import ./evidence { paint_conflict, paint_finger, paint_tally }
 import ./ground { paint_ground }
 import ./notes { paint_name, paint_note, paint_ruler }
@@ -80,12 +80,11 @@ fn paint_worms(pen: Pen, scene: Scene, motions: [Motion], seconds: F64) {
 
 fn paint_arrows(pen: Pen, scene: Scene) {
   for arrow in scene.arrows {
-    arc = arc_between(scene.worms[arrow.source].cell, scene.worms[arrow.listener].cell)
     match scene.style_of(arrow) {
-      :wrong => paint_arrow(pen, arc, alarm_red, 4.5)
-      :live => paint_arrow(pen, arc, "#d9fbff", 3.5)
-      :idle if scene.selected == some(arrow.listener) => paint_arrow(pen, arc, "#a5d8e2", 3.0)
-      :idle => paint_arrow(pen, arc, "rgb(175 224 232 / 0.75)", 2.4)
+      :wrong => paint_arrow(pen, arrow.arc, alarm_red, 4.5)
+      :live => paint_arrow(pen, arrow.arc, "#d9fbff", 3.5)
+      :idle if scene.selected == some(arrow.listener) => paint_arrow(pen, arrow.arc, "#a5d8e2", 3.0)
+      :idle => paint_arrow(pen, arrow.arc, "rgb(175 224 232 / 0.75)", 2.4)
     }
   }
 }
@@ -99,8 +98,7 @@ fn paint_splashes(pen: Pen, scene: Scene, motions: [Motion]) {
 
   for arrow in scene.sparks {
     share = (motions[arrow.source].startled_for else continue) * 1000.0 / F64(beat_length.ms())
-    arc = arc_between(scene.worms[arrow.source].cell, scene.worms[arrow.listener].cell)
-    paint_spark(pen, arc.at(min(share, 1.0)))
+    paint_spark(pen, arrow.arc.at(min(share, 1.0)))
   }
 }
 
