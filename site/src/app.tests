@@ -99,3 +99,13 @@ test "every touch is judged as the notes change, and a conflict says what's wron
   expect tab.is_visible("By your notes the alarm can't reach Dot, but Dot ducked.")
   expect tab.is_visible("1 of 3 solved")
 }
+
+test "an open touch says what's left to explain" {
+  tab = open_game()
+  expect tab.is_visible(
+    "Your notes have yet to explain why Dot and Eli ducked, and why Cleo stayed out."
+  )
+  write(tab, "Eli", "4")
+  write(tab, "Dot", "At least 2")
+  expect tab.is_visible("Your notes have yet to explain why Cleo stayed out.")
+}

@@ -20,10 +20,11 @@ view TouchCaption(index: Int) {
 }
 
 view VerdictLine(index: Int) {
+  puzzle = game.reef.puzzle
   verdict = game.verdicts[index]
 
   <p class.solved={verdict == :solved} class.broken={verdict is :broken(_)}>
-    {describe_verdict(game.reef.puzzle.touches[index], verdict)}
+    {describe_verdict(puzzle.worms, game.notes, puzzle.touches[index], verdict)}
     if verdict == :solved {
       <button class="small" on.click={game.show_touch(index)}>
         <Icon name={icons.play}/>"Replay"

@@ -1,4 +1,6 @@
 // The game's sentences and labels.
+import ./alarm { Worm }
+import ./loose_ends { LooseEnds, loose_ends_of }
 import ./names { name_of, rock_of }
 import ./note { Note }
 import ./scene { Scene }
@@ -66,10 +68,10 @@ pub fn describe_wave(touched: Int, total: Int) -> Text {
   "{name_of(touched)} was touched, and {others} ducked."
 }
 
-pub fn describe_verdict(touch: Touch, verdict: Verdict) -> Text {
+pub fn describe_verdict(worms: [Worm], notes: [Note], touch: Touch, verdict: Verdict) -> Text {
   match verdict {
-    :open if touch.is_counted() => "Each sign counts a rock's ducked worms, {name_of(touch.worm)} included. A pale plume may be either way."
-    :open => "A worm ducks when any worm within its own alarm distance does. Find each distance, from 1 to 4."
+    :open if touch.is_counted() => "The signs count who ducked on each rock, {name_of(touch.worm)} included. Pale plumes could be either way."
+    :open => describe_loose_ends(loose_ends_of(worms, notes, touch))
     :solved => "Solved: your notes give just this result."
     :broken(:would_duck(worm)) =>
       "By your notes {name_of(worm)} would duck, but {name_of(worm)} stayed out."
@@ -77,6 +79,24 @@ pub fn describe_verdict(touch: Touch, verdict: Verdict) -> Text {
       "By your notes the alarm can't reach {name_of(worm)}, but {name_of(worm)} ducked."
     :broken(:too_many(rock, at_least, counted)) => "By your notes at least {at_least} would duck on {rock_of(rock).title} rock, but the count is {counted}."
     :broken(:too_few(rock, at_most, counted)) => "By your notes {at_most_of(at_most)} could duck on {rock_of(rock).title} rock, but the count is {counted}."
+  }
+}
+
+fn describe_loose_ends(ends: LooseEnds) -> Text {
+  var questions = List<Text>()
+  if not ends.ducked.is_empty() { questions.push("why {short_list_of(ends.ducked)} ducked") }
+  if not ends.stayed.is_empty() {
+    questions.push("why {short_list_of(ends.stayed)} stayed out")
+  }
+
+  "Your notes have yet to explain {questions.join(", and ")}."
+}
+
+fn short_list_of(worms: [Int]) -> Text {
+  if worms.size <= 3 {
+    list_of(worms)
+  } else {
+    "{name_of(worms[0])}, {name_of(worms[1])} and {worms.size - 2} more"
   }
 }
 
