@@ -21,6 +21,7 @@ test "the setter gives just the hidden reaches, and no touch that could be spare
       expect puzzle.givens.map(note => note.is_exact()) == grown.hidden_reaches()
       expect puzzle.givens.all(note => note.is_exact() or note.is_blank())
       expect puzzle.touches.count(touch => touch.is_counted()) <= level.most_counted
+      expect puzzle.touches.any(touch => touch.is_counted()) == (level != :pool)
       for spare in puzzle.touches {
         others = puzzle.touches.filter(touch => touch.worm != spare.worm)
         expect others.size == puzzle.touches.size - 1

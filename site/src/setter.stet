@@ -14,7 +14,8 @@ pub fn set_puzzle(colony: Colony, most_counted: Int) -> Puzzle {
     Note {}
   })
 
-  touches = without_spares(colony, givens, pick_touches(colony, givens, most_counted))
+  needed = without_spares(colony, givens, pick_touches(colony, givens, most_counted))
+  touches = with_more_counted(colony, givens, needed, most_counted)
     .sorted_by(touch => (touch.is_counted(), touch.worm))
 
   // Watching every touch reveals each reach that isn't hidden, so the picks can't run out too soon.
@@ -64,8 +65,30 @@ fn without_spares(colony: Colony, givens: [Note], touches: [Touch]) -> List<Touc
   var kept: List<Touch> = touches
   for spare in touches.sorted_by(touch => touch.is_counted()) {
     others = kept.filter(touch => touch != spare)
-    if open_choices(solver.solve(colony.worms, others, givens)) == 0 { kept = others }
+    if is_enough(colony, givens, others) { kept = others }
   }
 
   kept
+}
+
+// If dropping spares left room for more counts, blurs watched touches that can stand it.
+fn with_more_counted(
+  colony: Colony,
+  givens: [Note],
+  touches: [Touch],
+  most_counted: Int,
+) -> List<Touch> {
+  var kept: List<Touch> = touches
+  for index, touch in touches {
+    if kept.count(it => it.is_counted()) >= most_counted { break }
+    var blurred = kept
+    blurred[index] = count_touch(colony.worms, colony.reaches, touch.worm, colony.rock_centers.size)
+    if is_enough(colony, givens, blurred) { kept = blurred }
+  }
+
+  kept
+}
+
+fn is_enough(colony: Colony, givens: [Note], touches: [Touch]) -> Bool {
+  open_choices(solver.solve(colony.worms, touches, givens)) == 0
 }
