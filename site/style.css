@@ -41,6 +41,8 @@ h1 { margin: 0 1rem 0 0; font-size: 1.45rem; font-style: italic; white-space: no
 
 .tools { display: flex; align-items: center; gap: 0.15rem; margin-inline-start: auto }
 
+.game .ghost:hover:enabled { background: rgb(170 230 220 / 0.14) }
+
 .game > main {
   grid-area: main;
   position: relative;
@@ -96,7 +98,7 @@ h1 { margin: 0 1rem 0 0; font-size: 1.45rem; font-style: italic; white-space: no
 .pad p { width: 11rem; margin: 0; color: var(--mist); font-size: 0.9rem; line-height: 1.25 }
 .pad strong { color: var(--gold) }
 .pad div { display: flex; gap: 0.35rem }
-.pad button { width: 2.6rem; height: 2.6rem; padding: 0; font-size: 1rem }
+.pad button { min-width: 0; background: rgb(170 230 220 / 0.14); width: 2.6rem; height: 2.6rem; padding: 0; font-size: 1rem }
 .pad .numbers { --key: #f6ecd6 }
 
 .pad .numbers button {
@@ -114,6 +116,7 @@ h1 { margin: 0 1rem 0 0; font-size: 1.45rem; font-style: italic; white-space: no
 .pad button:disabled { opacity: 0.3 }
 .onward { column-gap: 0.5rem }
 .onward p { width: auto; margin-inline-end: 0.75rem }
+.onward .primary { background: var(--good); color: var(--deep); font-weight: 600 }
 .onward button { width: auto; height: 3.1rem; padding: 0 1.1rem }
 
 /* The caption has a fixed height, so that the reef stays still as its words change. */
@@ -122,13 +125,14 @@ h1 { margin: 0 1rem 0 0; font-size: 1.45rem; font-style: italic; white-space: no
   display: grid;
   place-content: center;
   gap: 0.15rem;
-  height: 4.75rem;
+  height: 5rem;
   text-align: center;
 }
 
-.caption h2 { margin: 0; font-size: 1.5rem; font-weight: 600; letter-spacing: 0; line-height: 1.15 }
+.game h2 { font-family: var(--font-heading) }
+.caption h2 { margin: 0; font-size: 1.6rem; font-weight: 600; letter-spacing: 0; line-height: 1.15 }
 .caption p { margin: 0; color: #c4e4e2; font-size: 0.95rem; line-height: 1.3 }
-.caption button { margin-inline-start: 0.6rem; border-color: var(--line); background: rgb(3 24 33 / 0.6); vertical-align: middle }
+.caption button { height: 1.7rem; min-height: 0; margin-inline-start: 0.6rem; border-color: var(--line); background: rgb(3 24 33 / 0.6); vertical-align: middle }
 .caption .hint, .tools .ask { color: var(--gold) }
 .game .solved { color: var(--good) }
 .game .broken { color: var(--bad) }
@@ -187,8 +191,6 @@ button.touch[aria-pressed="true"] { border-color: #7fe3ee; background: rgb(60 19
   font-weight: 600;
 }
 
-.tag.is-zero { background: none; color: hsl(var(--hue) 35% 68%); font-weight: 400 }
-
 /* Dialogs */
 
 dialog { border: 1px solid var(--line); background: #072c3a; color: var(--foam) }
@@ -213,11 +215,48 @@ dialog h2, dialog h3 { margin: 0; letter-spacing: 0 }
 
 /* The rules */
 
-.primer { margin-top: auto; padding-top: 1.25rem; color: var(--mist); font-size: 0.875rem }
+.reminder { display: none; margin: 0 auto 0.4rem; max-width: 34rem; color: #c4e4e2; font-size: 0.85rem; text-align: center }
+.primer { margin-top: 1.25rem; padding-top: 1rem; border-top: 1px solid var(--line); color: var(--mist); font-size: 0.875rem }
 .primer h2 { color: var(--foam); font-size: 1rem }
 .primer p { margin: 0.4rem 0 }
-.primer strong, .help strong { color: var(--gold); font-weight: 600 }
+.primer strong, .reminder strong, .help strong { color: var(--gold); font-weight: 600 }
 dialog.help { width: min(40rem, 100vw - 1.5rem); max-width: none }
 .help ul { display: grid; gap: 0.5rem; padding-inline-start: 1.1rem }
 .help li { margin: 0 }
 .help dl { margin-top: 0.5rem }
+
+/* On a narrow screen, the touches become a row above the reef. */
+
+@media (max-width: 62rem) {
+  .game { grid-template: "header" auto "touches" auto "main" minmax(0, 1fr) / minmax(0, 1fr); min-height: 38rem }
+  aside { width: auto; padding: 0.4rem 0.5rem; border: none }
+  .primer, .result { display: none }
+  .reminder { display: block }
+  aside header { padding: 0 0.25rem 0.2rem }
+  aside h2 { font-size: 1rem }
+  aside ol { display: flex; gap: 0.3rem; margin: 0; overflow-x: auto }
+  aside li { flex: 1 }
+  button.touch { grid-template-columns: 1fr; justify-items: center; gap: 0.1rem; padding: 0.3rem 0.25rem; font-size: 0.85rem }
+}
+
+@media (max-width: 46rem) {
+  .game > header { flex-wrap: wrap; padding: 0.35rem 0.5rem 0.25rem; row-gap: 0.1rem }
+  h1 { flex-basis: 100%; margin: 0; font-size: 1.05rem; text-align: center }
+  .tools { gap: 0 }
+  .reef-name { padding-inline: 0.6rem; font-size: 0.9rem }
+  .help { font-size: 0.9rem }
+  .tools button { width: 2.25rem; min-width: 0; padding: 0 }
+  .ask span, .touch strong svg, .verdict span { position: absolute; width: 1px; overflow: hidden; clip-path: inset(50%) }
+  .game > main { padding: 0 0.25rem 0.4rem }
+  .caption { height: 5.6rem; padding: 0 0.4rem }
+  .caption h2 { font-size: 1.1rem }
+  .caption p { font-size: 0.82rem }
+  .pad { flex-wrap: wrap; justify-content: center; gap: 0.3rem; width: 100%; padding: 0.4rem }
+  .pad p { width: 100%; margin: 0; font-size: 0.82rem; text-align: center }
+  .pad div { gap: 0.2rem }
+  .pad .numbers { flex: 5 }
+  .pad .bounds { flex: 5 }
+  .pad div button, .pad .numbers button { flex: 1; width: 0; height: 2.75rem }
+  .pad .bounds button { font-size: 0.85rem }
+  .onward button { height: 2.75rem }
+}

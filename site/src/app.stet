@@ -23,6 +23,7 @@ view Page() {
       <stage.Picture/>
       <caption.Caption/>
       <stage.Seabed/>
+      <help.Reminder/>
       if game.is_finished { <pad.Onward/> } else { <pad.Pad/> }
     </main>
     <touch_list.TouchList/>

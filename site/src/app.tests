@@ -6,7 +6,7 @@
 //     . . . . C .
 //      . D . . .
 //     E . . . . .
-import test_tabs { BrowserTab, css }
+import test_tabs { BrowserTab, css, open_blank_tab }
 import ./player { about, brightness, color_near, open_game, worm, write }
 
 with test_tabs
@@ -108,4 +108,31 @@ test "an open touch says what's left to explain" {
   write(tab, "Eli", "4")
   write(tab, "Dot", "At least 2")
   expect tab.is_visible("Your notes have yet to explain why Cleo stayed out.")
+}
+
+test "a counted touch shows its counts, and only the plumes that they settle" {
+  tab = open_game("/?reef=trench-1")
+  tab.click(css("#touch-2"))
+  expect tab.texts(css("#touch-2 .tag")) == ["Coral 2", "Violet 2", "Moss 2", "Azure 1"]
+  expect tab.is_visible("Dot was touched, and 6 other worms ducked.")
+  expect about(tab, "Dot").contains("touched, ducked")
+  expect about(tab, "Ada").contains("may have ducked")
+
+  // Cleo lives on Amber rock, where nobody ducked.
+  expect about(tab, "Cleo").ends_with(", out")
+}
+
+test "the largest reef fits a phone, and can be played with a finger" {
+  tab = open_blank_tab()
+  tab.add_touch_screen()
+  tab.resize(360, 700)
+  tab.set_frame_rate(5)
+  tab.visit("/?reef=trench-1")
+  tab.tap(worm("Pip"))
+  tab.tap("At least 3")
+  tab.tap(css("#touch-6"))
+  expect about(tab, "Pip").contains("distance at least 3, touched")
+  expect not tab.overflows_horizontally(css("html"))
+  pad = tab.bounding_box(css(".pad"))
+  expect pad.y + pad.height <= 700.0 and tab.bounding_box(worm("Pip")).width >= 30.0
 }

@@ -3,17 +3,26 @@ import icons { Icon }
 import widgets/dialog
 import widgets/shortcuts
 import ./commands
+import ./game
 
 pub view Primer() {
   <section class="primer">
     <h2>"Who is how jumpy?"</h2>
-    <p>
-      "Each worm has an " <strong>"alarm distance"</strong>
-      " of 1 to 4 cells, and ducks when any worm that near does. That may set off others."
-    </p>
+    <p><TheRule/></p>
     <p>"Look at what each touch did. Then pick a worm, and write in its distance."</p>
     <button class="link" on.click={commands.set_help_open(true)}>"More about the rules"</button>
   </section>
+}
+
+// A narrow screen has no room for the primer, so a new player gets this line there.
+pub view Reminder() {
+  if game.saved.value.solved.is_empty() { <p class="reminder"><TheRule/></p> }
+}
+
+view TheRule() {
+  "Each worm has an "
+  <strong>"alarm distance"</strong>
+  " of 1 to 4 cells, and ducks when any worm that near does. That may set off others."
 }
 
 pub view Help(on.close) {

@@ -37,19 +37,31 @@ pub fn ReefId.build(self) -> Reef {
 
 pub fn Reef.rock_at(self, cell: Cell) -> Size? { rocks.rock_at(@rock_centers, @puzzle.worms, cell) }
 
-// An empty cell for the sign with a rock's count: on the rock if there's room, clear of the worms'
-// plumes and names if it can be, and otherwise near the rock's center.
+// An empty cell for the sign with a rock's count: on the rock if there's room, in the way of as
+// little as can be, and otherwise near the rock's center.
 pub fn Reef.sign_cell(self, rock: Int) -> Cell {
-  worms = @puzzle.worms
+  homes = @puzzle.worms.map(worm => worm.cell)
   @id.level.seabed()
       .cells()
-      .filter(cell => not worms.any(worm => worm.cell == cell))
+      .filter(cell => not homes.has(cell))
       .min_by(
         cell => (
           @rock_at(cell) != some(rock),
-          worms.count(worm => worm.cell.distance_to(cell) == 1 and worm.cell.r != cell.r),
+          crowding(homes, cell),
           cell.distance_to(@rock_centers[rock]),
         )
       )
     else panic("the seabed is full of worms")
+}
+
+// How many plumes, names and possible arrows a sign in this cell might cover.
+fn crowding(homes: [Cell], cell: Cell) -> Int {
+  var covered = homes.count(home => home.distance_to(cell) == 1 and home.r != cell.r)
+  for index, home in homes {
+    covered += homes[..index].count(
+      other => home.distance_to(cell) + cell.distance_to(other) == min(home.distance_to(other), 4)
+    )
+  }
+
+  covered
 }

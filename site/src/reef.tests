@@ -37,3 +37,16 @@ test "a reef's number goes on giving the same puzzle" {
   expect ReefId { level: :trench, number: 2 }.build().puzzle.answer
     == [3, 1, 1, 1, 1, 1, 2, 4, 2, 2, 4, 2, 1, 2, 3, 4]
 }
+
+test "each rock's sign has an empty cell on that rock" {
+  for level in Level.all {
+    for number in 1..=8 {
+      reef = ReefId { level, number }.build()
+      for rock in 0..level.rocks {
+        cell = reef.sign_cell(rock)
+        expect reef.rock_at(cell) == some(rock)
+          and not reef.puzzle.worms.any(worm => worm.cell == cell)
+      }
+    }
+  }
+}

@@ -53,11 +53,11 @@ view Result(touch: Touch) {
 
   <span class="result">
     if touch.is_counted() {
+      "Counted:"
       for tally in tallies_of(worms, touch) key tally.rock {
+        if tally.ducked == 0 { continue }
         rock = rock_of(tally.rock)
-        <span class="tag" class.is-zero={tally.ducked == 0} style.--hue={rock.hue}>
-          "{rock.title} {tally.ducked}"
-        </span>
+        <span class="tag" style.--hue={rock.hue}>"{rock.title} {tally.ducked}"</span>
       }
     } else if touch.total() == 1 {
       "Nobody else ducked"

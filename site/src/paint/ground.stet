@@ -28,6 +28,22 @@ pub fn paint_ground(pen: Pen, reef: Reef) {
   for cell in cells {
     if reef.rock_at(cell) is some(rock) { paint_stone(pen, cell, rock_of(rock).hue) }
   }
+
+  paint_cracks(pen, reef, covered)
+}
+
+// A crack runs wherever two rocks meet, so that they can be told apart without their colors.
+fn paint_cracks(pen: Pen, reef: Reef, covered: [Cell]) {
+  pen.begin_path()
+  for cell in covered {
+    for side, neighbor in cell.neighbors() {
+      if not covered.has(neighbor) or reef.rock_at(neighbor) == reef.rock_at(cell) { continue }
+      move(pen, corner_of(cell, side))
+      line(pen, corner_of(cell, side + 1))
+    }
+  }
+
+  stroke(pen, "#06222e", 8.0)
 }
 
 fn seed_of(cell: Cell) -> Int { cell.q * 31 + cell.r * 7 }

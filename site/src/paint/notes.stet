@@ -15,7 +15,7 @@ pub fn paint_ruler(pen: Pen, cells: [Cell], selected: WormLook, worms: [WormLook
   hexagons(pen, cells.filter(cell => home.distance_to(cell) > 4))
   fill(pen, "rgb(2 20 30 / 0.3)")
   hexagons(pen, cells.filter(cell => home.distance_to(cell) <= selected.note.least))
-  fill(pen, "rgb(255 230 160 / 0.2)")
+  fill(pen, "rgb(255 240 205 / 0.17)")
   for distance in 0..=4 {
     trace_ring(pen, cells, home, distance)
     if distance == 0 or distance == selected.note.least {
