@@ -32,10 +32,10 @@ test "a hint about counts says what would go wrong" {
     Puzzle.checked(worms, touches, reaches.map(reach => exactly(reach))) else panic("no puzzle")
   unsure_of_bo = hint_for(puzzle, [exactly(2), Note {}, exactly(2)], 0) else panic("no hint")
   expect explain(puzzle, unsure_of_bo)
-    == "If Bo were 2 or less, none could duck on Amber rock, not 1. So Bo is at least 3."
+    == "If Bo were 2 or less, none could duck on Amber rock, but 1 did. So Bo is at least 3."
   unsure_of_cleo = hint_for(puzzle, [exactly(2), exactly(3), Note {}], 0) else panic("no hint")
   expect explain(puzzle, unsure_of_cleo)
-    == "If Cleo were 3 or more, at least 2 would duck on Amber rock, not 1. So Cleo is at most 2."
+    == "If Cleo were 3 or more, at least 2 would duck on Amber rock, but only 1 did. So Cleo is at most 2."
 }
 
 test "the page's hints talk a player through the first reef" with test_tabs {

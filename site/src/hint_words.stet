@@ -1,10 +1,10 @@
 // Puts a hint's reasoning into words.
 import ./hint { Hint }
-import ./names { name_of, rock_of }
+import ./names { name_of }
 import ./puzzle { Puzzle }
 import ./solver { Step }
 import ./touch { Touch }
-import ./words { at_most_of, words_for }
+import ./words { describe_conflict, words_for }
 
 pub fn explain(puzzle: Puzzle, hint: Hint) -> Text {
   name = name_of(hint.worm())
@@ -24,13 +24,13 @@ fn reason_for(puzzle: Puzzle, touch: Touch, step: Step) -> Text {
     }
     :would_stay(_) =>
       "{name} ducked, and no worm nearer than {step.note.least} cells could have ducked first."
-    :too_many(rock, at_least, counted) => {
-      supposed = if step.note.most == 3 { "4" } else { "{step.note.most + 1} or more" }
-      "If {name} were {supposed}, at least {at_least} would duck on {rock_of(rock).title} rock, not {counted}."
+    :too_many(_, _, _) => {
+      supposed: Text = if step.note.most == 3 { "4" } else { "{step.note.most + 1} or more" }
+      "If {name} were {supposed}, {describe_conflict(step.conflict)}."
     }
-    :too_few(rock, at_most, counted) => {
-      supposed = if step.note.least == 2 { "1" } else { "{step.note.least - 1} or less" }
-      "If {name} were {supposed}, {at_most_of(at_most)} could duck on {rock_of(rock).title} rock, not {counted}."
+    :too_few(_, _, _) => {
+      supposed: Text = if step.note.least == 2 { "1" } else { "{step.note.least - 1} or less" }
+      "If {name} were {supposed}, {describe_conflict(step.conflict)}."
     }
   }
 }

@@ -62,12 +62,13 @@ pub fn overshoot(worms: [Worm], least: [Reach], touch: Touch) -> Conflict? {
     }
     :counted(counts) => {
       ducked = ducked_in(wave)
-      for rock, counted in counts {
-        at_least = count_on(worms, ducked, rock)
-        if at_least > counted { return :too_many(rock, at_least, counted) }
-      }
 
-      none
+      // The smallest count is the plainest to explain.
+      rock = try List
+        .filled_by(counts.size, it => it)
+        .filter(it => count_on(worms, ducked, it) > counts[it])
+        .min_by(it => counts[it])
+      :too_many(rock, count_on(worms, ducked, rock), counts[rock])
     }
   }
 }

@@ -35,3 +35,9 @@ test "a verdict agrees with trying every way to fill the notes" (colony: SmallCo
     }
   }
 }
+
+test "of several rocks that would lose too many, the one with the smallest count is named" {
+  line = in_a_row([(0, 0), (2, 1), (3, 0)])
+  touch = count_touch(line, [1, 1, 1], 0, 2)
+  expect judge(line, [blank, exactly(2), blank], touch) == :broken(:too_many(1, 1, 0))
+}

@@ -5,7 +5,7 @@ import ./names { name_of, rock_of }
 import ./note { Note }
 import ./scene { Scene }
 import ./touch { Touch }
-import ./verdict { Verdict }
+import ./verdict { Conflict, Verdict }
 
 // A note as it's written on a tube.
 pub fn symbol_for(note: Note) -> Text {
@@ -73,12 +73,22 @@ pub fn describe_verdict(worms: [Worm], notes: [Note], touch: Touch, verdict: Ver
     :open if touch.is_counted() => "The signs count who ducked on each rock, {name_of(touch.worm)} included. Pale plumes could be either way."
     :open => describe_loose_ends(loose_ends_of(worms, notes, touch))
     :solved => "Solved: your notes give just this result."
-    :broken(:would_duck(worm)) =>
-      "By your notes {name_of(worm)} would duck, but {name_of(worm)} stayed out."
-    :broken(:would_stay(worm)) =>
-      "By your notes the alarm can't reach {name_of(worm)}, but {name_of(worm)} ducked."
-    :broken(:too_many(rock, at_least, counted)) => "By your notes at least {at_least} would duck on {rock_of(rock).title} rock, but the count is {counted}."
-    :broken(:too_few(rock, at_most, counted)) => "By your notes {at_most_of(at_most)} could duck on {rock_of(rock).title} rock, but the count is {counted}."
+    :broken(conflict) => "By your notes {describe_conflict(conflict)}."
+  }
+}
+
+pub fn describe_conflict(conflict: Conflict) -> Text {
+  match conflict {
+    :would_duck(worm) => "{name_of(worm)} would duck, but {name_of(worm)} stayed out"
+    :would_stay(worm) => "the alarm can't reach {name_of(worm)}, but {name_of(worm)} ducked"
+    :too_many(rock, at_least, counted) => {
+      few: Text = if counted == 0 { "none" } else { "only {counted}" }
+      "at least {at_least} would duck on {rock_of(rock).title} rock, but {few} did"
+    }
+    :too_few(rock, at_most, counted) => {
+      few: Text = if at_most == 0 { "none" } else { "at most {at_most}" }
+      "{few} could duck on {rock_of(rock).title} rock, but {counted} did"
+    }
   }
 }
 
@@ -98,8 +108,4 @@ fn short_list_of(worms: [Int]) -> Text {
   } else {
     "{name_of(worms[0])}, {name_of(worms[1])} and {worms.size - 2} more"
   }
-}
-
-pub fn at_most_of(count: Int) -> Text {
-  if count == 0 { "none" } else { "at most {count}" }
 }
