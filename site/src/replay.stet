@@ -1,6 +1,7 @@
 // Plays a wave a beat at a time.
 import ./alarm { Reach, Worm, wave_from }
 import ./scene { Playback }
+import ./sound
 
 pub const beat_length = 520ms
 
@@ -17,6 +18,7 @@ pub action play(worms: List<Worm>, reaches: List<Reach>, touched: Int) {
   var beat = 0
   while wave.has(some(beat)) {
     @playback = Playback { touched, wave, beat }
+    sound.pop(beat)
     await sleep(beat_length)
     beat += 1
   }

@@ -61,3 +61,11 @@ test "a replay doesn't follow the player to another reef" {
   wait(2s)
   expect about(tab, "Bo") == before
 }
+
+test "sound stays off once it's turned off" {
+  tab = open_game()
+  tab.click("Turn sound off")
+  tab.reload()
+  tab.click("Turn sound on")
+  expect tab.is_visible("Turn sound off")
+}

@@ -3,6 +3,7 @@ import icons { Icon }
 import ./commands
 import ./game
 import ./picker
+import ./sound
 
 pub view Toolbar() {
   var is_picking = false
@@ -36,6 +37,12 @@ pub view Toolbar() {
         on.click={game.start_over()}
       >
         <Icon name={icons.trash_2}/>
+      </Tool>
+      <Tool
+        label={if sound.is_muted.value { "Turn sound on" } else { "Turn sound off" }}
+        on.click={sound.toggle()}
+      >
+        <Icon name={if sound.is_muted.value { icons.volume_x } else { icons.volume_2 }}/>
       </Tool>
       <Tool label="How to play" on.click={commands.set_help_open(true)}>
         <Icon name={icons.circle_question_mark}/>
