@@ -156,6 +156,7 @@ aside ol { display: grid; gap: 0.5rem; margin: 0.75rem 0 0; padding: 0; list-sty
 aside li { margin: 0 }
 
 button.touch {
+  position: relative;
   display: grid;
   grid-template-columns: 1fr auto;
   gap: 0.4rem;
@@ -230,7 +231,8 @@ dialog.help { width: min(40rem, 100vw - 1.5rem); max-width: none }
 @media (max-width: 62rem) {
   .game { grid-template: "header" auto "touches" auto "main" minmax(0, 1fr) / minmax(0, 1fr); min-height: 38rem }
   aside { width: auto; padding: 0.4rem 0.5rem; border: none }
-  .primer, .result { display: none }
+  .primer { display: none }
+  .result { position: absolute; width: 1px; height: 1px; overflow: hidden; clip-path: inset(50%) }
   .reminder { display: block }
   aside header { padding: 0 0.25rem 0.2rem }
   aside h2 { font-size: 1rem }

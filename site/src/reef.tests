@@ -53,6 +53,7 @@ test "each rock's sign has an empty cell on that rock" {
 
 // For slow/every_reef.sh.
 fn sets_batch(level: Level, batch: Int) -> Bool {
-  List.filled_by(99, index => ReefId { level, number: batch * 99 + index + 1 }.build().puzzle)
+  List
+    .filled_by(99, index => ReefId { level, number: batch * 99 + index + 1 }.build().puzzle)
     .all(puzzle => not puzzle.touches.is_empty())
 }

@@ -45,7 +45,11 @@ fn animate(canvas: HTMLCanvasElement) {
 
     // For less motion, nothing sways, and each frame is long enough for any change to be over.
     is_still = Window.matches_media("(prefers-reduced-motion: reduce)")
-    painter.let_time_pass(game.picture, if is_still { 10.0 } else { (now - last_frame) / 1000.0 })
+    painter.let_time_pass(
+      game.reef,
+      game.picture,
+      if is_still { 10.0 } else { (now - last_frame) / 1000.0 },
+    )
     painter.paint(game.reef, game.picture, frame, if is_still { 0.0 } else { now / 1000.0 })
     last_frame = now
   }

@@ -32,7 +32,8 @@ pub fn Painter.new(pen: Pen) -> Painter {
   Painter { pen, ground: document.create_element("canvas") }
 }
 
-pub fn Painter.let_time_pass(edit self, scene: Scene, seconds: F64) {
+pub fn Painter.let_time_pass(edit self, reef: Reef, scene: Scene, seconds: F64) {
+  if @ground_is_for is some((id, _)) and id != reef.id { @motions.clear() }
   @motions = advance(@motions, scene, seconds)
 }
 
