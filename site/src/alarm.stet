@@ -90,6 +90,9 @@ fn is_startled(worms: [Worm], reaches: [Reach], wave: [Int?], beat: Int, listene
 
 // The wave that follows a touch of one worm.
 pub fn wave_from(worms: [Worm], reaches: [Reach], touched: Int) -> Wave {
+  claim is_wave(worms, reaches, result)
+  claim every worm in 0..worms.size { (result[worm] == some(0)) == (worm == touched) }
+
   spread(worms, reaches, List.filled_by(worms.size, worm => worm == touched))
 }
 

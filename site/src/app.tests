@@ -136,3 +136,49 @@ test "the largest reef fits a phone, and can be played with a finger" {
   pad = tab.bounding_box(css(".pad"))
   expect pad.y + pad.height <= 700.0 and tab.bounding_box(worm("Pip")).width >= 30.0
 }
+
+// How many points across a worm's tube are in the blue of the player's pencil.
+fn pencil_on(tab: BrowserTab, name: Str) -> Int {
+  List
+    .filled_by(13, step => color_near(tab, name, F64(step - 6) * 0.02, 0.11))
+    .count(color => color.b > color.r + 60)
+}
+
+test "a note is painted on its own worm's tube" {
+  tab = open_game()
+  write(tab, "Bo", "1")
+  expect pencil_on(tab, "Bo") > 0 and pencil_on(tab, "Cleo") == 0
+}
+
+test "a rock's sign is painted for a counted touch, and turns red in a conflict" {
+  tab = open_game("/?reef=lagoon-2")
+  on_rock = color_near(tab, "Gus", 1.36, -0.16)
+  tab.click(css("#touch-4"))
+  expect brightness(on_rock) > 70 and brightness(color_near(tab, "Gus", 1.36, -0.16)) < 60
+  write(tab, "Hal", "1")
+  expect tab.is_visible("By your notes at most 1 could duck on Violet rock, but 2 did.")
+  on_sign = color_near(tab, "Gus", 1.36, -0.16)
+  expect on_sign.r > 3 * on_sign.b
+}
+
+test "leaving a large reef in the middle of a hint opens a small one cleanly" {
+  tab = open_game("/?reef=trench-1")
+  tab.click("Hint")
+  tab.click("Trench 1")
+  tab.click("Trench 4")
+  tab.click(css("#touch-6"))
+  tab.click(worm("Pip"))
+  tab.click("Trench 4")
+  tab.click("Tide pool 1")
+  expect tab.is_visible("Ada was touched, and 2 other worms ducked.")
+  expect is_plume_painted(tab, "Bo")
+}
+
+test "random play never breaks the page" {
+  set_time_limit(120s)
+  for address in ["/", "/?reef=shelf-3"] {
+    tab = open_game(address)
+    tab.run_random_steps(60)
+    tab.close()
+  }
+}

@@ -3,6 +3,7 @@ import ./alarm { Reach, Worm }
 import ./note { Note, all_allow, calmest, jumpiest }
 import ./solver
 import ./touch { Touch, all_fit }
+import ./verdict { judge }
 
 // `givens` are the notes that the player starts with: a few exact ones, and the rest blank.
 pub type Puzzle {
@@ -57,4 +58,17 @@ pub fn Puzzle.restored(self, saved: [Note]) -> List<Note> {
 
 pub fn Puzzle.is_solved_by(self, notes: [Note]) -> Bool {
   calmest(notes) == @answer and jumpiest(notes) == @answer
+}
+
+// The list of touches and the end of the game can't disagree.
+pub proof fn solving_every_touch_wins(puzzle: Puzzle, notes: [Note]) {
+  require notes.size == puzzle.worms.size
+  require every worm in 0..notes.size { notes[worm].is_within(puzzle.givens[worm]) }
+  claim if every touch in puzzle.touches { judge(puzzle.worms, notes, touch) returns _ } {
+    puzzle.is_solved_by(notes)
+      == every touch in puzzle.touches { judge(puzzle.worms, notes, touch) == :solved }
+  }
+
+  prove all_allow(notes, calmest(notes)) and all_allow(notes, jumpiest(notes))
+  prove all_allow(puzzle.givens, calmest(notes)) and all_allow(puzzle.givens, jumpiest(notes))
 }

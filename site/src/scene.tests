@@ -1,3 +1,4 @@
+import ./alarm { wave_from }
 import ./level { Level }
 import ./note { exactly }
 import ./reef { ReefId }
@@ -17,4 +18,26 @@ test "a plume is drawn out or ducked only if it truly was, and a solved touch le
       }
     }
   }
+}
+
+// Lagoon 2's last touch is of Gus. It startles Hal beside him on Violet rock, and Eli on Coral.
+test "signs give each rock's count, and count up through a replay" {
+  puzzle = ReefId { level: :lagoon, number: 2 }.build().puzzle
+  touch = puzzle.touches[4]
+  scene = touch_scene(puzzle, puzzle.answer.map(reach => exactly(reach)), none, touch)
+  expect scene.tallies.map(it => (it.rock, it.ducked, it.population))
+    == [(0, 1, 4), (1, 0, 2), (2, 2, 2)]
+
+  wave = wave_from(puzzle.worms, puzzle.answer, touch.worm)
+  at_touch = scene.during(Playback { touched: touch.worm, wave, beat: 0 })
+  expect at_touch.tallies.map(tally => tally.ducked) == [0, 0, 1]
+  expect at_touch.sparks.map(arrow => (arrow.source, arrow.listener)) == [(6, 4), (6, 7)]
+  expect scene.during(Playback { touched: touch.worm, wave, beat: 1 }).tallies == scene.tallies
+}
+
+test "distances from the selected worm are shown as far as any alarm can carry" {
+  puzzle = ReefId {}.build().puzzle
+  scene = calm_scene(puzzle, puzzle.givens, 4)
+  expect List.filled_by(5, worm => scene.distance_from_selected(worm))
+    == [some(4), none, none, some(2), some(0)]
 }
