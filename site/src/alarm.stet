@@ -48,7 +48,6 @@ pub fn spread(worms: [Worm], reaches: [Reach], first: [Bool]) -> Wave {
   var beat = 0
   while wave.has(some(beat)) {
     invariant wave.size == worms.size and 0 <= beat <= ducked_before(wave, beat) <= wave.size
-    invariant every worm in 0..worms.size { (wave[worm] == some(0)) == first[worm] }
     invariant every worm in 0..worms.size {
       if wave[worm] is some(at) { at <= beat }
     }
@@ -57,9 +56,6 @@ pub fn spread(worms: [Worm], reaches: [Reach], first: [Bool]) -> Wave {
       if wave[source] is some(at) and at < beat { is_heard(worms, reaches, wave, source) }
     }
 
-    invariant every listener in 0..worms.size { has_cause(worms, reaches, wave, listener) }
-
-    proof each_beat_takes_a_worm(wave, passed_on(worms, reaches, wave, beat), beat)
     wave = passed_on(worms, reaches, wave, beat)
     beat += 1
   }

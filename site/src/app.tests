@@ -178,6 +178,7 @@ test "random play never breaks the page" {
   set_time_limit(120s)
   for address in ["/", "/?reef=shelf-3"] {
     tab = open_game(address)
+    tab.set_frame_rate(1)
     tab.run_random_steps(60)
     tab.close()
   }

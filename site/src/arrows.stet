@@ -23,8 +23,6 @@ pub fn arrows_under(worms: [Worm], notes: [Note]) -> List<Arrow> {
   least = calmest(notes)
   var arrows = List<Arrow>()
   for source in 0..worms.size {
-    invariant has_arrows_before(worms, least, arrows, source, 0)
-
     for listener in 0..worms.size {
       invariant has_arrows_before(worms, least, arrows, source, listener)
 

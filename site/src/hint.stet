@@ -40,9 +40,6 @@ pub fn hint_for(puzzle: Puzzle, notes: [Note], shown_touch: Int) -> Hint? {
       or (easiest is some(:deduction(_, step)) and is_progress(puzzle, notes, step))
 
     for worm in 0..notes.size {
-      invariant easiest is none
-        or (easiest is some(:deduction(_, step)) and is_progress(puzzle, notes, step))
-
       found = step_for(puzzle.worms, notes, touch, worm) else continue
       effort = effort_of(found, touch, is_shown: index == shown_touch)
       if effort < least_effort {

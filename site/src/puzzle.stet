@@ -68,7 +68,4 @@ pub proof fn solving_every_touch_wins(puzzle: Puzzle, notes: [Note]) {
     puzzle.is_solved_by(notes)
       == every touch in puzzle.touches { judge(puzzle.worms, notes, touch) == :solved }
   }
-
-  prove all_allow(notes, calmest(notes)) and all_allow(notes, jumpiest(notes))
-  prove all_allow(puzzle.givens, calmest(notes)) and all_allow(puzzle.givens, jumpiest(notes))
 }

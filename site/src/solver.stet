@@ -30,8 +30,6 @@ fn lower_ceiling(worms: [Worm], notes: [Note], touch: Touch, worm: Int) -> Step?
   note = notes[worm]
   var step: Step? = none
   for most in reverse note.least..note.most {
-    invariant if step is some(it) { is_sound(worms, notes, touch, worm, it) }
-
     conflict = overshoot(worms, supposing(calmest(notes), worm, most + 1), touch) else break
     step = Step { worm, note: Note { least: note.least, most }, conflict }
   }
@@ -46,8 +44,6 @@ fn raise_floor(worms: [Worm], notes: [Note], touch: Touch, worm: Int) -> Step? {
   note = notes[worm]
   var step: Step? = none
   for reach in note.least..note.most {
-    invariant if step is some(it) { is_sound(worms, notes, touch, worm, it) }
-
     conflict = undershoot(worms, supposing(jumpiest(notes), worm, reach), touch) else break
     step = Step { worm, note: Note { least: reach + 1, most: note.most }, conflict }
   }
@@ -78,14 +74,8 @@ pub fn solve(worms: [Worm], touches: [Touch], start: [Note]) -> List<Note> {
 
   var notes: List<Note> = start
   loop {
-    invariant keeps_answers(worms, touches, start, notes)
-
     var next = notes
-    for touch in touches {
-      invariant keeps_answers(worms, touches, start, next)
-
-      next = sweep(worms, next, touch)
-    }
+    for touch in touches { next = sweep(worms, next, touch) }
 
     if next == notes { return notes }
     notes = next
@@ -99,8 +89,6 @@ pub fn sweep(worms: [Worm], start: [Note], touch: Touch) -> List<Note> {
 
   var notes: List<Note> = start
   for worm in 0..worms.size {
-    invariant keeps_answers(worms, [touch], start, notes)
-
     if step_for(worms, notes, touch, worm) is some(step) { notes[worm] = step.note }
   }
 

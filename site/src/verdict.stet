@@ -2,9 +2,7 @@
 // jumpiest colonies that the notes allow bound what all of the others would do.
 import ./alarm { Reach, Worm, ducked_in, is_among, is_inside, is_no_jumpier, spread, wave_from }
 import ./note { Note, all_allow, calmest, jumpiest }
-import ./touch {
-  Touch, count_on, ducked_after, jumpier_worms_duck_more, known_ducked_did_duck, counts_grow,
-}
+import ./touch { Touch, count_on, ducked_after, jumpier_worms_duck_more, known_ducked_did_duck }
 
 part lemmas/verdict
 

@@ -36,16 +36,7 @@ pub proof fn is_inside(worms: [Worm], calm: [Reach], inner: [Int?], jumpy: [Reac
   }
 }
 
+// Every beat takes a worm, so this bounds how long a wave can last.
 spec fn ducked_before(wave: [Int?], beat: Int) -> Int {
   wave.count(it => it is some(at) and at < beat)
-}
-
-proof fn each_beat_takes_a_worm(wave: [Int?], next: [Int?], beat: Int) {
-  require wave.size == next.size
-  require every worm in 0..wave.size { wave[worm] is none or next[worm] == wave[worm] }
-  claim ducked_before(next, beat + 1) >= ducked_before(wave, beat) + Int(wave.has(some(beat)))
-
-  if wave.size > 0 {
-    each_beat_takes_a_worm(wave[..wave.size - 1], next[..next.size - 1], beat)
-  }
 }

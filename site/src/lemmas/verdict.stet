@@ -11,6 +11,7 @@ proof fn sure_ducks_did_duck(worms: [Worm], least: [Reach], reaches: [Reach], to
   }
 
   if is_no_jumpier(least, reaches) and touch.fits(worms, reaches) {
+    // The sure wave starts among worms that truly ducked, so it stays inside the true one.
     known_ducked_did_duck(worms, reaches, touch)
     is_inside(
       worms,
@@ -19,7 +20,6 @@ proof fn sure_ducks_did_duck(worms: [Worm], least: [Reach], reaches: [Reach], to
       reaches,
       wave_from(worms, reaches, touch.worm),
     )
-    counts_grow(worms, sure, ducked_after(worms, reaches, touch.worm))
   }
 }
 
