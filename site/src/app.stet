@@ -15,7 +15,9 @@ view Page() {
   <div
     class="game dark"
     on.keydown={
-      if @listener.press(event, commands.commands) is some(chosen) { commands.run(chosen) }
+      if @listener.press(event, commands.commands) is some(chosen) {
+        commands.run(chosen, is_repeat: event.repeat)
+      }
     }
   >
     <toolbar.Toolbar/>

@@ -33,8 +33,10 @@ pub var is_help_open = false
 
 pub fn set_help_open(is_open: Bool) { @is_help_open = is_open }
 
-pub fn run(chosen: Action) {
+pub fn run(chosen: Action, is_repeat: Bool) {
   match chosen {
+    // A second press takes a mark off, so a key that's held down would make it flicker.
+    :mark(_) if is_repeat => return
     :mark(made) => game.make_mark(made)
     :move(direction) => move_toward(direction)
     :turn(by) => turn_touches(by)

@@ -41,3 +41,12 @@ test "keys don't write on the reef while the help is open" {
   tab.press("escape")
   expect not tab.is_visible(role(:dialog)) and about(tab, "Bo").contains("not known")
 }
+
+test "a number that's held down is written once" {
+  tab = open_game()
+  tab.click(worm("Bo"))
+  tab.key_down("3")
+  tab.key_repeat("3")
+  tab.key_up("3")
+  expect about(tab, "Bo").contains("distance 3,")
+}
