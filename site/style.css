@@ -79,7 +79,10 @@ h1 { margin: 0 1rem 0 0; font-size: 1.45rem; font-style: italic; white-space: no
   -webkit-tap-highlight-color: transparent;
 }
 
-#seabed button:hover { background: radial-gradient(closest-side, rgb(255 255 255 / 0.18), transparent) }
+#seabed button:hover {
+  background: radial-gradient(closest-side, rgb(255 255 255 / 0.18), transparent);
+}
+
 #seabed button[aria-pressed="true"] { outline: none }
 
 /* The pad */
@@ -98,7 +101,16 @@ h1 { margin: 0 1rem 0 0; font-size: 1.45rem; font-style: italic; white-space: no
 .pad p { width: 11rem; margin: 0; color: var(--mist); font-size: 0.9rem; line-height: 1.25 }
 .pad strong { color: var(--gold) }
 .pad div { display: flex; gap: 0.35rem }
-.pad button { min-width: 0; background: rgb(170 230 220 / 0.14); width: 2.6rem; height: 2.6rem; padding: 0; font-size: 1rem }
+
+.pad button {
+  min-width: 0;
+  background: rgb(170 230 220 / 0.14);
+  width: 2.6rem;
+  height: 2.6rem;
+  padding: 0;
+  font-size: 1rem;
+}
+
 .pad .numbers { --key: #f6ecd6 }
 
 .pad .numbers button {
@@ -132,7 +144,16 @@ h1 { margin: 0 1rem 0 0; font-size: 1.45rem; font-style: italic; white-space: no
 .game h2 { font-family: var(--font-heading) }
 .caption h2 { margin: 0; font-size: 1.6rem; font-weight: 600; letter-spacing: 0; line-height: 1.15 }
 .caption p { margin: 0; color: #c4e4e2; font-size: 0.95rem; line-height: 1.3 }
-.caption button { height: 1.7rem; min-height: 0; margin-inline-start: 0.6rem; border-color: var(--line); background: rgb(3 24 33 / 0.6); vertical-align: middle }
+
+.caption button {
+  height: 1.7rem;
+  min-height: 0;
+  margin-inline-start: 0.6rem;
+  border-color: var(--line);
+  background: rgb(3 24 33 / 0.6);
+  vertical-align: middle;
+}
+
 .caption .hint, .tools .ask { color: var(--gold) }
 .game .solved { color: var(--good) }
 .game .broken { color: var(--bad) }
@@ -202,22 +223,50 @@ dialog h2, dialog h3 { margin: 0; letter-spacing: 0 }
 
 /* The picker's levels get darker as they go deeper. */
 
-.picker section { margin: 0.5rem 0 0; padding: 0.7rem 0.8rem; border: none; border-radius: var(--radius) }
+.picker section {
+  margin: 0.5rem 0 0;
+  padding: 0.7rem 0.8rem;
+  border: none;
+  border-radius: var(--radius);
+}
+
 .picker p { margin: 0 0 0.5rem; color: #d2ecea; font-size: 0.85rem }
 .depth-pool { background: #136f7d }
 .depth-lagoon { background: #0f5670 }
 .depth-shelf { background: #0c3c5c }
 .depth-trench { background: #0a1d3d }
 .reefs { display: grid; grid-template-columns: repeat(8, 1fr); gap: 0.3rem }
-.reefs button { min-width: 0; padding: 0; border-color: rgb(255 255 255 / 0.25); background: rgb(0 15 25 / 0.35) }
+
+.reefs button {
+  min-width: 0;
+  padding: 0;
+  border-color: rgb(255 255 255 / 0.25);
+  background: rgb(0 15 25 / 0.35);
+}
+
 .reefs button:hover { background: rgb(255 255 255 / 0.18) }
 .reefs button.is-solved { background: var(--good); color: var(--deep) }
 .reefs button[aria-current="true"] { border: 2px solid var(--gold) }
 
 /* The rules */
 
-.reminder { display: none; margin: 0 auto 0.4rem; max-width: 34rem; color: #c4e4e2; font-size: 0.85rem; text-align: center }
-.primer { margin-top: 1.25rem; padding-top: 1rem; border-top: 1px solid var(--line); color: var(--mist); font-size: 0.875rem }
+.reminder {
+  display: none;
+  margin: 0 auto 0.4rem;
+  max-width: 34rem;
+  color: #c4e4e2;
+  font-size: 0.85rem;
+  text-align: center;
+}
+
+.primer {
+  margin-top: 1.25rem;
+  padding-top: 1rem;
+  border-top: 1px solid var(--line);
+  color: var(--mist);
+  font-size: 0.875rem;
+}
+
 .primer h2 { color: var(--foam); font-size: 1rem }
 .primer p { margin: 0.4rem 0 }
 .primer strong, .reminder strong, .help strong { color: var(--gold); font-weight: 600 }
@@ -229,7 +278,11 @@ dialog.help { width: min(40rem, 100vw - 1.5rem); max-width: none }
 /* On a narrow screen, the touches become a row above the reef. */
 
 @media (max-width: 62rem) {
-  .game { grid-template: "header" auto "touches" auto "main" minmax(0, 1fr) / minmax(0, 1fr); min-height: 38rem }
+  .game {
+    grid-template: "header" auto "touches" auto "main" minmax(0, 1fr) / minmax(0, 1fr);
+    min-height: 38rem;
+  }
+
   aside { width: auto; padding: 0.4rem 0.5rem; border: none }
   .primer { display: none }
   .result { position: absolute; width: 1px; height: 1px; overflow: hidden; clip-path: inset(50%) }
@@ -238,7 +291,14 @@ dialog.help { width: min(40rem, 100vw - 1.5rem); max-width: none }
   aside h2 { font-size: 1rem }
   aside ol { display: flex; gap: 0.3rem; margin: 0; overflow-x: auto }
   aside li { flex: 1 }
-  button.touch { grid-template-columns: 1fr; justify-items: center; gap: 0.1rem; padding: 0.3rem 0.25rem; font-size: 0.85rem }
+
+  button.touch {
+    grid-template-columns: 1fr;
+    justify-items: center;
+    gap: 0.1rem;
+    padding: 0.3rem 0.25rem;
+    font-size: 0.85rem;
+  }
 }
 
 @media (max-width: 46rem) {
@@ -248,16 +308,21 @@ dialog.help { width: min(40rem, 100vw - 1.5rem); max-width: none }
   .reef-name { padding-inline: 0.6rem; font-size: 0.9rem }
   .help { font-size: 0.9rem }
   .tools button { width: 2.25rem; min-width: 0; padding: 0 }
-  .ask span, .touch strong svg, .verdict span { position: absolute; width: 1px; overflow: hidden; clip-path: inset(50%) }
+
+  .ask span, .touch strong svg, .verdict span {
+    position: absolute;
+    width: 1px;
+    overflow: hidden;
+    clip-path: inset(50%);
+  }
+
   .game > main { padding: 0 0.25rem 0.4rem }
   .caption { height: 5.6rem; padding: 0 0.4rem }
   .caption h2 { font-size: 1.1rem }
   .caption p { font-size: 0.82rem }
   .pad { flex-wrap: wrap; justify-content: center; gap: 0.3rem; width: 100%; padding: 0.4rem }
   .pad p { width: 100%; margin: 0; font-size: 0.82rem; text-align: center }
-  .pad div { gap: 0.2rem }
-  .pad .numbers { flex: 5 }
-  .pad .bounds { flex: 5 }
+  .pad div { flex: 1; gap: 0.2rem }
   .pad div button, .pad .numbers button { flex: 1; width: 0; height: 2.75rem }
   .pad .bounds button { font-size: 0.85rem }
   .onward button { height: 2.75rem }

@@ -35,7 +35,8 @@ pub view Help(on.close) {
     </header>
     <p>
       "Every worm has its own " <strong>"alarm distance"</strong>
-      ", from 1 to 4 cells. It ducks whenever another worm ducks within that distance. Find them all."
+      ", from 1 to 4 cells. It ducks whenever another worm ducks within that distance. "
+      "Find them all."
     </p>
     <ul>
       <li>
@@ -44,15 +45,18 @@ pub view Help(on.close) {
       </li>
       <li>
         <strong>"A touch shows the whole chain reaction, "</strong>
-        "but not its order. A worm that stayed out is too far from all that ducked. One that ducked was near enough to at least one."
+        "but not its order. A worm that stayed out is too far from all that ducked. "
+        "One that ducked was near enough to at least one."
       </li>
       <li>
         <strong>"Some touches were only counted. "</strong>
-        "A sign that says 2/3 means that two of that rock's three worms ducked. The touched worm counts too, and a pale plume could be either way."
+        "A sign that says 2/3 means that two of that rock's three worms ducked. "
+        "The touched worm counts too, and a pale worm may be in or out."
       </li>
       <li>
         <strong>"Arrows follow your notes, "</strong>
-        "from a worm to each one that it's sure to startle. Use ≤ and ≥ for what you only partly know."
+        "from a worm to each one that it's sure to startle. "
+        "Use ≤ and ≥ for what you only partly know."
       </li>
       <li>
         <strong>"A touch is solved "</strong>

@@ -70,7 +70,10 @@ pub fn describe_wave(touched: Int, total: Int) -> Text {
 
 pub fn describe_verdict(worms: [Worm], notes: [Note], touch: Touch, verdict: Verdict) -> Text {
   match verdict {
-    :open if touch.is_counted() => "The signs count who ducked on each rock, {name_of(touch.worm)} included. Pale plumes could be either way."
+    :open if touch.is_counted() => {
+      signs = "The signs count who ducked on each rock, {name_of(touch.worm)} included."
+      "{signs} A pale worm may be in or out."
+    }
     :open => describe_loose_ends(loose_ends_of(worms, notes, touch))
     :solved => "Solved: your notes give just this result."
     :broken(conflict) => "By your notes {describe_conflict(conflict)}."
