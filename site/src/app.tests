@@ -161,6 +161,24 @@ test "a rock's sign is painted for a counted touch, and turns red in a conflict"
   expect on_sign.r > 3 * on_sign.b
 }
 
+test "the glove is on the touched worm, and only a worm that's in doubt is pale" {
+  tab = open_game("/?reef=lagoon-2")
+  tab.click(css("#touch-4"))
+  expect color_near(tab, "Gus", 0.33, -0.52).b > 240
+  expect color_near(tab, "Hal", 0.33, -0.52).b < 150
+  in_doubt = color_near(tab, "Dot", 0.0, -0.31)
+  out = color_near(tab, "Bo", 0.0, -0.31)
+  expect in_doubt.r < in_doubt.b and out.r > 2 * out.b
+}
+
+test "the cell of a worm that's in conflict glows red" {
+  tab = open_game()
+  write(tab, "Dot", "1")
+  tab.press("escape")
+  expect color_near(tab, "Dot", -0.38, 0.15).r > 150
+  expect color_near(tab, "Ada", -0.38, 0.15).r < 150
+}
+
 test "leaving a large reef in the middle of a hint opens a small one cleanly" {
   tab = open_game("/?reef=trench-1")
   tab.click("Hint")

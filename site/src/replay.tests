@@ -38,6 +38,20 @@ test "a touch replays a beat at a time as soon as it's solved" {
   expect ducked(tab).is_empty()
 }
 
+test "a counted touch replays from its own worm, and shows who its counts stood for" {
+  tab = open_game("/?reef=lagoon-2")
+  for (name, distance) in [("Ada", "1"), ("Bo", "2"), ("Cleo", "2"), ("Dot", "4"), ("Eli", "3")] {
+    write(tab, name, distance)
+  }
+
+  write(tab, "Hal", "At least 2")
+  tab.click(css("#touch-4"))
+  wait(1200ms)
+  expect ducked(tab).is_empty() and about(tab, "Gus").contains("touched, ducked")
+  wait(3s)
+  expect ducked(tab) == ["Eli"]
+}
+
 test "a replay gives way to another touch" {
   tab = open_solved_touch()
   tab.click(css("#touch-0"))
