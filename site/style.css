@@ -274,6 +274,8 @@ dialog.help { width: min(40rem, 100vw - 1.5rem); max-width: none }
 .help ul { display: grid; gap: 0.5rem; padding-inline-start: 1.1rem }
 .help li { margin: 0 }
 .help dl { margin-top: 0.5rem }
+.help dl, .help dl * { border-color: var(--line) }
+.help kbd kbd { background: rgb(170 230 220 / 0.14); color: var(--foam) }
 
 /* On a narrow screen, the touches become a row above the reef. */
 
@@ -307,7 +309,7 @@ dialog.help { width: min(40rem, 100vw - 1.5rem); max-width: none }
   .tools { gap: 0 }
   .reef-name { padding-inline: 0.6rem; font-size: 0.9rem }
   .help { font-size: 0.9rem }
-  .tools button { width: 2.25rem; min-width: 0; padding: 0 }
+  .tools button { width: 2.1rem; min-width: 0; padding: 0 }
 
   .ask span, .touch strong svg, .verdict span {
     position: absolute;

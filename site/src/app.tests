@@ -164,7 +164,7 @@ test "a rock's sign is painted for a counted touch, and turns red in a conflict"
 test "the glove is on the touched worm, and only a worm that's in doubt is pale" {
   tab = open_game("/?reef=lagoon-2")
   tab.click(css("#touch-4"))
-  expect color_near(tab, "Gus", 0.33, -0.52).b > 240
+  expect color_near(tab, "Gus", 0.33, -0.52).r > 240
   expect color_near(tab, "Hal", 0.33, -0.52).b < 150
   in_doubt = color_near(tab, "Dot", 0.0, -0.31)
   out = color_near(tab, "Bo", 0.0, -0.31)
