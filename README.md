@@ -52,7 +52,8 @@ These hold for every colony and all notes, whenever the code returns an answer.
   (puzzle.stet)
 
 The claims and the code share the formula for the distance between two cells. It's proved to be the
-same both ways, and tested against a walk across the grid.
+same both ways, and tested against a walk across the grid. They also share `Touch.fits`, which
+compares a wave with a touch's result, and is tested on examples.
 
 ## What's only tested
 
