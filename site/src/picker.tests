@@ -1,5 +1,8 @@
 import test_tabs { css }
+import ./level { Level }
+import ./names { name_of }
 import ./player { about, open_game, write }
+import ./reef { ReefId }
 
 with test_tabs
 
@@ -17,6 +20,24 @@ test "each reef has its own address and notes, and Back returns to the last" {
   tab.back()
   expect tab.count(css("#seabed button")) == 5 and tab.is_disabled("1")
   expect about(tab, "Dot").contains("distance 2")
+}
+
+// The page runs as JavaScript, and the tests that pin the reefs run as native code.
+test "an address opens the same reef in a browser as the one that's pinned" {
+  id = ReefId { level: each(Level.all), number: 9999 }
+  puzzle = id.build().puzzle
+  tab = open_game("/?reef={id.slug()}")
+  tab.set_frame_rate(1)
+  expect tab.texts(css(".touch strong")) == puzzle.touches.map(touch => name_of(touch.worm))
+  for worm, reach in puzzle.answer {
+    if puzzle.is_given(worm) {
+      expect about(tab, name_of(worm)).contains("distance {reach}, given")
+    } else {
+      write(tab, name_of(worm), "{reach}")
+    }
+  }
+
+  expect tab.is_visible("{id.title()} is solved.")
 }
 
 test "the bare address opens the last reef that was played" {
