@@ -37,21 +37,31 @@ pub fn ReefId.build(self) -> Reef {
 
 pub fn Reef.rock_at(self, cell: Cell) -> Size? { rocks.rock_at(@rock_centers, @puzzle.worms, cell) }
 
-// An empty cell for the sign with a rock's count: on the rock if there's room, in the way of as
-// little as can be, and otherwise near the rock's center.
-pub fn Reef.sign_cell(self, rock: Int) -> Cell {
+// For each rock, the cell for the sign with its count.
+pub fn Reef.sign_cells(self) -> List<Cell> {
+  claim result.size == @rock_centers.size
+
+  // No sign is in a worm's cell, or in another sign's.
+  claim every worm in @puzzle.worms { not result.has(worm.cell) }
+  claim every rock, cell in result { not result[..rock].has(cell) }
+
   homes = @puzzle.worms.map(worm => worm.cell)
-  @id.level.seabed()
-      .cells()
-      .filter(cell => not homes.has(cell))
-      .min_by(
-        cell => (
-          @rock_at(cell) != some(rock),
-          crowding(homes, cell),
-          cell.distance_to(@rock_centers[rock]),
-        )
-      )
-    else panic("the seabed is full of worms")
+  empty = @id.level.seabed().cells().filter(cell => not homes.has(cell))
+  var signs = List<Cell>()
+  for rock in 0..@rock_centers.size {
+    best = empty.filter(cell => not signs.has(cell)).min_by(cell => @drawbacks(homes, rock, cell))
+    signs.push(best else panic("the seabed is full of worms"))
+  }
+
+  signs
+}
+
+// A sign goes on its rock, or as near as it can if worms fill that. Then it's best in the way of
+// as little as can be, and near the rock's center.
+fn Reef.drawbacks(self, homes: [Cell], rock: Int, cell: Cell) -> (Int, Int, Int) {
+  from_center = cell.distance_to(@rock_centers[rock])
+  straying = if @rock_at(cell) == some(rock) { 0 } else { 1 + from_center }
+  (straying, crowding(homes, cell), from_center)
 }
 
 // How many plumes, names and possible arrows a sign in this cell might cover.

@@ -104,6 +104,7 @@ fn faults_in_batch(level: Level, batch: Int) -> List<Text> {
   if fingerprint_of(reefs) != published { faults.push("changed from {published}") }
   for reef in reefs {
     if reef.puzzle.touches.is_empty() { faults.push("{reef.id.slug()} has no touches") }
+    if not has_plain_signs(reef) { faults.push("{reef.id.slug()} has a sign astray") }
   }
 
   faults
@@ -118,11 +119,35 @@ test "each rock's sign has an empty cell on that rock" {
   for level in Level.all {
     for number in 1..=8 {
       reef = ReefId { level, number }.build()
-      for rock in 0..level.rocks {
-        cell = reef.sign_cell(rock)
+      for rock, cell in reef.sign_cells() {
         expect reef.rock_at(cell) == some(rock)
           and not reef.puzzle.worms.any(worm => worm.cell == cell)
       }
     }
   }
+}
+
+// Each sign has a cell to itself. That's on its rock, or beside one of its worms if they fill it.
+fn has_plain_signs(reef: Reef) -> Bool {
+  signs = reef.sign_cells()
+  worms = reef.puzzle.worms
+  for rock, sign in signs {
+    residents = worms.filter(worm => worm.rock == rock)
+    room = reef.id.level.seabed().cells().count(cell => reef.rock_at(cell) == some(rock))
+    is_by_its_rock = if room > residents.size {
+      reef.rock_at(sign) == some(rock)
+    } else {
+      residents.any(worm => worm.cell.distance_to(sign) == 1)
+    }
+
+    if not is_by_its_rock or worms.any(worm => worm.cell == sign) { return false }
+  }
+
+  Set.of(signs).size == reef.id.level.rocks
+}
+
+// On each of these, such a sign once went far off, and hid another rock's or was hidden by it.
+test "a rock that's full of worms has its sign beside it" {
+  reef = ReefId { level: :trench, number: each(2466, 4510, 7408, 8735, 9454) }.build()
+  expect has_plain_signs(reef)
 }

@@ -122,7 +122,7 @@ fn Painter.start_over(edit self, reef: Reef, frame: Frame) {
   ground_pen = @ground.get_context("2d") else return
   enter_seabed(ground_pen, reef, frame)
   paint_ground(ground_pen, reef)
-  @sign_cells = List.filled_by(reef.rock_centers.size, rock => reef.sign_cell(rock))
+  @sign_cells = reef.sign_cells()
   @ground_is_for = (reef.id, frame)
 }
 
