@@ -16,10 +16,15 @@ pub fn startles(worms: [Worm], reaches: [Reach], source: Int, listener: Int) -> 
 // For each worm, the beat on which it ducks, or none if it stays out.
 pub type Wave = List<Int?>
 
+// The brief's rule. The claims use this and not `startles`, so that a slip there breaks them.
+pub spec fn has_within_reach(worms: [Worm], reaches: [Reach], listener: Int, other: Int) -> Bool {
+  other != listener and worms[other].cell.distance_to(worms[listener].cell) <= reaches[listener]
+}
+
 // If `source` ducks, every worm that has it within reach ducks by the next beat.
 spec fn is_heard(worms: [Worm], reaches: [Reach], wave: [Int?], source: Int) -> Bool {
   every listener in 0..worms.size {
-    if wave[source] is some(beat) and startles(worms, reaches, source, listener) {
+    if wave[source] is some(beat) and has_within_reach(worms, reaches, listener, source) {
       wave[listener] is some(next) and next <= beat + 1
     }
   }
@@ -29,7 +34,7 @@ spec fn is_heard(worms: [Worm], reaches: [Reach], wave: [Int?], source: Int) -> 
 spec fn has_cause(worms: [Worm], reaches: [Reach], wave: [Int?], listener: Int) -> Bool {
   if wave[listener] is some(beat) and beat != 0 {
     beat > 0 and any source in 0..worms.size {
-      wave[source] == some(beat - 1) and startles(worms, reaches, source, listener)
+      wave[source] == some(beat - 1) and has_within_reach(worms, reaches, listener, source)
     }
   }
 }
@@ -86,8 +91,7 @@ fn is_startled(worms: [Worm], reaches: [Reach], wave: [Int?], beat: Int, listene
 
 // The wave that follows a touch of one worm.
 pub fn wave_from(worms: [Worm], reaches: [Reach], touched: Int) -> Wave {
-  claim is_wave(worms, reaches, result)
-  claim every worm in 0..worms.size { (result[worm] == some(0)) == (worm == touched) }
+  claim is_wave_from(worms, reaches, touched, result)
 
   spread(worms, reaches, List.filled_by(worms.size, worm => worm == touched))
 }
@@ -110,4 +114,10 @@ pub spec fn is_wave(worms: [Worm], reaches: [Reach], wave: [Int?]) -> Bool {
   reaches.size == worms.size and wave.size == worms.size and every worm in 0..worms.size {
     is_heard(worms, reaches, wave, worm) and has_cause(worms, reaches, wave, worm)
   }
+}
+
+// The wave is the whole chain reaction after a touch of one worm.
+pub spec fn is_wave_from(worms: [Worm], reaches: [Reach], touched: Int, wave: [Int?]) -> Bool {
+  is_wave(worms, reaches, wave)
+    and every worm in 0..worms.size { (wave[worm] == some(0)) == (worm == touched) }
 }

@@ -27,6 +27,31 @@ pub proof fn distance_is_the_same_both_ways(a: Cell, b: Cell) {
   claim a.distance_to(b) == b.distance_to(a)
 }
 
+spec fn are_side_by_side(a: Cell, b: Cell) -> Bool {
+  (a.r == b.r and (a.q == b.q + 1 or a.q == b.q - 1))
+    or (a.r == b.r + 1 and (a.q == b.q or a.q == b.q - 1))
+    or (a.r == b.r - 1 and (a.q == b.q or a.q == b.q + 1))
+}
+
+// No step gains more than one cell, and some step always gains one. So no walk is shorter than the
+// distance, and one is just that long.
+pub proof fn distance_is_the_fewest_steps(from: Cell, to: Cell) {
+  claim every next: Cell {
+    if are_side_by_side(from, next) { next.distance_to(to) >= from.distance_to(to) - 1 }
+  }
+
+  claim from == to or any next: Cell {
+    are_side_by_side(from, next) and next.distance_to(to) == from.distance_to(to) - 1
+  }
+
+  if from != to {
+    spec across = if to.q > from.q { 1 } else if to.q < from.q { -1 } else { 0 }
+    spec down = if to.r > from.r { 1 } else if to.r < from.r { -1 } else { 0 }
+    spec next = Cell { q: from.q + across, r: if across == down { from.r } else { from.r + down } }
+    prove are_side_by_side(from, next) and next.distance_to(to) == from.distance_to(to) - 1
+  }
+}
+
 // A patch of seabed. Every other row is a cell shorter, which makes its two sides alike.
 pub data Seabed { columns: Int, rows: Int }
 

@@ -1,5 +1,7 @@
 // A touch, and what the player is told of its result.
-import ./alarm { Reach, Worm, ducked_in, is_among, is_inside, is_no_jumpier, wave_from }
+import ./alarm {
+  Reach, Wave, Worm, ducked_in, is_among, is_inside, is_no_jumpier, is_wave_from, wave_from,
+}
 
 part lemmas/touch
 
@@ -13,6 +15,15 @@ pub data Touch { worm: Int, sighting: Sighting }
 pub fn ducked_after(worms: [Worm], reaches: [Reach], touched: Int) -> List<Bool> {
   require reaches.size == worms.size
   claim never panics
+  claim result.size == worms.size
+  claim every wave: Wave {
+    if is_wave_from(worms, reaches, touched, wave) {
+      every worm in 0..worms.size { result[worm] == (wave[worm] is not none) }
+    }
+  } by {
+    is_inside(worms, reaches, wave, reaches, wave_from(worms, reaches, touched))
+    is_inside(worms, reaches, wave_from(worms, reaches, touched), reaches, wave)
+  }
 
   ducked_in(wave_from(worms, reaches, touched))
 }
@@ -49,6 +60,7 @@ pub fn count_touch(worms: [Worm], reaches: [Reach], worm: Int, rock_count: Size)
 pub fn Touch.fits(self, worms: [Worm], reaches: [Reach]) -> Bool {
   require reaches.size == worms.size
   claim never panics
+  claim result == is_true_of(@sighting, worms, ducked_after(worms, reaches, @worm))
 
   ducked = ducked_after(worms, reaches, @worm)
   match @sighting {
@@ -60,6 +72,14 @@ pub fn Touch.fits(self, worms: [Worm], reaches: [Reach]) -> Bool {
 
       true
     }
+  }
+}
+
+// What the player is told is so, if the marked worms are those that ducked.
+pub spec fn is_true_of(sighting: Sighting, worms: [Worm], ducked: [Bool]) -> Bool {
+  ducked.size == worms.size and match sighting {
+    :seen(seen) => seen == ducked
+    :counted(counts) => every rock, count in counts { count == count_on(worms, ducked, rock) }
   }
 }
 
