@@ -2,7 +2,7 @@
 import ./alarm { Reach, Worm }
 import ./note { Note, all_allow, calmest, jumpiest }
 import ./solver
-import ./touch { Touch, all_fit }
+import ./touch { Touch, all_fit, counts_add_up, ducked_after }
 import ./verdict { judge }
 
 // `givens` are the notes that the player starts with: a few exact ones, and the rest blank.
@@ -14,6 +14,15 @@ pub type Puzzle {
 }
   claim @givens.size == @worms.size
 
+  // Each touch is of one of the worms, and has a result for every worm or a count for every rock.
+  claim every touch in @touches { 0 <= touch.worm < @worms.size }
+  claim every touch in @touches {
+    match touch.sighting {
+      :seen(ducked) => ducked.size == @worms.size
+      :counted(counts) => every worm in @worms { worm.rock < counts.size }
+    }
+  }
+
   // The answer agrees with the givens and with every touch, and nothing else does.
   claim all_allow(@givens, @answer) and all_fit(@touches, @worms, @answer)
   claim every reaches: List<Reach> {
@@ -23,7 +32,11 @@ pub type Puzzle {
 // This is the only way to make a puzzle, and gives none unless reasoning alone solves it.
 pub fn Puzzle.checked(worms: [Worm], touches: [Touch], givens: [Note]) -> Puzzle? {
   require givens.size == worms.size
+  claim if result is some(puzzle) {
+    puzzle.worms == worms and puzzle.touches == touches and puzzle.givens == givens
+  }
 
+  if not touches.all(touch => touch.is_complete(worms)) { return none }
   notes = solver.solve(worms, touches, givens)
   answer = calmest(notes)
   if not notes.all(note => note.is_exact()) { return none }
@@ -68,4 +81,15 @@ pub proof fn solving_every_touch_wins(puzzle: Puzzle, notes: [Note]) {
     puzzle.is_solved_by(notes)
       == every touch in puzzle.touches { judge(puzzle.worms, notes, touch) == :solved }
   }
+}
+
+// So the number of worms that a caption gives is the number that ducked.
+pub proof fn totals_leave_nobody_out(puzzle: Puzzle, index: Int) {
+  require 0 <= index < puzzle.touches.size
+
+  spec touch = puzzle.touches[index]
+  spec ducked = ducked_after(puzzle.worms, puzzle.answer, touch.worm)
+  claim touch.total() == ducked.count(has_ducked => has_ducked)
+
+  if touch.sighting is :counted(counts) { counts_add_up(puzzle.worms, ducked, counts) }
 }

@@ -47,13 +47,25 @@ pub fn population_of(worms: [Worm], rock: Int) -> Int {
 }
 
 pub fn watch_touch(worms: [Worm], reaches: [Reach], worm: Int) -> Touch {
+  claim result.worm == worm and result.fits(worms, reaches)
+
   Touch { worm, sighting: :seen(ducked_after(worms, reaches, worm)) }
 }
 
 pub fn count_touch(worms: [Worm], reaches: [Reach], worm: Int, rock_count: Size) -> Touch {
+  claim result.worm == worm and result.fits(worms, reaches)
+
   ducked = ducked_after(worms, reaches, worm)
   counts = List.filled_by(rock_count, rock => count_on(worms, ducked, rock))
   Touch { worm, sighting: :counted(counts) }
+}
+
+// Whether the touch is of one of the worms, which ducked, and its result leaves none of them out.
+pub fn Touch.is_complete(self, worms: [Worm]) -> Bool {
+  0 <= @worm < worms.size and match @sighting {
+    :seen(ducked) => ducked.size == worms.size and ducked[@worm]
+    :counted(counts) => worms.all(worm => worm.rock < counts.size)
+  }
 }
 
 // Whether worms with these reaches would give just this result.
