@@ -9,7 +9,6 @@ import ./progress { Progress }
 import ./reef { ReefId }
 import ./replay
 import ./scene { calm_scene, touch_scene }
-import ./verdict { judge }
 
 pub live saved = storage.slot("tube-worms", Progress {}, on.outside_change: take_other_tabs_notes())
 
@@ -22,12 +21,12 @@ pub var advice: Hint? = none
 // This is none only on a finished reef, where the player may touch any worm.
 pub var shown_touch: Int? = if @reef.puzzle.is_solved_by(@notes) { none } else { 0 }
 
-pub live verdicts = @reef.puzzle.touches.map(touch => judge(@reef.puzzle.worms, @notes, touch))
+pub live verdicts = @reef.puzzle.verdicts_under(@notes)
 pub live can_mark = @selected is some(worm) and not @reef.puzzle.is_given(worm)
 pub live is_finished = @reef.puzzle.is_solved_by(@notes)
 
 live still = match @shown_touch {
-  some(index) => touch_scene(@reef.puzzle, @notes, @selected, @reef.puzzle.touches[index])
+  some(index) => touch_scene(@reef.puzzle, @notes, @selected, index)
   none => calm_scene(@reef.puzzle, @notes, @selected)
 }
 

@@ -3,7 +3,7 @@ import ./alarm { Reach, Worm }
 import ./note { Note, all_allow, calmest, jumpiest }
 import ./solver
 import ./touch { Touch, all_fit, counts_add_up, ducked_after }
-import ./verdict { judge }
+import ./verdict { Verdict, judge }
 
 // `givens` are the notes that the player starts with: a few exact ones, and the rest blank.
 pub type Puzzle {
@@ -69,6 +69,15 @@ pub fn Puzzle.restored(self, saved: [Note]) -> List<Note> {
   List.filled_by(saved.size, worm => if @is_given(worm) { @givens[worm] } else { saved[worm] })
 }
 
+pub fn Puzzle.verdicts_under(self, notes: [Note]) -> List<Verdict> {
+  require notes.size == @worms.size
+  claim never panics
+  claim result.size == @touches.size
+  claim every index, touch in @touches { result[index] == judge(@worms, notes, touch) }
+
+  @touches.map(touch => judge(@worms, notes, touch))
+}
+
 pub fn Puzzle.is_solved_by(self, notes: [Note]) -> Bool {
   calmest(notes) == @answer and jumpiest(notes) == @answer
 }
@@ -77,10 +86,8 @@ pub fn Puzzle.is_solved_by(self, notes: [Note]) -> Bool {
 pub proof fn solving_every_touch_wins(puzzle: Puzzle, notes: [Note]) {
   require notes.size == puzzle.worms.size
   require every worm in 0..notes.size { notes[worm].is_within(puzzle.givens[worm]) }
-  claim if every touch in puzzle.touches { judge(puzzle.worms, notes, touch) returns _ } {
-    puzzle.is_solved_by(notes)
-      == every touch in puzzle.touches { judge(puzzle.worms, notes, touch) == :solved }
-  }
+  claim puzzle.is_solved_by(notes)
+    == every touch in puzzle.touches { judge(puzzle.worms, notes, touch) == :solved }
 }
 
 // So the number of worms that a caption gives is the number that ducked.

@@ -64,8 +64,10 @@ pub fn calm_scene(puzzle: Puzzle, notes: [Note], selected: Int?) -> Scene {
   Scene { worms, arrows, selected }
 }
 
-// The reef just after a touch. Once the touch is solved, the notes say who its counts stand for.
-pub fn touch_scene(puzzle: Puzzle, notes: [Note], selected: Int?, touch: Touch) -> Scene {
+// The reef just after one of its touches. Once that's solved, the notes say who its counts stand
+// for.
+pub fn touch_scene(puzzle: Puzzle, notes: [Note], selected: Int?, shown: Int) -> Scene {
+  touch = puzzle.touches[shown]
   var scene = calm_scene(puzzle, notes, selected)
   scene.touched = touch.worm
   scene.tallies = tallies_of(puzzle.worms, touch)

@@ -8,11 +8,11 @@ test "a plume is drawn out or ducked only if it truly was, and a solved touch le
     for number in 1..=4 {
       puzzle = ReefId { level, number }.build().puzzle
       finished = puzzle.answer.map(reach => exactly(reach))
-      for touch in puzzle.touches {
+      for shown, touch in puzzle.touches {
         truth: List<Plume> = ducked_after(puzzle.worms, puzzle.answer, touch.worm)
           .map(has_ducked => if has_ducked { :ducked } else { :out })
-        expect touch_scene(puzzle, finished, none, touch).worms.map(worm => worm.plume) == truth
-        for index, worm in touch_scene(puzzle, puzzle.givens, none, touch).worms {
+        expect touch_scene(puzzle, finished, none, shown).worms.map(worm => worm.plume) == truth
+        for index, worm in touch_scene(puzzle, puzzle.givens, none, shown).worms {
           expect worm.plume == truth[index] or (worm.plume == :unknown and touch.is_counted())
         }
       }
@@ -24,7 +24,7 @@ test "a plume is drawn out or ducked only if it truly was, and a solved touch le
 test "signs give each rock's count, and count up through a replay" {
   puzzle = ReefId { level: :lagoon, number: 2 }.build().puzzle
   touch = puzzle.touches[4]
-  scene = touch_scene(puzzle, puzzle.answer.map(reach => exactly(reach)), none, touch)
+  scene = touch_scene(puzzle, puzzle.answer.map(reach => exactly(reach)), none, 4)
   expect scene.tallies.map(it => (it.rock, it.ducked, it.population))
     == [(0, 1, 4), (1, 0, 2), (2, 2, 2)]
 

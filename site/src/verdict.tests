@@ -23,6 +23,16 @@ test "a conflict names the worm or the rock" {
   expect judge(worms, [blank, exactly(1), exactly(4)], counted) == :broken(:too_few(1, 0, 1))
 }
 
+test "exact notes leave no touch open" {
+  for reaches in every_filling([blank; 3]) {
+    for touch in [watched, counted] {
+      verdict = judge(worms, reaches.map(reach => exactly(reach)), touch)
+      expect (verdict == :solved) == (reaches[1] >= 2 and reaches[2] <= 2)
+      expect verdict != :open
+    }
+  }
+}
+
 test "a verdict agrees with trying every way to fill the notes" (colony: SmallColony) {
   notes = colony.notes()
   fillings = every_filling(notes)

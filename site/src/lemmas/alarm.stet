@@ -36,6 +36,23 @@ pub proof fn is_inside(worms: [Worm], calm: [Reach], inner: [Int?], jumpy: [Reac
   }
 }
 
+// A wave that startles nobody on its first beat goes no further.
+pub proof fn goes_on_from_beat_one(worms: [Worm], reaches: [Reach], wave: [Int?]) {
+  require is_wave(worms, reaches, wave)
+  claim every worm in 0..worms.size {
+    if wave[worm] is some(beat) and beat != 0 { wave.has(some(1)) }
+  } by {
+    traces_back(worms, reaches, wave, wave[worm] else 0)
+  }
+}
+
+proof fn traces_back(worms: [Worm], reaches: [Reach], wave: [Int?], beat: Int) {
+  require is_wave(worms, reaches, wave)
+  claim if beat != 0 and wave.has(some(beat)) { wave.has(some(1)) }
+
+  if beat > 1 { traces_back(worms, reaches, wave, beat - 1) }
+}
+
 // Every beat takes a worm, so this bounds how long a wave can last.
 spec fn ducked_before(wave: [Int?], beat: Int) -> Int {
   wave.count(it => it is some(at) and at < beat)

@@ -36,3 +36,25 @@ proof fn fits_between(
   jumpier_worms_duck_more(worms, least, reaches, touch.worm)
   jumpier_worms_duck_more(worms, reaches, most, touch.worm)
 }
+
+proof fn fits_unless_in_conflict(worms: [Worm], reaches: [Reach], touch: Touch) {
+  require reaches.size == worms.size, touch.is_complete(worms)
+
+  spec sure = sure_to_duck(worms, reaches, touch)
+  spec reached = ducked_after(worms, reaches, touch.worm)
+  claim if has_room_for(worms, touch, sure) and is_met_by(worms, touch, reached) {
+    touch.fits(worms, reaches)
+  }
+
+  // The touched worm is known to have ducked, so its wave stays inside the sure one.
+  is_inside(
+    worms,
+    reaches,
+    wave_from(worms, reaches, touch.worm),
+    reaches,
+    spread(worms, reaches, touch.known_ducked(worms)),
+  )
+  prove every rock: Int {
+    count_on(worms, reached, rock) <= count_on(worms, sure, rock)
+  }
+}
