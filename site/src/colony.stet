@@ -1,15 +1,20 @@
 // Grows a colony that's worth solving. Worms scattered at random mostly keep their reaches hidden,
 // so this moves and changes them one at a time, and keeps each change that's no worse.
 import random { Rng }
-import ./alarm { Reach, Worm, wave_from }
+import ./alarm {
+  Reach, Worm, is_among, is_closed, is_inside, is_no_jumpier, stays_among, wave_from,
+}
 import ./grid { Cell }
 import ./level { Level }
 import ./rocks
-import ./touch { ducked_after }
+import ./touch { ducked_after, jumpier_worms_duck_more }
+
+part lemmas/colony
 
 const most_changes = 4000
 
 pub data Colony { worms: List<Worm>, reaches: List<Reach>, rock_centers: List<Cell> }
+  where reaches.size == worms.size
 
 pub fn grow(level: Level, edit rng: Rng) -> Colony {
   cells = level.seabed().cells()
@@ -80,21 +85,47 @@ fn Colony.flaws(self) -> Int {
 
 fn shortfall(amount: Int, wanted: Int) -> Int { max(0, wanted - amount) }
 
-// For each worm, whether its reach is one that no touch can reveal: the worm could be a step calmer
-// or a step jumpier, and a touch of any worm at all would still have the same result.
+// A touch of any worm at all would have the same result under both lists of reaches.
+pub spec fn are_alike(worms: [Worm], first: [Reach], second: [Reach]) -> Bool {
+  every touched in 0..worms.size {
+    ducked_after(worms, first, touched) == ducked_after(worms, second, touched)
+  }
+}
+
+// The brief's rule: the worm could have another reach, and no touch would show it.
+pub spec fn no_touch_can_reveal(worms: [Worm], reaches: [Reach], worm: Int) -> Bool {
+  any other in 1..=4 {
+    other != reaches[worm] and are_alike(worms, reaches, reaches.with_item_at(worm, other))
+  }
+}
+
+// For each worm, whether its reach is one that no touch can reveal.
 pub fn Colony.hidden_reaches(self) -> List<Bool> {
+  claim result.size == @worms.size
+  claim every worm in 0..@worms.size { result[worm] == no_touch_can_reveal(@worms, @reaches, worm) }
+
   waves = List.filled_by(@worms.size, worm => ducked_after(@worms, @reaches, worm))
   List.filled_by(@worms.size, worm => not can_reveal(@worms, @reaches, waves, worm))
 }
 
 // If any touch shows where a reach ends, so does the touch of a worm that's right at that edge.
 fn can_reveal(worms: [Worm], reaches: [Reach], waves: [List<Bool>], worm: Int) -> Bool {
+  require reaches.size == worms.size, waves.size == worms.size, 0 <= worm < worms.size
+  proved require every touched, ducked in waves { ducked == ducked_after(worms, reaches, touched) }
+  claim never panics
+  claim result == not no_touch_can_reveal(worms, reaches, worm)
+
+  proof only_the_edges_matter(worms, reaches, worm)
   reach = reaches[worm]
   (reach == 4 or at_distance(worms, worm, reach + 1).any(other => not waves[other][worm]))
     and (reach == 1 or needs_whole_reach(worms, reaches, worm))
 }
 
 fn needs_whole_reach(worms: [Worm], reaches: [Reach], worm: Int) -> Bool {
+  require reaches.size == worms.size, 0 <= worm < worms.size, reaches[worm] > 1
+  claim never panics
+  claim result == not ducks_anyway(worms, reaches.with_item_at(worm, reaches[worm] - 1), worm)
+
   var calmer: List<Reach> = reaches
   calmer[worm] -= 1
   at_distance(worms, worm, reaches[worm])
@@ -102,6 +133,13 @@ fn needs_whole_reach(worms: [Worm], reaches: [Reach], worm: Int) -> Bool {
 }
 
 fn at_distance(worms: [Worm], worm: Int, distance: Int) -> List<Int> {
+  require 0 <= worm < worms.size
+  claim never panics
+  claim every other: Int {
+    result.has(other)
+      == (0 <= other < worms.size and worms[other].cell.distance_to(worms[worm].cell) == distance)
+  }
+
   List
     .filled_by(worms.size, other => other)
     .filter(other => worms[other].cell.distance_to(worms[worm].cell) == distance)

@@ -26,6 +26,8 @@ pub fn ReefId.from_slug(slug: Str) -> ReefId? {
 pub fn ReefId.title(self) -> Text { "{@level.title} {@number}" }
 
 pub fn ReefId.build(self) -> Reef {
+  claim result.id == self and setter.gives_just_the_hidden(result.puzzle)
+
   var rng = random.stream(@number, Int(@level))
   grown = colony.grow(@level, edit rng)
   Reef {

@@ -96,7 +96,7 @@ pub spec fn is_true_of(sighting: Sighting, worms: [Worm], ducked: [Bool]) -> Boo
 }
 
 pub spec fn all_fit(touches: [Touch], worms: [Worm], reaches: [Reach]) -> Bool {
-  every touch in touches { touch.fits(worms, reaches) }
+  reaches.size == worms.size and every touch in touches { touch.fits(worms, reaches) }
 }
 
 // The worms that the result itself shows to have ducked, whatever anyone's reach is.

@@ -36,6 +36,29 @@ pub proof fn is_inside(worms: [Worm], calm: [Reach], inner: [Int?], jumpy: [Reac
   }
 }
 
+// No worm outside the group has one of its worms within reach.
+pub spec fn is_closed(worms: [Worm], reaches: [Reach], group: [Bool]) -> Bool {
+  group.size == worms.size and reaches.size == worms.size and every source in 0..worms.size {
+    every listener in 0..worms.size {
+      if group[source] and has_within_reach(worms, reaches, listener, source) { group[listener] }
+    }
+  }
+}
+
+// A wave that starts in a closed group never gets out of it.
+pub proof fn stays_among(worms: [Worm], reaches: [Reach], wave: [Int?], group: [Bool], beat: Int) {
+  require is_wave(worms, reaches, wave), is_closed(worms, reaches, group)
+  require every worm in 0..worms.size {
+    if wave[worm] == some(0) { group[worm] }
+  }
+
+  claim every worm in 0..worms.size {
+    if wave[worm] == some(beat) { group[worm] }
+  }
+
+  if beat > 0 { stays_among(worms, reaches, wave, group, beat - 1) }
+}
+
 // A wave that startles nobody on its first beat goes no further.
 pub proof fn goes_on_from_beat_one(worms: [Worm], reaches: [Reach], wave: [Int?]) {
   require is_wave(worms, reaches, wave)
