@@ -5,9 +5,12 @@ import ./commands
 import ./game
 import ./help
 import ./pad
+import ./paint/shapes { CanvasLettering, Lettering }
 import ./stage
 import ./toolbar
 import ./touch_list
+
+with Lettering = CanvasLettering {}
 
 view Page() {
   var listener = shortcuts.Listener()

@@ -6,8 +6,9 @@
 //     . . . . C .
 //      . D . . .
 //     E . . . . .
-import test_tabs { BrowserTab, css, open_blank_tab }
-import ./player { about, brightness, color_near, open_game, worm, write }
+import test_tabs { BrowserTab, css, open_blank_tab, wait }
+import ./layout { Point }
+import ./player { about, brightness, color_near, colors_near, open_game, worm, write }
 
 with test_tabs
 
@@ -148,6 +149,23 @@ test "a note is painted on its own worm's tube" {
   tab = open_game()
   write(tab, "Bo", "1")
   expect pencil_on(tab, "Bo") > 0 and pencil_on(tab, "Cleo") == 0
+}
+
+// A line of points across a piece of writing, whose middle is this far from a worm's.
+fn across(right: F64, down: F64) -> List<Point> {
+  List.filled_by(41, step => Point { x: right + F64(step - 20) * 0.01, y: down })
+}
+
+// stage.tests reads what these say, and this checks that they reach the canvas uncovered.
+test "a sign's count, the ruler's numbers and a name can all be seen" {
+  tab = open_game("/?reef=lagoon-2")
+  tab.click(css("#touch-4"))
+  tab.click(worm("Dot"))
+  wait(800ms)
+  expect colors_near(tab, "Gus", across(1.0, 0.1)).any(color => color.g > 220)
+  expect colors_near(tab, "Cleo", across(0.0, 0.43)).any(color => color.r > 200 and color.b < 130)
+  on_ruler = colors_near(tab, "Dot", across(-2.0, 0.0)).map(color => color.g)
+  expect on_ruler.any(green => green > on_ruler[0] + 35)
 }
 
 test "a rock's sign is painted for a counted touch, and turns red in a conflict" {

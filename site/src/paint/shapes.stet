@@ -58,7 +58,18 @@ pub fn write(pen: Pen, text: Str, at: Point, size: F64, color: Str) {
   pen.text_align = :center
   pen.text_baseline = :middle
   pen.fill_style = color
-  pen.fill_text(text, at.x, at.y)
+  Lettering.write(pen, text, at)
+}
+
+// A player deduces from what's written on the reef, so it goes through a port, where tests read it.
+pub port Lettering {
+  write(pen: Pen, text: Str, at: Point)
+}
+
+pub data CanvasLettering {}
+
+pub CanvasLettering is Lettering {
+  fn write(self, pen: Pen, text: Str, at: Point) { pen.fill_text(text, at.x, at.y) }
 }
 
 // A number from 0 to 1 that looks random, and is the same on every frame.
