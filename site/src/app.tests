@@ -68,6 +68,44 @@ test "an arrow appears when a note reaches its source, and runs one way only" {
   expect color_near(tab, "Cleo", -1.33, 0.208).r < 170
 }
 
+// How thick a pale blue arrow is at each point on its way from a worm to a place that's measured
+// from it. An arrow bows to its own left, so only that side is looked at.
+fn thickness_along(tab: BrowserTab, source: Str, way: Point) -> List<Int> {
+  wait(800ms)
+  left = Point { x: way.y, y: -way.x } / way.length()
+  ahead = way / way.length()
+  var thicknesses = List<Int>()
+  for step in 12..(way.length() / 0.02).to_int_clamped(0, 200) - 12 {
+    line = List.filled_by(28, it => ahead * (F64(step) * 0.02) + left * (F64(it - 2) * 0.01))
+    inked = colors_near(tab, source, line).count(color => color.g > 160 and color.b > color.r + 25)
+    if inked > 0 { thicknesses.push(inked) }
+  }
+
+  thicknesses
+}
+
+// The arrow is thin for most of its way, and then widens and comes to a point.
+fn expect_head_at_end(thicknesses: [Int]) {
+  widest = thicknesses.max() else 0
+  neck = thicknesses.find(widest) else 0
+  expect neck * 3 > thicknesses.size * 2
+  expect thicknesses[..thicknesses.size * 2 / 3].all(it => it * 3 < widest * 2)
+  expect thicknesses.size - neck >= 3 and thicknesses[thicknesses.size - 1] * 2 <= widest
+}
+
+test "an arrow's head is at the worm that would be startled" {
+  set_time_limit(120s)
+  tab = open_game()
+  write(tab, "Eli", "2")
+  write(tab, "Cleo", "2")
+
+  // Dot's arrow to Eli is live. Bo's to Cleo is idle, and fades once no worm is picked.
+  expect_head_at_end(thickness_along(tab, "Dot", Point { x: -1.5, y: 0.866 }))
+  expect_head_at_end(thickness_along(tab, "Bo", Point { x: -1.0, y: 1.732 }))
+  tab.press("escape")
+  expect_head_at_end(thickness_along(tab, "Bo", Point { x: -1.0, y: 1.732 }))
+}
+
 fn is_plume_painted(tab: BrowserTab, name: Str) -> Bool {
   brightness(color_near(tab, name, 0.0, -0.38)) > 190
 }

@@ -1,4 +1,5 @@
 import ./alarm { wave_from }
+import ./layout { center_of }
 import ./level { Level }
 import ./note { exactly }
 import ./reef { ReefId }
@@ -40,4 +41,14 @@ test "distances from the selected worm are shown as far as any alarm can carry" 
   scene = calm_scene(puzzle, puzzle.givens, 4)
   expect List.filled_by(5, worm => scene.distance_from_selected(worm))
     == [some(4), none, none, some(2), some(0)]
+}
+
+test "every arrow starts at its source and ends at its listener" {
+  puzzle = ReefId { level: each(Level.all) }.build().puzzle
+  scene = calm_scene(puzzle, puzzle.answer.map(reach => exactly(reach)), none)
+  expect scene.arrows.size >= puzzle.worms.size
+  for arrow in scene.arrows {
+    expect (arrow.arc.from - center_of(puzzle.worms[arrow.source].cell)).length() < 55.0
+    expect (arrow.arc.to - center_of(puzzle.worms[arrow.listener].cell)).length() < 55.0
+  }
 }
