@@ -1,13 +1,17 @@
 // Everything that the picture shows, worked out apart from how it's painted. None of it reads the
 // puzzle's answer, so the picture can't give that away.
-import ./alarm { Wave, Worm, ducked_in, spread }
+import ./alarm { Wave, Worm, ducked_in, is_among, spread }
 import ./arc { Arc, arc_between }
 import ./arrows { arrows_under }
 import ./grid { Cell }
-import ./note { Note, calmest }
+import ./note { Note, all_allow, calmest }
 import ./puzzle { Puzzle }
-import ./touch { Touch, count_on, ducked_after, population_of }
+import ./touch {
+  Touch, count_on, ducked_after, jumpier_worms_duck_more, known_ducked_did_duck, population_of,
+}
 import ./verdict { Verdict, judge }
+
+part lemmas/scene
 
 // A plume is unknown when a touch's counts don't say whether that worm ducked.
 pub type Plume = out | ducked | unknown
@@ -67,6 +71,34 @@ pub fn calm_scene(puzzle: Puzzle, notes: [Note], selected: Int?) -> Scene {
 // The reef just after one of its touches. Once that's solved, the notes say who its counts stand
 // for.
 pub fn touch_scene(puzzle: Puzzle, notes: [Note], selected: Int?, shown: Int) -> Scene {
+  require notes.size == puzzle.worms.size, 0 <= shown < puzzle.touches.size
+
+  spec truth = ducked_after(puzzle.worms, puzzle.answer, puzzle.touches[shown].worm)
+  spec is_watched = puzzle.touches[shown].sighting is :seen(_)
+
+  // Each sign has how many truly ducked on its rock, and how many live there.
+  claim every rock, tally in result.tallies {
+    tally.rock == rock
+      and tally.ducked == count_on(puzzle.worms, truth, rock)
+      and tally.population == population_of(puzzle.worms, rock)
+  }
+
+  claim if not is_watched {
+    every worm in puzzle.worms { worm.rock < result.tallies.size }
+  }
+
+  // A plume is as it truly was, or unknown. Only wrong notes that solve a count can mislead.
+  claim result.worms.size == puzzle.worms.size
+  claim if result.verdict != :solved or is_watched or all_allow(notes, puzzle.answer) {
+    every worm, look in result.worms {
+      look.plume != if truth[worm] { :out } else { :ducked }
+    }
+  }
+
+  claim if result.verdict == :solved or is_watched {
+    every look in result.worms { look.plume != :unknown }
+  }
+
   touch = puzzle.touches[shown]
   var scene = calm_scene(puzzle, notes, selected)
   scene.touched = touch.worm
@@ -78,6 +110,7 @@ pub fn touch_scene(puzzle: Puzzle, notes: [Note], selected: Int?, shown: Int) ->
     touch.known_ducked(puzzle.worms)
   }
 
+  proof shown_ducks_did_duck(puzzle, notes, shown, ducked)
   must_duck = ducked_in(spread(puzzle.worms, calmest(notes), ducked))
   for index, worm in puzzle.worms {
     has_spare_count = scene.tallies.get(worm.rock) is some(tally)
@@ -92,6 +125,12 @@ pub fn touch_scene(puzzle: Puzzle, notes: [Note], selected: Int?, shown: Int) ->
 
 // The same reef partway through a replay. Its signs count up as the worms duck.
 pub fn Scene.during(self, playback: Playback) -> Scene {
+  claim result.worms.size == @worms.size
+  claim every worm, ducks_on in playback.wave {
+    result.worms.get(worm)?.plume
+      == some(if ducks_on is some(at) and at <= playback.beat { Plume.ducked } else { Plume.out })
+  }
+
   Playback { touched, wave, beat } = playback
   var scene = Scene { ..self, touched, is_replay: true }
   for index, ducks_on in wave {

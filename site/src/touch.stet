@@ -43,6 +43,8 @@ pub fn count_on(worms: [Worm], marked: [Bool], rock: Int) -> Int {
 }
 
 pub fn population_of(worms: [Worm], rock: Int) -> Int {
+  claim result == range_list(0, worms.size).count(worm => worms[worm].rock == rock)
+
   count_on(worms, List.filled(worms.size, true), rock)
 }
 
