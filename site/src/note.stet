@@ -22,3 +22,7 @@ pub fn jumpiest(notes: [Note]) -> List<Reach> { notes.map(note => note.most) }
 pub spec fn all_allow(notes: [Note], reaches: [Reach]) -> Bool {
   notes.size == reaches.size and every worm in 0..notes.size { notes[worm].allows(reaches[worm]) }
 }
+
+pub spec fn all_within(narrow: [Note], wide: [Note]) -> Bool {
+  narrow.size == wide.size and every worm in 0..wide.size { narrow[worm].is_within(wide[worm]) }
+}

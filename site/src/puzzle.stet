@@ -1,6 +1,6 @@
 // A reef that's ready to play.
 import ./alarm { Reach, Worm }
-import ./note { Note, all_allow, calmest, jumpiest }
+import ./note { Note, all_allow, all_within, calmest, jumpiest }
 import ./solver
 import ./touch { Touch, all_fit, counts_add_up, ducked_after }
 import ./verdict { Verdict, judge }
@@ -27,6 +27,13 @@ pub type Puzzle {
   claim all_allow(@givens, @answer) and all_fit(@touches, @worms, @answer)
   claim every reaches: List<Reach> {
     if all_allow(@givens, reaches) and all_fit(@touches, @worms, reaches) { reaches == @answer }
+  }
+
+  // Nobody has to guess: notes that go on from the givens have a next step until they're all exact.
+  claim every notes: List<Note> {
+    if all_within(notes, @givens) and solver.is_stuck(@worms, @touches, notes) {
+      every note in notes { note.is_exact() }
+    }
   }
 
 // This is the only way to make a puzzle, and gives none unless reasoning alone solves it.

@@ -1,6 +1,6 @@
 part of verdict
 
-proof fn sure_ducks_did_duck(worms: [Worm], least: [Reach], reaches: [Reach], touch: Touch) {
+pub proof fn sure_ducks_did_duck(worms: [Worm], least: [Reach], reaches: [Reach], touch: Touch) {
   require least.size == worms.size
 
   spec sure = ducked_in(spread(worms, least, touch.known_ducked(worms)))
