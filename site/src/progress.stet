@@ -20,6 +20,16 @@ pub fn Progress.notes_for(self, reef: Reef) -> List<Note> {
 
 // A reef that has once been solved stays on the list, even if it's started over.
 pub fn Progress.keep(edit self, reef: Reef, notes: [Note]) {
+  claim @notes.get(reef.id.slug()) == some(notes)
+  claim every other, theirs in old @notes {
+    other == reef.id.slug() or @notes.get(other) == some(theirs)
+  }
+
+  claim every other: Text {
+    @solved.has(other)
+      == ((old @solved).has(other) or (other == reef.id.slug() and reef.puzzle.is_solved_by(notes)))
+  }
+
   slug = reef.id.slug()
   @notes[slug] = notes
   if reef.puzzle.is_solved_by(notes) and not @solved.has(slug) { @solved.push(slug) }

@@ -40,6 +40,19 @@ test "two tabs on one reef share their notes, and neither can undo the other's" 
   expect first.is_disabled("Undo") and second.is_enabled("Undo")
 }
 
+test "two tabs on different reefs each keep their own notes" {
+  first = open_game("/?reef=pool-1")
+  second = open_game("/?reef=lagoon-2")
+  write(first, "Dot", "2")
+  write(second, "Dot", "4")
+  write(first, "Bo", "1")
+  wait(100ms)
+  expect first.is_enabled("Undo") and second.is_enabled("Undo")
+  for tab in [first, second] { tab.reload() }
+  expect about(first, "Dot").contains("distance 2") and about(first, "Bo").contains("distance 1")
+  expect about(second, "Dot").contains("distance 4") and about(second, "Bo").contains("not known")
+}
+
 test "saved notes that are damaged, or that would change a given, do no harm" {
   tab = open_game()
   for text in [

@@ -72,6 +72,13 @@ pub fn Puzzle.restored(self, saved: [Note]) -> List<Note> {
     if @is_given(worm) { result[worm] == @givens[worm] }
   }
 
+  // The player's own notes come back as they were, unless they're for some other number of worms.
+  claim every worm in 0..result.size {
+    if not @is_given(worm) {
+      result[worm] == if saved.size == @worms.size { saved[worm] } else { @givens[worm] }
+    }
+  }
+
   if saved.size != @worms.size { return @givens }
   List.filled_by(saved.size, worm => if @is_given(worm) { @givens[worm] } else { saved[worm] })
 }
@@ -86,6 +93,10 @@ pub fn Puzzle.verdicts_under(self, notes: [Note]) -> List<Verdict> {
 }
 
 pub fn Puzzle.is_solved_by(self, notes: [Note]) -> Bool {
+  claim result
+    == (notes.size == @answer.size
+      and every worm, note in notes { note.least == @answer[worm] and note.most == @answer[worm] })
+
   calmest(notes) == @answer and jumpiest(notes) == @answer
 }
 

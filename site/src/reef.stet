@@ -23,6 +23,9 @@ pub fn ReefId.from_slug(slug: Str) -> ReefId? {
   ReefId { level: try Level.from_name(level), number: try ReefNumber.of(try (try number).to_int()) }
 }
 
+// So no two reefs share an address, or a place for their saved notes.
+pub proof fn slug_names_its_reef(id: ReefId) { claim ReefId.from_slug(id.slug()) == some(id) }
+
 pub fn ReefId.title(self) -> Text { "{@level.title} {@number}" }
 
 pub fn ReefId.build(self) -> Reef {
