@@ -6,9 +6,12 @@
 //     . . . . C .
 //      . D . . .
 //     E . . . . .
-import test_tabs { BrowserTab, css, open_blank_tab, wait }
+import math { tau }
+import test_tabs { BrowserTab, TestColor, css, open_blank_tab, wait }
 import ./layout { Point }
+import ./names { Rock, name_of, rock_of }
 import ./player { about, brightness, color_near, colors_near, open_game, worm, write }
+import ./reef { ReefId }
 
 with test_tabs
 
@@ -71,7 +74,6 @@ test "an arrow appears when a note reaches its source, and runs one way only" {
 // How thick a pale blue arrow is at each point on its way from a worm to a place that's measured
 // from it. An arrow bows to its own left, so only that side is looked at.
 fn thickness_along(tab: BrowserTab, source: Str, way: Point) -> List<Int> {
-  wait(800ms)
   left = Point { x: way.y, y: -way.x } / way.length()
   ahead = way / way.length()
   var thicknesses = List<Int>()
@@ -98,12 +100,27 @@ test "an arrow's head is at the worm that would be startled" {
   tab = open_game()
   write(tab, "Eli", "2")
   write(tab, "Cleo", "2")
+  wait(800ms)
 
   // Dot's arrow to Eli is live. Bo's to Cleo is idle, and fades once no worm is picked.
   expect_head_at_end(thickness_along(tab, "Dot", Point { x: -1.5, y: 0.866 }))
   expect_head_at_end(thickness_along(tab, "Bo", Point { x: -1.0, y: 1.732 }))
   tab.press("escape")
+  wait(800ms)
   expect_head_at_end(thickness_along(tab, "Bo", Point { x: -1.0, y: 1.732 }))
+}
+
+test "a replay's spark sets out from the worm that ducked" {
+  tab = open_game()
+  write(tab, "Cleo", "2")
+  write(tab, "Dot", "At most 2")
+  tab.press("escape")
+  tab.click(css("#touch-1"))
+  tab.set_frame_rate(20)
+  wait(1150ms)
+  thicknesses = thickness_along(tab, "Bo", Point { x: -1.0, y: 1.732 })
+  half = thicknesses.size / 2
+  expect thicknesses[..half].sum() > thicknesses[half..].sum() * 3 / 2
 }
 
 fn is_plume_painted(tab: BrowserTab, name: Str) -> Bool {
@@ -215,6 +232,61 @@ test "a rock's sign is painted for a counted touch, and turns red in a conflict"
   expect tab.is_visible("By your notes at most 1 could duck on Violet rock, but 2 did.")
   on_sign = color_near(tab, "Gus", 1.36, -0.16)
   expect on_sign.r > 3 * on_sign.b
+
+  // Amber rock's sign is below Ada and to her right.
+  on_other_sign = color_near(tab, "Ada", 0.86, 0.706)
+  expect brightness(on_other_sign) < 60 and on_other_sign.r < on_other_sign.b
+}
+
+// On a color wheel, in degrees.
+fn hue_of(color: TestColor) -> F64 {
+  (r, g, b) = (F64(color.r), F64(color.g), F64(color.b))
+  ((3.0).sqrt() * (g - b)).atan2(2.0 * r - g - b) * 360.0 / tau
+}
+
+// A count is no use unless the player can see who lives on that rock.
+test "each worm stands on stone of its own rock's color, and its plume is that color too" {
+  tab = open_game("/?reef=shelf-1")
+  wait(2s)
+  for index, home in ReefId { level: :shelf }.build().puzzle.worms {
+    name = name_of(index)
+    expect about(tab, name).contains("{rock_of(home.rock).title} rock")
+    var spots: List<Point> = [Point { x: -0.33, y: 0.2 }]
+    if about(tab, name).contains(", out") { spots.push(Point { y: -0.31 }) }
+    for color in colors_near(tab, name, spots) {
+      nearest = Rock.all.max_by(
+        rock => (((hue_of(color) - F64(rock.hue)) * tau / 360.0).cos() * 1000.0).to_int_clamped(
+          -1000,
+          1000,
+        )
+      )
+      expect nearest == some(rock_of(home.rock))
+    }
+  }
+}
+
+test "a given is on a dark plate, and the player's own number isn't" {
+  tab = open_game()
+  write(tab, "Eli", "3")
+  expect brightness(color_near(tab, "Ada", -0.13, 0.105)) < 70
+  expect brightness(color_near(tab, "Eli", -0.14, 0.105)) > 200
+}
+
+test "with reduced motion nothing sways, and a touch's result shows at once" {
+  tab = open_game()
+  plume = across(0.0, -0.55)
+  wait(2s)
+  swaying = colors_near(tab, "Bo", plume)
+  wait(1s)
+  expect colors_near(tab, "Bo", plume) != swaying
+
+  tab.set_reduced_motion(true)
+  tab.reload()
+  wait(400ms)
+  still = colors_near(tab, "Bo", plume)
+  expect brightness(colors_near(tab, "Dot", [Point { y: -0.38 }])[0]) < 190
+  wait(1s)
+  expect colors_near(tab, "Bo", plume) == still and is_plume_painted(tab, "Bo")
 }
 
 test "the glove is on the touched worm, and only a worm that's in doubt is pale" {

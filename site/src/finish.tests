@@ -26,6 +26,15 @@ test "the last right distance finishes the reef, and it stays finished" {
   expect tab.texts(css(".is-solved")) == ["1"]
 }
 
+test "going back to a finished reef finds it finished" {
+  tab = solved_game()
+  tab.click("Next reef")
+  tab.back()
+  expect tab.is_visible(praise) and tab.is_disabled("Hint")
+  tab.press("h")
+  expect tab.is_visible(praise)
+}
+
 test "a full reef with one wrong distance isn't finished" {
   tab = open_game()
   for (name, distance) in [("Bo", "2"), ("Cleo", "2"), ("Dot", "2"), ("Eli", "4")] {

@@ -18,6 +18,9 @@ pub var history = undo.History<List<Note>>.new()
 pub var selected: Int? = none
 pub var advice: Hint? = none
 
+// What's proved about hints and about winning takes it that the notes keep the givens.
+tested claim @notes == @reef.puzzle.restored(@notes)
+
 // This is none only on a finished reef, where the player may touch any worm.
 pub var shown_touch: Int? = if @reef.puzzle.is_solved_by(@notes) { none } else { 0 }
 

@@ -38,6 +38,20 @@ test "a hint about counts says what would go wrong" {
     == "If Cleo were 3 or more, at least 2 would duck on Amber rock, but only 1 did. So Cleo is at most 2."
 }
 
+test "a hint about counts supposes just 1 or just 4, where that's all that it rules out" {
+  worms = in_a_row([(0, 0), (2, 1), (6, 1)])
+  reaches: List<Reach> = [1, 2, 3]
+  touches = [count_touch(worms, reaches, 0, 2)]
+  puzzle =
+    Puzzle.checked(worms, touches, reaches.map(reach => exactly(reach))) else panic("no puzzle")
+  unsure_of_bo = hint_for(puzzle, [exactly(1), Note {}, exactly(3)], 0) else panic("no hint")
+  expect explain(puzzle, unsure_of_bo)
+    == "If Bo were 1, none could duck on Amber rock, but 1 did. So Bo is at least 2."
+  unsure_of_cleo = hint_for(puzzle, [exactly(1), exactly(2), Note {}], 0) else panic("no hint")
+  expect explain(puzzle, unsure_of_cleo)
+    == "If Cleo were 4, at least 2 would duck on Amber rock, but only 1 did. So Cleo is at most 3."
+}
+
 test "the page's hints talk a player through the first reef" with test_tabs {
   tab = open_game()
   var reasons = List<Text>()

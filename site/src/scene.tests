@@ -52,3 +52,11 @@ test "every arrow starts at its source and ends at its listener" {
     expect (arrow.arc.to - center_of(puzzle.worms[arrow.listener].cell)).length() < 55.0
   }
 }
+
+// Ada is touched, and startles Eli, who startles Dot. Bo and Cleo stay out.
+test "an arrow is live from a worm that ducked, and wrong if its listener then stayed out" {
+  puzzle = ReefId {}.build().puzzle
+  scene = touch_scene(puzzle, [exactly(3), Note {}, exactly(3), Note {}, exactly(2)], none, 0)
+  expect scene.arrows.map(arrow => (arrow.source, arrow.listener, scene.style_of(arrow)))
+    == [(1, 2, :idle), (3, 0, :live), (3, 2, :wrong), (3, 4, :live)]
+}
