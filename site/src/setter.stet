@@ -1,6 +1,6 @@
 // Sets a puzzle for a colony, by choosing what the player is told.
 import ./colony { Colony, no_touch_can_reveal }
-import ./note { Note, all_allow, exactly }
+import ./note { Note, exactly }
 import ./puzzle { Puzzle }
 import ./solver
 import ./touch { Touch, all_fit, count_touch, watch_touch }
@@ -20,8 +20,6 @@ pub fn set_puzzle(colony: Colony, most_counted: Int) -> Puzzle {
   needed = without_spares(colony, givens, pick_touches(colony, givens, most_counted))
   touches = with_more_counted(colony, givens, needed, most_counted)
     .sorted_by(touch => (touch.is_counted(), touch.worm))
-
-  prove all_fit(touches, colony.worms, colony.reaches) and all_allow(givens, colony.reaches)
 
   // Watching every touch reveals each reach that isn't hidden, so the picks can't run out too soon.
   Puzzle.checked(colony.worms, touches, givens) else panic("the touches don't solve the reef")

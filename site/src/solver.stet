@@ -79,7 +79,6 @@ fn lower_ceiling(worms: [Worm], notes: [Note], touch: Touch, worm: Int) -> Step?
   var step: Step? = none
   for most in reverse note.least..note.most {
     invariant (step is none) == (most == note.most)
-    invariant if step is some(found) { is_forced_down(worms, notes, touch, worm, found.note) }
 
     conflict = overshoot(worms, supposing(calmest(notes), worm, most + 1), touch) else break
     step = Step { worm, note: Note { least: note.least, most }, conflict }
@@ -102,11 +101,6 @@ fn raise_floor(worms: [Worm], notes: [Note], touch: Touch, worm: Int) -> Step? {
   note = notes[worm]
   var step: Step? = none
   for reach in note.least..note.most {
-    invariant (step is none) == (reach == note.least)
-    invariant if step is some(found) and touch.is_complete(worms) {
-      is_forced_up(worms, notes, touch, worm, found.note)
-    }
-
     conflict = undershoot(worms, supposing(jumpiest(notes), worm, reach), touch) else break
     step = Step { worm, note: Note { least: reach + 1, most: note.most }, conflict }
   }

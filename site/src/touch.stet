@@ -21,6 +21,7 @@ pub fn ducked_after(worms: [Worm], reaches: [Reach], touched: Int) -> List<Bool>
       every worm in 0..worms.size { result[worm] == (wave[worm] is not none) }
     }
   } by {
+    // Each of two such waves is inside the other.
     is_inside(worms, reaches, wave, reaches, wave_from(worms, reaches, touched))
     is_inside(worms, reaches, wave_from(worms, reaches, touched), reaches, wave)
   }

@@ -32,6 +32,8 @@ proof fn only_the_edges_matter(worms: [Worm], reaches: [Reach], worm: Int) {
 
   if reach > 1 {
     spec calmer = reaches.with_item_at(worm, reach - 1)
+
+    // This side is the same step, seen from the calmer colony.
     one_step_shows_at_the_edge(worms, calmer, reaches, worm)
     prove every other in 1..reach {
       if are_alike(worms, reaches, reaches.with_item_at(worm, other)) {
@@ -65,12 +67,6 @@ proof fn one_step_shows_at_the_edge(worms: [Worm], calm: [Reach], jumpy: [Reach]
       step_adds_nobody(worms, calm, jumpy, worm, touched)
       jumpier_worms_duck_more(worms, calm, jumpy, touched)
     }
-  } else {
-    prove every other in 0..worms.size {
-      if worms[other].cell.distance_to(worms[worm].cell) == jumpy[worm] {
-        ducked_after(worms, jumpy, other)[worm]
-      }
-    }
   }
 }
 
@@ -84,7 +80,7 @@ proof fn step_adds_nobody(worms: [Worm], calm: [Reach], jumpy: [Reach], worm: In
   require ducks_anyway(worms, calm, worm)
   claim is_among(ducked_after(worms, jumpy, touched), ducked_after(worms, calm, touched))
 
-  // A worm that ducks sets off all that a touch of it would, so the step startles nobody new.
+  // A worm that ducks sets off all that a touch of it would.
   spec group = ducked_after(worms, calm, touched)
   prove every other in 0..worms.size {
     if group[other] { is_among(ducked_after(worms, calm, other), group) }
@@ -92,6 +88,7 @@ proof fn step_adds_nobody(worms: [Worm], calm: [Reach], jumpy: [Reach], worm: In
     is_inside(worms, calm, wave_from(worms, calm, other), calm, wave_from(worms, calm, touched))
   }
 
+  // So the step startles nobody new.
   prove is_closed(worms, jumpy, group)
   spec wave = wave_from(worms, jumpy, touched)
   prove every other in 0..worms.size {

@@ -19,6 +19,7 @@ proof fn shown_ducks_did_duck(puzzle: Puzzle, notes: [Note], shown: Int, ducked:
     }
   }
 
+  // The answer fits the touch, so what the result shows is true of it.
   known_ducked_did_duck(worms, puzzle.answer, touch)
   if all_allow(notes, puzzle.answer) {
     jumpier_worms_duck_more(worms, calmest(notes), puzzle.answer, touch.worm)

@@ -63,10 +63,6 @@ proof fn calmer_worms_have_room(worms: [Worm], calm: [Reach], jumpy: [Reach], to
 
   spec known = touch.known_ducked(worms)
   is_inside(worms, calm, spread(worms, calm, known), jumpy, spread(worms, jumpy, known))
-  prove every rock: Int {
-    count_on(worms, sure_to_duck(worms, calm, touch), rock)
-      <= count_on(worms, sure_to_duck(worms, jumpy, touch), rock)
-  }
 }
 
 proof fn jumpier_worms_meet_it(worms: [Worm], calm: [Reach], jumpy: [Reach], touch: Touch) {

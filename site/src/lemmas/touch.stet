@@ -22,10 +22,6 @@ pub proof fn counts_add_up(worms: [Worm], ducked: [Bool], counts: [Int]) {
   claim counts.sum() == ducked.count(has_ducked => has_ducked)
 
   first_counts_add_up(worms, ducked, counts, counts.size)
-  prove every size in 0..=worms.size {
-    range_list(0, size).count(worm => ducked[worm])
-      == ducked[..size].count(has_ducked => has_ducked)
-  }
 }
 
 proof fn first_counts_add_up(worms: [Worm], ducked: [Bool], counts: [Int], rocks: Int) {

@@ -54,7 +54,4 @@ proof fn fits_unless_in_conflict(worms: [Worm], reaches: [Reach], touch: Touch) 
     reaches,
     spread(worms, reaches, touch.known_ducked(worms)),
   )
-  prove every rock: Int {
-    count_on(worms, reached, rock) <= count_on(worms, sure, rock)
-  }
 }
