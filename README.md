@@ -29,44 +29,75 @@ Node 22.15 or later to build.
 - A touch is solved when every way of finishing the notes gives its result. So a worm that stayed
   out needs a note too, if it was within four cells of one that ducked.
 - An arrow is drawn once it's certain, so worms that are side by side have arrows from the start.
+- A rock's sign stands on that rock, or beside it if its worms leave no room.
 
 ## What's proved
 
 These hold for every colony and all notes, whenever the code returns an answer.
 
+- **A distance is the fewest steps** between two cells, and the same both ways. (grid.stet)
 - **A result is the whole chain reaction.** The touched worm ducks first. Any other worm ducks one
   beat after a worm within its own distance does, and never without that cause. (alarm.stet)
-- **Every puzzle has exactly one answer** that agrees with its givens and its touches. A puzzle can
-  only be made by a check that solves it, using steps that are proved never to rule out an answer.
-  That check runs each time a reef is set. That the setter always passes it is only tested.
-  (puzzle.stet, solver.stet)
-- **A verdict is never wrong.** If a touch is called solved, every way of finishing the notes gives
-  its result, and if it's called a conflict, none does. Exact notes that fit a touch always solve it.
-  A conflict in unfinished notes may go unnoticed for a while. (verdict.stet)
-- **A reef is won just when every touch is solved.** (puzzle.stet)
+- **Distances fit a touch** just when their chain reaction has the worms that were seen, or the
+  count that was given for each rock. (touch.stet)
+- **A puzzle's touches leave nobody out.** Each has a result for every worm, or a count for every
+  rock that has worms, and its total is the number that ducked. (puzzle.stet)
+- **Every puzzle has exactly one answer** that agrees with its givens and its touches, and it's the
+  colony's own. A puzzle can only be made by a check that solves it, using steps that are proved
+  never to rule out an answer. That check runs each time a reef is set. That the setter always
+  passes it is only tested. (puzzle.stet, solver.stet, setter.stet)
+- **The setter gives just the distances that no touch can reveal,** and says nothing of any other.
+  (colony.stet, setter.stet)
+- **A verdict is never wrong.** A touch is called solved just when every way of finishing the notes
+  gives its result, and if it's called a conflict, none does. Once every note is exact, no touch is
+  left open, but a conflict in unfinished notes may go unnoticed for a while. (verdict.stet)
+- **A conflict names a worm or a rock where the notes go wrong,** with the right numbers. One about
+  too many ducking takes it that the worms which the result shows to have ducked did. (verdict.stet)
+- **A reef is won just when every touch is solved,** if the notes keep the givens. (puzzle.stet)
+- **A hint never misleads.** It names a wrong note if there is one. Otherwise it narrows a note,
+  keeps the true distance in it, and follows from the notes and the touch that it names. Its wording
+  and the reason that it gives are only tested. (hint.stet)
+- **Nobody has to guess.** There's a hint for any notes that keep the givens, until the reef is
+  solved. (hint.stet, puzzle.stet)
 - **The list of arrows** has one from a worm to another just when the first is within the least
   distance that the second's note allows. (arrows.stet)
-- **A hint never misleads.** It either names a note that's really wrong, or narrows a note and keeps
-  the true distance in it. Its wording, and that there always is a hint, are only tested. (hint.stet)
+- **The counts and plumes that a touch hands to the painter are true.** Each sign has how many
+  ducked on its rock and how many live there. A plume is as it truly was, or else pale, which it
+  never is on a watched or a solved touch. The exception is a counted touch that wrong notes solve,
+  where the plumes follow the notes. At each beat of a replay, the plumes follow its wave. Its signs
+  are only tested. (scene.stet)
+- **Each sign has a cell to itself,** with no worm in it. (reef.stet)
 - **Writing a note changes no other,** and neither that nor loading saved notes changes a given.
-  (puzzle.stet)
+  Loading keeps the player's own notes, if they're for the right number of worms. (puzzle.stet)
+- **Saving one reef's notes changes no other's,** and no two reefs have the same address. The way
+  through the browser's storage is only tested. (progress.stet, reef.stet)
 
-The claims and the code share the formula for the distance between two cells. It's proved to be the
-same both ways, and tested against a walk across the grid. They also share `Touch.fits`, which
-compares a wave with a touch's result, and is tested on examples.
+The proofs stop at plain values, and none covers the painter, the views or the game's handlers. The
+claims share a few short definitions with the code, such as when a note is exact or allows a
+distance, and those are only tested. The claim about a total assumes that adding the counts returns.
 
 ## What's only tested
 
-- The setter gives just the distances that no touch can reveal, and no touch can be dropped without
-  the step-by-step solver getting stuck. Small reefs are also checked by trying every answer.
-- All 39,996 reefs can be set. `slow/every_reef.sh` checks that in a few minutes, and isn't part of
-  `stet test`. Run it after any change to the setter. Such a change may also alter the reefs that
-  saved notes and shared links refer to.
-- Plumes, signs and sentences show what the rules worked out. Page tests read back the lists, the
-  captions and chosen pixels of the canvas, but not the digits that are painted on it.
-- Replays, Undo, saving, two tabs at once, addresses, the keyboard and a phone's layout.
+- **An address always opens the same reef.** site/src/golden/reefs.txt has fingerprints of every
+  reef's rocks, worms, givens, touches and answer. `stet test` checks the first 99 reefs of each
+  level, and that a browser sets the last of each as the tests do.
+- **All 39,996 reefs** can be set, match their fingerprints, and have each sign on or beside its
+  rock. `slow/every_reef.sh` checks that in a few minutes, and isn't part of `stet test`. Run it
+  after any change to the setter, the solver or how a colony grows, or to Stet's version. If a
+  fingerprint changes, so have the reefs that saved notes and shared links refer to.
+- No touch can be dropped without the step-by-step solver getting stuck. Small reefs are also
+  checked by trying every answer.
+- **What's written on the canvas.** Page tests read every sign, ruler number, name, "↔" distance and
+  note on a few reefs, with its cell, on its way to the canvas (stage.tests). Pixels show that each
+  kind of writing arrives and can be seen, but no test recognizes a digit from its pixels.
+- **What's drawn on it.** Page tests find an arrow's head and a replay's spark in the pixels, and
+  check the colors of rocks, plumes, givens and conflicts.
+- The lists and the sentences, and that the page's notes keep the givens, which is checked after
+  every event in a page test.
+- Replays, Undo, saving, two tabs at once, addresses, the keyboard, reduced motion and a phone's
+  layout.
 
-The sound is played in tests, but nothing checks how it sounds. Nothing tests reduced motion.
+The sound is played in tests, but nothing checks how it sounds, or that turning it off silences it.
 
 ## The code
 
@@ -74,10 +105,11 @@ It's all in site/src.
 
 | Files | What they have |
 |-|-|
-| grid, alarm, touch, note, mark, verdict, loose_ends, arrows, lemmas/ | The rules |
+| grid, alarm, touch, note, mark, verdict, loose_ends, arrows | The rules |
 | solver, hint, puzzle | Reasoning, and the type that has one answer |
 | level, rocks, colony, setter, reef | Growing a colony and setting its puzzle |
 | scene, layout, arc, motion, names, words, hint_words | What to show, as plain values |
+| lemmas/ | The longer proofs |
 | paint/ | The canvas |
 | game, progress, replay, commands, sound | The state, and what changes it |
 | app, stage, caption, pad, touch_list, toolbar, picker, help | The views |
