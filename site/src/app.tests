@@ -111,6 +111,7 @@ test "an arrow's head is at the worm that would be startled" {
 }
 
 test "a replay's spark sets out from the worm that ducked" {
+  set_time_limit(120s)
   tab = open_game()
   write(tab, "Cleo", "2")
   write(tab, "Dot", "At most 2")

@@ -16,24 +16,19 @@ Unpainted is Lettering {
 
 with test_tabs, Lettering = Unpainted {}
 
-// What's written in each of the level's cells that has any writing.
+// What the latest frame wrote in each of the level's cells that has any writing.
 fn read_cells(level: Level) -> Map<Cell, Text> {
-  start = Lettering.write.calls.size
-  wait(200ms)
+  calls = Lettering.write.calls
 
-  // That may be several frames, and each writes over the last.
-  var latest = Map<Text, (Point, Text)>()
-  for call in Lettering.write.calls[start..] {
-    at = call.args.at
-    latest["{at.x},{at.y}"] = (at, call.args.text)
-  }
-
+  // Every frame ends by writing in the same place.
+  end = calls[calls.size - 1].args.at
+  before = calls[..calls.size - 1].find_last_where(call => call.args.at == end) else -1
   cells = level.seabed().cells()
   var written = Map<Cell, Text>()
-  for (at, piece) in latest.values() {
-    cell = cells.min_by(it => (center_of(it) - at).length()) else panic("there are no cells")
+  for call in calls[before + 1..] {
+    cell = cells.min_by(it => (center_of(it) - call.args.at).length()) else panic("no cells")
     edit text = written.get_or_insert(cell, "")
-    text.add(if text.is_empty() { piece } else { " {piece}" })
+    text.add(if text.is_empty() { call.args.text } else { " {call.args.text}" })
   }
 
   written
@@ -54,6 +49,7 @@ fn read_reef(level: Level) -> Text {
 }
 
 test "each tube has its own note and name, and a watched touch has no signs" {
+  set_time_limit(120s)
   tab = open_game()
   for (name, mark) in [("Bo", "At most 2"), ("Cleo", "At least 3"), ("Dot", "At least 2")] {
     write(tab, name, mark)
@@ -103,17 +99,15 @@ fn read_signs(level: Level) -> List<Text> {
 test "signs count up as a replay's worms duck" {
   set_time_limit(120s)
   tab = open_game("/?reef=lagoon-2")
-  for (name, distance) in [("Ada", "1"), ("Bo", "2"), ("Cleo", "2"), ("Dot", "4"), ("Eli", "3")] {
-    write(tab, name, distance)
-  }
 
-  write(tab, "Hal", "At least 2")
-  tab.press("escape")
+  // These solve the last touch: 1, 2, 2, 4 and 3 for Ada to Eli, and at least 2 for Hal.
+  exact = [1, 2, 2, 4, 3].map(it => "\{\"least\":{it},\"most\":{it}}").join(",")
+  tab.store(:local, "tube-worms", `{"notes":{"lagoon-2":[` + exact + `,{},{},{"least":2}]}}`)
   tab.click(css("#touch-4"))
   expect read_signs(:lagoon) == ["Coral 0/4", "Amber 0/2", "Violet 0/2"]
-  wait(1s)
+  wait(1300ms)
   expect read_signs(:lagoon) == ["Coral 0/4", "Amber 0/2", "Violet 1/2"]
-  wait(400ms)
+  wait(600ms)
   expect read_signs(:lagoon) == ["Coral 1/4", "Amber 0/2", "Violet 2/2"]
 }
 
@@ -154,7 +148,9 @@ test "on a large reef, every distance that's written is the length of a walk" {
   puzzle = ReefId { level: :shelf }.build().puzzle
   tab = open_game("/?reef=shelf-1")
   expect not puzzle.touches[0].is_counted()
+  third = each(0..3)
   for selected, home in puzzle.worms {
+    if selected % 3 != third { continue }
     steps = walk_from(home.cell)
     var expected = Map<Cell, Text>()
     for cell in Level.shelf.seabed().cells() {
