@@ -73,8 +73,9 @@ These hold for every colony and all notes, whenever the code returns an answer.
   through the browser's storage is only tested. (progress.stet, reef.stet)
 
 The proofs stop at plain values, and none covers the painter, the views or the game's handlers. The
-claims share a few short definitions with the code, such as when a note is exact or allows a
-distance, and those are only tested. The claim about a total assumes that adding the counts returns.
+claims share some short definitions with the code, so read these as part of them: `Note.allows`,
+`Note.is_exact`, `calmest`, `jumpiest`, `ducked_in`, `Touch.known_ducked`, `Touch.is_complete`,
+`Puzzle.is_given` and `ReefId.slug`. The claim about a total assumes that adding the counts returns.
 
 ## What's only tested
 
