@@ -40,6 +40,16 @@ test "two tabs on one reef share their notes, and neither can undo the other's" 
   expect first.is_disabled("Undo") and second.is_enabled("Undo")
 }
 
+test "a note that's written before another tab's is heard of keeps both" {
+  tab = open_game()
+  theirs = `{"last_reef":"pool-1","notes":{"pool-1":[{},{"least":1,"most":1},{},{},{}]}}`
+  tab.store(:local, "tube-worms", theirs, is_heard: false)
+  write(tab, "Dot", "2")
+  expect about(tab, "Dot").contains("distance 2") and about(tab, "Bo").contains("distance 1")
+  tab.reload()
+  expect about(tab, "Dot").contains("distance 2") and about(tab, "Bo").contains("distance 1")
+}
+
 test "two tabs on different reefs each keep their own notes" {
   first = open_game("/?reef=pool-1")
   second = open_game("/?reef=lagoon-2")
