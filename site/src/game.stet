@@ -21,6 +21,9 @@ pub var advice: Hint? = none
 // What's proved about hints and about winning takes it that the notes keep the givens.
 tested claim @notes == @reef.puzzle.restored(@notes)
 
+// The notes on the screen are the ones that a reload would bring back.
+tested claim @notes == @saved.value.notes_for(@reef)
+
 // This is none only on a finished reef, where the player may touch any worm.
 pub var shown_touch: Int? = if @reef.puzzle.is_solved_by(@notes) { none } else { 0 }
 

@@ -1,5 +1,9 @@
-import test_tabs { wait }
-import ./player { about, open_game, write }
+import test_tabs { BrowserTab, wait }
+import ./alarm { Reach }
+import ./names { name_of }
+import ./note { exactly }
+import ./player { about, open_game, worm, write }
+import ./words { words_for }
 
 with test_tabs
 
@@ -48,6 +52,68 @@ test "a note that's written before another tab's is heard of keeps both" {
   expect about(tab, "Dot").contains("distance 2") and about(tab, "Bo").contains("distance 1")
   tab.reload()
   expect about(tab, "Dot").contains("distance 2") and about(tab, "Bo").contains("distance 1")
+}
+
+fn saved_in(tab: BrowserTab) -> Progress {
+  json.try_decode<Progress>(tab.stored(:local, "tube-worms") else "") else panic("nothing is saved")
+}
+
+// This tab writes on Dot, and the other on Bo.
+type Turn = write(Reach) | start_over | undo | redo | elsewhere(Reach, is_heard: Bool)
+
+test "however two tabs take turns, no note is lost from the screen or the storage" (
+  turns: [Turn; 10],
+) {
+  set_time_limit(120s)
+  reef = ReefId {}.build()
+  tab = open_game()
+  tab.set_frame_rate(1)
+  var notes = copy reef.puzzle.givens, earlier = List<List<Note>>(), later = List<List<Note>>()
+  for turn in turns {
+    before = notes
+    match turn {
+      :elsewhere(reach, is_heard) => {
+        if notes[1] == exactly(reach) { continue }
+        notes[1] = exactly(reach)
+        var theirs = saved_in(tab)
+        theirs.keep(reef, notes)
+        tab.store(:local, "tube-worms", json.encode(theirs), is_heard: is_heard)
+        earlier.clear()
+        later.clear()
+        if not is_heard { continue }
+      }
+      :write(reach) => {
+        if notes[3] == exactly(reach) { continue }
+        tab.press_in(worm("Dot"), "{reach}")
+        notes[3] = exactly(reach)
+      }
+      :start_over => {
+        if tab.is_disabled("Start over") { continue }
+        tab.click("Start over")
+        notes = copy reef.puzzle.givens
+      }
+      :undo => {
+        if tab.is_disabled("Undo") and earlier.is_empty() { continue }
+        tab.click("Undo")
+        if earlier.pop() is some(last) { later.push(replace(edit notes, last)) }
+      }
+      :redo => {
+        if tab.is_disabled("Redo") and later.is_empty() { continue }
+        tab.click("Redo")
+        if later.pop() is some(next) { earlier.push(replace(edit notes, next)) }
+      }
+    }
+
+    if turn is :write(_) | :start_over {
+      earlier.push(before)
+      later.clear()
+    }
+
+    expect saved_in(tab).notes_for(reef) == notes
+    for index in [1, 3] {
+      expect about(tab, name_of(index)).contains("distance {words_for(notes[index])},")
+    }
+  }
 }
 
 test "two tabs on different reefs each keep their own notes" {
