@@ -104,22 +104,32 @@ pub fn ask_for_hint() {
 pub fn take_hint() {
   taken = @advice else return
   select(taken.worm())
-  write(@reef.puzzle.with_note(@notes, taken.worm(), taken.note()))
+  write_note(taken.worm(), taken.note())
 }
 
 pub fn make_mark(mark: Mark) {
   worm = @selected else return
-  write(@reef.puzzle.with_note(@notes, worm, mark.made_on(@notes[worm])))
+  write_note(worm, mark.made_on(@notes[worm]))
 }
 
-pub fn start_over() { write(@reef.puzzle.givens) }
+fn write_note(worm: Int, note: Note) {
+  catch_up()
+  write(@reef.puzzle.with_note(@notes, worm, note))
+}
+
+pub fn start_over() {
+  catch_up()
+  write(@reef.puzzle.givens)
+}
 
 pub fn step_back() {
+  catch_up()
   var earlier = copy @notes
   if @history.undo(edit earlier) { play_on(earlier) }
 }
 
 pub fn step_forward() {
+  catch_up()
   var later = copy @notes
   if @history.redo(edit later) { play_on(later) }
 }
@@ -148,6 +158,10 @@ fn show_notes(written: [Note]) {
 fn celebrate() {
   if @reef.puzzle.touches.max_by(touch => touch.total()) is some(widest) { press_worm(widest.worm) }
 }
+
+// A reef's notes are saved whole, so a change has to start from the newest, even if this tab has
+// yet to hear of them.
+fn catch_up() { @saved.read_again() }
 
 // Undo is cleared, or it could erase what was written there.
 fn take_other_tabs_notes() {

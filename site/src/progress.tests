@@ -1,3 +1,4 @@
+import random { Rng }
 import test_tabs { BrowserTab, wait }
 import ./alarm { Reach }
 import ./names { name_of }
@@ -61,57 +62,66 @@ fn saved_in(tab: BrowserTab) -> Progress {
 // This tab writes on Dot, and the other on Bo.
 type Turn = write(Reach) | start_over | undo | redo | elsewhere(Reach, is_heard: Bool)
 
-test "however two tabs take turns, no note is lost from the screen or the storage" (
-  turns: [Turn; 10],
-) {
+fn any_turn(edit rng: Rng) -> Turn {
+  reach: Reach = rng.between(1, 4)
+  turns: List<Turn> = [
+    :write(reach), :write(reach), :start_over, :undo, :undo, :redo, :redo,
+    :elsewhere(reach, true), :elsewhere(reach, false), :elsewhere(reach, false),
+  ]
+  turns[rng.below(turns.size)]
+}
+
+test "however two tabs take turns, no note is lost from the screen or the storage" {
   set_time_limit(120s)
+  var rng = random.new(each(1..=8))
   reef = ReefId {}.build()
   tab = open_game()
   tab.set_frame_rate(1)
-  var notes = copy reef.puzzle.givens, earlier = List<List<Note>>(), later = List<List<Note>>()
-  for turn in turns {
-    before = notes
+  var newest = copy reef.puzzle.givens, shown = copy reef.puzzle.givens
+  var earlier = List<List<Note>>(), later = List<List<Note>>()
+  for _ in 0..50 {
+    turn = any_turn(edit rng)
     match turn {
       :elsewhere(reach, is_heard) => {
-        if notes[1] == exactly(reach) { continue }
-        notes[1] = exactly(reach)
+        if newest[1] == exactly(reach) { continue }
+        newest[1] = exactly(reach)
         var theirs = saved_in(tab)
-        theirs.keep(reef, notes)
+        theirs.keep(reef, newest)
         tab.store(:local, "tube-worms", json.encode(theirs), is_heard: is_heard)
-        earlier.clear()
-        later.clear()
         if not is_heard { continue }
       }
-      :write(reach) => {
-        if notes[3] == exactly(reach) { continue }
-        tab.press_in(worm("Dot"), "{reach}")
-        notes[3] = exactly(reach)
-      }
-      :start_over => {
-        if tab.is_disabled("Start over") { continue }
-        tab.click("Start over")
-        notes = copy reef.puzzle.givens
-      }
-      :undo => {
-        if tab.is_disabled("Undo") and earlier.is_empty() { continue }
-        tab.click("Undo")
-        if earlier.pop() is some(last) { later.push(replace(edit notes, last)) }
-      }
-      :redo => {
-        if tab.is_disabled("Redo") and later.is_empty() { continue }
-        tab.click("Redo")
-        if later.pop() is some(next) { earlier.push(replace(edit notes, next)) }
-      }
+      :write(reach) if shown[3] != exactly(reach) => tab.press_in(worm("Dot"), "{reach}")
+      :start_over if shown != reef.puzzle.givens => tab.click("Start over")
+      :undo if not earlier.is_empty() => tab.click("Undo")
+      :redo if not later.is_empty() => tab.click("Redo")
+      else => continue
     }
 
-    if turn is :write(_) | :start_over {
-      earlier.push(before)
+    // Neither Undo nor Redo reaches past the other tab's work.
+    if newest != shown {
+      earlier.clear()
       later.clear()
     }
 
-    expect saved_in(tab).notes_for(reef) == notes
+    match turn {
+      :write(_) | :start_over => {
+        earlier.push(newest)
+        later.clear()
+        if turn is :write(reach) {
+          newest[3] = exactly(reach)
+        } else {
+          newest = copy reef.puzzle.givens
+        }
+      }
+      :undo => if earlier.pop() is some(last) { later.push(replace(edit newest, last)) }
+      :redo => if later.pop() is some(next) { earlier.push(replace(edit newest, next)) }
+      :elsewhere(_, _) => {}
+    }
+
+    shown = copy newest
+    expect saved_in(tab).notes_for(reef) == newest
     for index in [1, 3] {
-      expect about(tab, name_of(index)).contains("distance {words_for(notes[index])},")
+      expect about(tab, name_of(index)).contains("distance {words_for(newest[index])},")
     }
   }
 }
@@ -149,5 +159,17 @@ test "the game goes on when nothing can be saved" {
   tab.set_storage_full(true)
   write(tab, "Dot", "2")
   write(tab, "Bo", "1")
+  expect about(tab, "Dot").contains("distance 2") and about(tab, "Bo").contains("distance 1")
+}
+
+test "notes that couldn't be saved outlast a visit to another reef, and are saved later" {
+  tab = open_game()
+  tab.set_storage_full(true)
+  write(tab, "Dot", "2")
+  for target in ["Tide pool 1", "Tide pool 3"] { tab.click(target) }
+  tab.back()
+  tab.set_storage_full(false)
+  write(tab, "Bo", "1")
+  tab.reload()
   expect about(tab, "Dot").contains("distance 2") and about(tab, "Bo").contains("distance 1")
 }
