@@ -52,6 +52,22 @@ test "a counted touch replays from its own worm, and shows who its counts stood 
   expect ducked(tab) == ["Eli"]
 }
 
+// Bo's touch is counted, with one on Violet rock. That was Hal, but these notes make it Gus.
+test "wrong notes that give the right counts don't show as what was seen" {
+  tab = open_game("/?reef=lagoon-2")
+  for (name, distance) in [
+    ("Ada", "1"), ("Cleo", "2"), ("Dot", "4"), ("Eli", "3"), ("Gus", "2"), ("Hal", "1"),
+  ] {
+    write(tab, name, distance)
+  }
+
+  tab.click(css("#touch-3"))
+  wait(6s)
+  expect tab.texts(css("#touch-3 .verdict")) == ["Solved"]
+  expect about(tab, "Gus").contains("may have ducked")
+  expect about(tab, "Hal").contains("may have ducked")
+}
+
 test "a replay gives way to another touch" {
   tab = open_solved_touch()
   tab.click(css("#touch-0"))
