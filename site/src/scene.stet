@@ -87,12 +87,10 @@ pub fn touch_scene(puzzle: Puzzle, notes: [Note], selected: Int?, shown: Int) ->
     every worm in puzzle.worms { worm.rock < result.tallies.size }
   }
 
-  // A plume is as it truly was, or unknown. Only wrong notes that solve a count can mislead.
+  // Whatever the notes say, a plume is as it truly was, or unknown.
   claim result.worms.size == puzzle.worms.size
-  claim if result.verdict != :solved or is_watched or all_allow(notes, puzzle.answer) {
-    every worm, look in result.worms {
-      look.plume != if truth[worm] { :out } else { :ducked }
-    }
+  claim every worm, look in result.worms {
+    look.plume != if truth[worm] { :out } else { :ducked }
   }
 
   claim if result.verdict == :solved or is_watched {
