@@ -28,6 +28,8 @@ Node 22.15 or later to build.
   worm would still end the same way. Those distances are given, and no others.
 - A touch is solved when every way of finishing the notes gives its result. So a worm that stayed
   out needs a note too, if it was within four cells of one that ducked.
+- Wrong notes can give the right counts. So a counted touch replays the notes' wave, and says so,
+  and then its plumes go pale again until the whole reef is solved.
 - An arrow is drawn once it's certain, so worms that are side by side have arrows from the start.
 - A rock's sign stands on that rock, or beside it if its worms leave no room.
 
@@ -62,10 +64,10 @@ These hold for every colony and all notes, whenever the code returns an answer.
 - **The list of arrows** has one from a worm to another just when the first is within the least
   distance that the second's note allows. (arrows.stet)
 - **The counts and plumes that a touch hands to the painter are true.** Each sign has how many
-  ducked on its rock and how many live there. A plume is as it truly was, or else pale, which it
-  never is on a watched or a solved touch. The exception is a counted touch that wrong notes solve,
-  where the plumes follow the notes. At each beat of a replay, the plumes follow its wave. Its signs
-  are only tested. (scene.stet)
+  ducked on its rock and how many live there. Whatever the notes say, a plume is as it truly was, or
+  else pale, which it never is on a watched touch or a solved reef. At each beat of a replay, the
+  plumes follow its wave. That the wave is the notes' own, and a replay's signs, are only tested.
+  (scene.stet)
 - **Each sign has a cell to itself,** with no worm in it. (reef.stet)
 - **Writing a note changes no other,** and neither that nor loading saved notes changes a given.
   Loading keeps the player's own notes, if they're for the right number of worms. (puzzle.stet)

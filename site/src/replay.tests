@@ -38,7 +38,7 @@ test "a touch replays a beat at a time as soon as it's solved" {
   expect ducked(tab).is_empty()
 }
 
-test "a counted touch replays from its own worm, and shows who its counts stood for" {
+test "a counted touch replays from its own worm, and then goes back to its counts" {
   tab = open_game("/?reef=lagoon-2")
   for (name, distance) in [("Ada", "1"), ("Bo", "2"), ("Cleo", "2"), ("Dot", "4"), ("Eli", "3")] {
     write(tab, name, distance)
@@ -48,8 +48,10 @@ test "a counted touch replays from its own worm, and shows who its counts stood 
   tab.click(css("#touch-4"))
   wait(1200ms)
   expect ducked(tab).is_empty() and about(tab, "Gus").contains("touched, ducked")
-  wait(3s)
+  wait(1s)
   expect ducked(tab) == ["Eli"]
+  wait(3s)
+  expect about(tab, "Eli").contains("may have ducked")
 }
 
 // Bo's touch is counted, with one on Violet rock. That was Hal, but these notes make it Gus.
@@ -64,6 +66,7 @@ test "wrong notes that give the right counts don't show as what was seen" {
   tab.click(css("#touch-3"))
   wait(6s)
   expect tab.texts(css("#touch-3 .verdict")) == ["Solved"]
+  expect tab.has_text(css(".caption"), "The replay follows your notes.")
   expect about(tab, "Gus").contains("may have ducked")
   expect about(tab, "Hal").contains("may have ducked")
 }

@@ -1,14 +1,12 @@
-// Everything that the picture shows, worked out apart from how it's painted. None of it reads the
-// puzzle's answer, so the picture can't give that away.
+// Everything that the picture shows, worked out apart from how it's painted. The puzzle's answer is
+// only read to tell whether the reef is finished, so the picture can't give it away.
 import ./alarm { Wave, Worm, ducked_in, is_among, spread }
 import ./arc { Arc, arc_between }
 import ./arrows { arrows_under }
 import ./grid { Cell }
-import ./note { Note, all_allow, calmest }
+import ./note { Note, calmest }
 import ./puzzle { Puzzle }
-import ./touch {
-  Touch, count_on, ducked_after, jumpier_worms_duck_more, known_ducked_did_duck, population_of,
-}
+import ./touch { Touch, count_on, ducked_after, known_ducked_did_duck, population_of }
 import ./verdict { Verdict, judge }
 
 part lemmas/scene
@@ -68,8 +66,8 @@ pub fn calm_scene(puzzle: Puzzle, notes: [Note], selected: Int?) -> Scene {
   Scene { worms, arrows, selected }
 }
 
-// The reef just after one of its touches. Once that's solved, the notes say who its counts stand
-// for.
+// The reef just after one of its touches. Wrong notes can give the right counts, so the notes only
+// say who the counts stand for once the whole reef is solved.
 pub fn touch_scene(puzzle: Puzzle, notes: [Note], selected: Int?, shown: Int) -> Scene {
   require notes.size == puzzle.worms.size, 0 <= shown < puzzle.touches.size
 
@@ -93,7 +91,7 @@ pub fn touch_scene(puzzle: Puzzle, notes: [Note], selected: Int?, shown: Int) ->
     look.plume != if truth[worm] { :out } else { :ducked }
   }
 
-  claim if result.verdict == :solved or is_watched {
+  claim if is_watched or puzzle.is_solved_by(notes) {
     every look in result.worms { look.plume != :unknown }
   }
 
@@ -102,13 +100,13 @@ pub fn touch_scene(puzzle: Puzzle, notes: [Note], selected: Int?, shown: Int) ->
   scene.touched = touch.worm
   scene.tallies = tallies_of(puzzle.worms, touch)
   scene.verdict = judge(puzzle.worms, notes, touch)
-  ducked = if scene.verdict == :solved {
+  ducked = if puzzle.is_solved_by(notes) {
     ducked_after(puzzle.worms, calmest(notes), touch.worm)
   } else {
     touch.known_ducked(puzzle.worms)
   }
 
-  proof shown_ducks_did_duck(puzzle, notes, shown, ducked)
+  proof shown_ducks_did_duck(puzzle, shown, ducked)
   must_duck = ducked_in(spread(puzzle.worms, calmest(notes), ducked))
   for index, worm in puzzle.worms {
     has_spare_count = scene.tallies.get(worm.rock) is some(tally)

@@ -4,7 +4,7 @@ import ./level { Level }
 import ./note { exactly }
 import ./reef { ReefId }
 
-test "a plume is drawn out or ducked only if it truly was, and a solved touch leaves none unknown" {
+test "a plume is drawn out or ducked only if it truly was, and a solved reef leaves none unknown" {
   for level in Level.all {
     for number in 1..=4 {
       puzzle = ReefId { level, number }.build().puzzle

@@ -75,6 +75,8 @@ pub fn describe_verdict(worms: [Worm], notes: [Note], touch: Touch, verdict: Ver
       "{signs} A pale worm may be in or out."
     }
     :open => describe_loose_ends(loose_ends_of(worms, notes, touch))
+    :solved if touch.is_counted() =>
+      "Solved: your notes give just these counts. The replay follows your notes."
     :solved => "Solved: your notes give just this result."
     :broken(conflict) => "By your notes {describe_conflict(conflict)}."
   }

@@ -1,18 +1,13 @@
 part of scene
 
 // The worms that are drawn as ducked did duck, and a rock where others did has a count to spare.
-proof fn shown_ducks_did_duck(puzzle: Puzzle, notes: [Note], shown: Int, ducked: [Bool]) {
-  require notes.size == puzzle.worms.size, 0 <= shown < puzzle.touches.size
+proof fn shown_ducks_did_duck(puzzle: Puzzle, shown: Int, ducked: [Bool]) {
+  require 0 <= shown < puzzle.touches.size
 
   spec worms = puzzle.worms
   spec touch = puzzle.touches[shown]
   spec truth = ducked_after(worms, puzzle.answer, touch.worm)
   claim is_among(touch.known_ducked(worms), truth)
-  claim if all_allow(notes, puzzle.answer) {
-    is_among(ducked_after(worms, calmest(notes), touch.worm), truth)
-  }
-
-  claim if judge(worms, notes, touch) == :solved { touch.fits(worms, calmest(notes)) }
   claim every worm in 0..worms.size {
     if is_among(ducked, truth) and truth[worm] and not ducked[worm] {
       count_on(worms, ducked, worms[worm].rock) < count_on(worms, truth, worms[worm].rock)
@@ -21,7 +16,4 @@ proof fn shown_ducks_did_duck(puzzle: Puzzle, notes: [Note], shown: Int, ducked:
 
   // The answer fits the touch, so what the result shows is true of it.
   known_ducked_did_duck(worms, puzzle.answer, touch)
-  if all_allow(notes, puzzle.answer) {
-    jumpier_worms_duck_more(worms, calmest(notes), puzzle.answer, touch.worm)
-  }
 }
