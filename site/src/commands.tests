@@ -50,3 +50,12 @@ test "a number that's held down is written once" {
   tab.key_up("3")
   expect about(tab, "Bo").contains("distance 3,")
 }
+
+test "the arrow keys still move between worms on a finished reef" {
+  tab = open_game()
+  for key in ["down", "down", "4", "right", "2", "right", "2", "up", "1"] { tab.press(key) }
+  tab.press("down")
+  expect tab.is_focused(worm("Cleo"))
+  tab.press("enter")
+  expect tab.is_visible("Cleo was touched, and nobody else ducked.")
+}
