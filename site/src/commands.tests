@@ -1,11 +1,15 @@
-import test_tabs { css, role }
+import random
+import test_tabs { BrowserTab, css, role }
 import ./player { about, open_game, worm }
+import ./reef { ReefId }
 
 with test_tabs
 
+const solving_keys: List<Text> = ["down", "down", "4", "right", "2", "right", "2", "up", "1"]
+
 test "the first reef can be solved with the keyboard alone" {
   tab = open_game()
-  for key in ["down", "down", "4", "right", "2", "right", "2", "up", "1"] { tab.press(key) }
+  for key in solving_keys { tab.press(key) }
   expect tab.is_visible("3 of 3 solved")
 }
 
@@ -53,9 +57,45 @@ test "a number that's held down is written once" {
 
 test "the arrow keys still move between worms on a finished reef" {
   tab = open_game()
-  for key in ["down", "down", "4", "right", "2", "right", "2", "up", "1"] { tab.press(key) }
+  for key in solving_keys { tab.press(key) }
   tab.press("down")
   expect tab.is_focused(worm("Cleo"))
   tab.press("enter")
   expect tab.is_visible("Cleo was touched, and nobody else ducked.")
+}
+
+fn focused_worm(tab: BrowserTab) -> Int? {
+  focused = css("#seabed button:focus")
+  if tab.count(focused) == 0 { return none }
+  (try (try tab.attribute(focused, "id")).strip_prefix("worm-")).to_int()
+}
+
+table direction_of(key: Str) -> Point? {
+  "left"  => Point { x: -1.0 }
+  "right" => Point { x: 1.0 }
+  "up"    => Point { y: -1.0 }
+  "down"  => Point { y: 1.0 }
+  else    => none
+}
+
+const wandering_keys: List<Text> = [
+  "left", "right", "up", "down", "tab", "shift+tab", "escape", "enter", "n", "2", "ctrl+z",
+  "ctrl+shift+z",
+]
+
+test "whatever was pressed before, an arrow key goes on from the worm that has the focus" {
+  set_time_limit(120s)
+  var rng = random.new(each(1, 2))
+  places = ReefId {}.build().puzzle.worms.map(it => center_of(it.cell))
+  tab = open_game()
+  tab.set_frame_rate(1)
+  for key in if each(false, true) { solving_keys } else { solving_keys[..1] } { tab.press(key) }
+  for _ in 0..50 {
+    key = wandering_keys[rng.below(wandering_keys.size)]
+    from = focused_worm(tab)
+    tab.press(if from is none { "down" } else { key })
+    if from is some(start) and direction_of(key) is some(direction) {
+      expect focused_worm(tab) == some(next_toward(places, start, direction) else start)
+    }
+  }
 }
