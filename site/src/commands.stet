@@ -1,4 +1,5 @@
 // What the keyboard can do.
+import browser
 import widgets/shortcuts { Command }
 import ./game
 import ./layout { Point, center_of, next_toward }
@@ -48,16 +49,17 @@ pub fn run(chosen: Action, is_repeat: Bool) {
   }
 }
 
+// After Escape, or on a finished reef, a worm may have the focus though none is selected.
 fn move_toward(direction: Point) {
   places = game.reef.puzzle.worms.map(worm => center_of(worm.cell))
-  next = if game.selected is some(from) {
-    next_toward(places, from, direction) else from
-  } else {
-    0
-  }
-
+  start = if game.selected is none { focused_worm() } else { game.selected }
+  next = if start is some(from) { next_toward(places, from, direction) else from } else { 0 }
   game.select(next)
   Window.focus("worm-{next}")
+}
+
+fn focused_worm() -> Int? {
+  (try (try document.active_element).id.strip_prefix("worm-")).to_int()
 }
 
 fn turn_touches(by: Int) {

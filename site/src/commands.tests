@@ -64,7 +64,7 @@ test "the arrow keys still move between worms on a finished reef" {
   expect tab.is_visible("Cleo was touched, and nobody else ducked.")
 }
 
-fn focused_worm(tab: BrowserTab) -> Int? {
+fn focus_in(tab: BrowserTab) -> Int? {
   focused = css("#seabed button:focus")
   if tab.count(focused) == 0 { return none }
   (try (try tab.attribute(focused, "id")).strip_prefix("worm-")).to_int()
@@ -92,10 +92,10 @@ test "whatever was pressed before, an arrow key goes on from the worm that has t
   for key in if each(false, true) { solving_keys } else { solving_keys[..1] } { tab.press(key) }
   for _ in 0..50 {
     key = wandering_keys[rng.below(wandering_keys.size)]
-    from = focused_worm(tab)
+    from = focus_in(tab)
     tab.press(if from is none { "down" } else { key })
     if from is some(start) and direction_of(key) is some(direction) {
-      expect focused_worm(tab) == some(next_toward(places, start, direction) else start)
+      expect focus_in(tab) == some(next_toward(places, start, direction) else start)
     }
   }
 }
