@@ -46,6 +46,13 @@ test "keys don't write on the reef while the help is open" {
   expect not tab.is_visible(role(:dialog)) and about(tab, "Bo").contains("not known")
 }
 
+test "a hint's worm is still picked after a look at the help" {
+  tab = open_game()
+  tab.click(worm("Bo"))
+  for key in ["1", "h", "?", "escape", "q"] { tab.press(key) }
+  expect about(tab, "Cleo").contains("at most 2") and about(tab, "Bo").contains("distance 1")
+}
+
 test "a number that's held down is written once" {
   tab = open_game()
   tab.click(worm("Bo"))
