@@ -86,11 +86,11 @@ table direction_of(key: Str) -> Point? {
 }
 
 const wandering_keys: List<Text> = [
-  "left", "right", "up", "down", "tab", "shift+tab", "escape", "enter", "n", "2", "ctrl+z",
-  "ctrl+shift+z",
+  "left", "right", "up", "down", "tab", "shift+tab", "escape", "enter", "h", "h", "n", "2",
+  "ctrl+z", "ctrl+shift+z",
 ]
 
-test "whatever was pressed before, an arrow key goes on from the worm that has the focus" {
+test "whatever is pressed, the keys act on the worm that has the focus" {
   set_time_limit(120s)
   var rng = random.new(each(1, 2))
   places = ReefId {}.build().puzzle.worms.map(it => center_of(it.cell))
@@ -103,6 +103,11 @@ test "whatever was pressed before, an arrow key goes on from the worm that has t
     tab.press(if from is none { "down" } else { key })
     if from is some(start) and direction_of(key) is some(direction) {
       expect focus_in(tab) == some(next_toward(places, start, direction) else start)
+    }
+
+    // A number goes on the worm that's picked, so that can't be any other.
+    if focus_in(tab) is not none {
+      expect tab.count(css("#seabed button[aria-pressed=true]:not(:focus)")) == 0
     }
   }
 }
