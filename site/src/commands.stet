@@ -41,7 +41,7 @@ pub fn run(chosen: Action, is_repeat: Bool) {
     :mark(made) => game.make_mark(made)
     :move(direction) => move_toward(direction)
     :turn(by) => turn_touches(by)
-    :hint => game.ask_for_hint()
+    :hint => ask_for_hint()
     :undo => game.step_back()
     :redo => game.step_forward()
     :let_go => game.select(none)
@@ -55,8 +55,17 @@ fn move_toward(direction: Point) {
   start = if game.selected is none { focused_worm() } else { game.selected }
   next = if start is some(from) { next_toward(places, from, direction) else from } else { 0 }
   game.select(next)
-  Window.focus("worm-{next}")
+  focus_on(next)
 }
+
+// A worm is selected whenever it gets the focus, even back from a dialog or another window. So the
+// focus can't be left on one worm while the hint selects another.
+fn ask_for_hint() {
+  game.ask_for_hint()
+  if focused_worm() is not none and game.selected is some(worm) { focus_on(worm) }
+}
+
+fn focus_on(worm: Int) { Window.focus("worm-{worm}") }
 
 fn focused_worm() -> Int? {
   (try (try document.active_element).id.strip_prefix("worm-")).to_int()
