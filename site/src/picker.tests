@@ -64,3 +64,14 @@ test "the picker marks solved reefs, and offers more as they're used up" {
   expect tab.texts(css(".depth-lagoon button:not(.is-solved)"))
     == ["8", "10", "11", "12", "13", "14", "15", "16"]
 }
+
+test "notes on a reef that's beyond the picker's rows can be found again" {
+  tab = open_game("/?reef=pool-9")
+  write(tab, "Bo", "At most 3")
+  tab.click("Tide pool 9")
+  tab.click("Lagoon 1")
+  tab.click("Lagoon 1")
+  expect tab.texts(css(".depth-pool button")) == ["1", "2", "3", "4", "5", "6", "7", "8", "9"]
+  tab.click("Tide pool 9")
+  expect about(tab, "Bo").contains("distance at most 3")
+}
