@@ -39,6 +39,14 @@ pub fn Progress.has_solved(self, id: ReefId) -> Bool { @solved.has(id.slug()) }
 
 // A level's reefs for the picker. Another row is added once half of the last is solved.
 pub fn Progress.on_offer(self, level: Level) -> List<ReefId> {
+  // There's a way back to every reef that has been played, and none is listed twice.
+  claim every id: ReefId {
+    if id.level == level and (@notes.has(id.slug()) or @solved.has(id.slug())) { result.has(id) }
+  }
+
+  claim every id in result { id.level == level }
+  claim every index in 1..result.size { result[index - 1].number < result[index].number }
+
   solved = @solved.count(slug => ReefId.from_slug(slug)?.level == some(level))
   rows = (solved + reefs_in_a_row / 2) / reefs_in_a_row + 1
   List.filled_by(min(rows * reefs_in_a_row, last_number), index => ReefId {
