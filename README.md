@@ -31,6 +31,8 @@ Node 22.15 or later to build.
 - Wrong notes can give the right counts. So a counted touch replays the notes' wave, and says so,
   and then its plumes go pale again until the whole reef is solved.
 - An arrow is drawn once it's certain, so worms that are side by side have arrows from the start.
+- The picker offers a level's first few reefs, more as they're solved, and any other that's been
+  played.
 - A rock's sign stands on that rock, or beside it if its worms leave no room.
 
 ## What's proved
@@ -71,6 +73,8 @@ These hold for every colony and all notes, whenever the code returns an answer.
 - **Each sign has a cell to itself,** with no worm in it. (reef.stet)
 - **Writing a note changes no other,** and neither that nor loading saved notes changes a given.
   Loading keeps the player's own notes, if they're for the right number of worms. (puzzle.stet)
+- **The picker's list has every reef that has notes or was solved,** once each and in order. How
+  many others it offers is only tested. (progress.stet)
 - **Saving one reef's notes changes no other's,** and no two reefs have the same address. The way
   through the browser's storage is only tested. (progress.stet, reef.stet)
 

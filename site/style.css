@@ -244,6 +244,7 @@ dialog h2, dialog h3 { margin: 0; letter-spacing: 0 }
   background: rgb(0 15 25 / 0.35);
 }
 
+.reefs button.is-wide { grid-column: span 2 }
 .reefs button:hover { background: rgb(255 255 255 / 0.18) }
 .reefs button.is-solved { background: var(--good); color: var(--deep) }
 .reefs button[aria-current="true"] { border: 2px solid var(--gold) }

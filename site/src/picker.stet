@@ -41,6 +41,7 @@ view ReefButton(id: ReefId, on.close) {
     aria-label={if is_solved { "{id.title()}, solved" } else { id.title() }}
     aria-current={id == game.reef.id}
     class.is-solved={is_solved}
+    class.is-wide={id.number >= 1000}
     on.click={
       game.go_to(id)
       on.close()

@@ -49,10 +49,13 @@ pub fn Progress.on_offer(self, level: Level) -> List<ReefId> {
 
   solved = @solved.count(slug => ReefId.from_slug(slug)?.level == some(level))
   rows = (solved + reefs_in_a_row / 2) / reefs_in_a_row + 1
-  List.filled_by(min(rows * reefs_in_a_row, last_number), index => ReefId {
-    level,
-    number: index + 1,
-  })
+  played = Set.of(@notes.keys() + @solved)
+  reefs = List.filled_by(last_number, index => ReefId { level, number: index + 1 })
+  prove every id: ReefId {
+    if id.level == level { reefs[id.number - 1] == id }
+  }
+
+  reefs.filter(id => id.number <= rows * reefs_in_a_row or played.has(id.slug()))
 }
 
 // The level's first unsolved reef after this number, going round to the start if need be.
