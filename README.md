@@ -13,7 +13,7 @@ There are four levels, of 5 to 16 worms, with 9,999 reefs each. An address such 
 always opens the same reef. Notes are kept in the browser.
 
     stet run --watch    # serves it at http://127.0.0.1:8080
-    stet test           # the page's tests need Chromium
+    stet test --scripts # the page's tests need Chromium, and the script Python
     stet prove
     stet release        # writes the site to site/dist
 
@@ -99,8 +99,9 @@ claims share some short definitions with the code, so read these as part of them
   kind of writing arrives and can be seen, but no test recognizes a digit from its pixels.
 - **What's drawn on it.** Page tests find an arrow's head and a replay's spark in the pixels, and
   check the colors of rocks, plumes, givens and conflicts.
-- The lists and the sentences, and that the page's notes keep the givens, which is checked after
-  every event in a page test.
+- The picture comes back whole after the browser wipes its canvases (test/lost_canvas.py).
+- The lists and the sentences. That the page's notes keep the givens, and are the ones that were
+  saved, is checked after every event in a page test.
 - Replays, Undo, saving, two tabs at once, addresses, the keyboard, reduced motion and a phone's
   layout.
 

@@ -35,13 +35,22 @@ pub view Seabed() {
   </div>
 }
 
+// A browser wipes every canvas when its graphics process restarts.
+var is_ground_wiped = false
+
 fn animate(canvas: HTMLCanvasElement) {
   pen = canvas.get_context("2d") else return
-  var painter = Painter(pen)
+  ground = document.create_element("canvas")
+  ground.on_contextrestored(_ => @is_ground_wiped = true)
+  var painter = Painter(pen, ground)
   var last_frame = await Window.next_frame()
   loop {
     now = await Window.next_frame()
     frame = measure(canvas) else continue
+    if @is_ground_wiped {
+      painter.forget_ground()
+      @is_ground_wiped = false
+    }
 
     // For less motion, nothing sways, and each frame is long enough for any change to be over.
     is_still = Window.matches_media("(prefers-reduced-motion: reduce)")

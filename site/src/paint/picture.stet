@@ -28,9 +28,10 @@ pub type Painter {
   ground_is_for: (ReefId, Frame)? = none,
 }
 
-pub fn Painter.new(pen: Pen) -> Painter {
-  Painter { pen, ground: document.create_element("canvas") }
-}
+// `ground` is a spare canvas, on which the painter keeps the sand and the rocks.
+pub fn Painter.new(pen: Pen, ground: HTMLCanvasElement) -> Painter { Painter { pen, ground } }
+
+pub fn Painter.forget_ground(edit self) { @ground_is_for = none }
 
 pub fn Painter.let_time_pass(edit self, reef: Reef, scene: Scene, seconds: F64) {
   if @ground_is_for is some((id, _)) and id != reef.id { @motions.clear() }
