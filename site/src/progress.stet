@@ -21,8 +21,8 @@ pub fn Progress.notes_for(self, reef: Reef) -> List<Note> {
 // A reef that has once been solved stays on the list, even if it's started over.
 pub fn Progress.keep(edit self, reef: Reef, notes: [Note]) {
   claim @notes.get(reef.id.slug()) == some(notes)
-  claim every other, theirs in old @notes {
-    other == reef.id.slug() or @notes.get(other) == some(theirs)
+  claim every other: Text {
+    other == reef.id.slug() or @notes.get(other) == (old @notes).get(other)
   }
 
   claim every other: Text {
