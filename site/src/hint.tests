@@ -1,8 +1,9 @@
 import test_tabs { css }
-import ./alarm { Reach }
+import ./alarm { Reach, wave_from }
 import ./helpers { in_a_row }
 import ./hint_words { explain }
 import ./level { Level }
+import ./names { name_of }
 import ./note { exactly }
 import ./player { about, open_game, worm, write }
 import ./reef { ReefId }
@@ -19,6 +20,36 @@ test "hints alone finish a reef, whatever the notes began as" (
   while hint_for(puzzle, notes, 0) is some(hint) {
     expect not puzzle.is_given(hint.worm())
     notes = puzzle.with_note(notes, hint.worm(), hint.note())
+  }
+
+  expect puzzle.is_solved_by(notes)
+}
+
+test "what a hint says of a watched touch is true of the real colony" (level: Level, seed: u8) {
+  set_time_limit(120s)
+  puzzle = ReefId { level, number: Int(seed) + 1 }.build().puzzle
+  var notes = copy puzzle.givens
+  while hint_for(puzzle, notes, Int(seed) % puzzle.touches.size) is some(:deduction(touch, step)) {
+    notes[step.worm] = step.note
+    if puzzle.touches[touch].is_counted() { continue }
+    said = explain(puzzle, :deduction(touch, step))
+    name = name_of(step.worm)
+    wave = wave_from(puzzle.worms, puzzle.answer, puzzle.touches[touch].worm)
+    away = puzzle.worms.map(other => other.cell.distance_to(puzzle.worms[step.worm].cell))
+    ducked = List.filled_by(wave.size, other => other).filter(other => wave[other] is not none)
+    if wave[step.worm] is some(beat) {
+      expect said.starts_with("{name} ducked, and no worm nearer than {step.note.least} cells ")
+      expect ducked.all(
+        other => away[other] >= step.note.least or wave[other] is some(at) and at >= beat
+      )
+    } else {
+      expect ducked.any(
+        other => away[other] == step.note.most + 1
+          and said.starts_with(
+            "{name} stayed out, though {name_of(other)} ducked {away[other]} cells away."
+          )
+      )
+    }
   }
 
   expect puzzle.is_solved_by(notes)
