@@ -12,10 +12,10 @@ keys. Once a reef is solved, you can touch any worm.
 There are four levels, of 5 to 16 worms, with 9,999 reefs each. An address such as `?reef=lagoon-3`
 always opens the same reef. Notes are kept in the browser.
 
-    stet run --watch    # serves it at http://127.0.0.1:8080
-    stet test --scripts # the page's tests need Chromium, and the script Python
+    stet run --watch       # serves it at http://127.0.0.1:8080
+    stet test --scripts    # the page's tests need Chromium, and the script Python
     stet prove
-    stet release        # writes the site to site/dist
+    stet release           # writes the site to site/dist
 
 It's written in Stet, whose pages are experimental, and it has only been tried in Chromium. It needs
 Node 22.15 or later to build.
@@ -59,8 +59,8 @@ These hold for every colony and all notes, whenever the code returns an answer.
   too many ducking takes it that the worms which the result shows to have ducked did. (verdict.stet)
 - **A reef is won just when every touch is solved,** if the notes keep the givens. (puzzle.stet)
 - **A hint never misleads.** It names a wrong note if there is one. Otherwise it narrows a note,
-  keeps the true distance in it, and follows from the notes and the touch that it names. Its wording
-  and the reason that it gives are only tested. (hint.stet)
+  keeps the true distance in it, and follows from the notes and the touch that it names. Its
+  wording, the reason that it gives and writing it in are only tested. (hint.stet)
 - **Nobody has to guess.** There's a hint for any notes that keep the givens, until the reef is
   solved. (hint.stet, puzzle.stet)
 - **The list of arrows** has one from a worm to another just when the first is within the least
@@ -68,8 +68,8 @@ These hold for every colony and all notes, whenever the code returns an answer.
 - **The counts and plumes that a touch hands to the painter are true.** Each sign has how many
   ducked on its rock and how many live there. Whatever the notes say, a plume is as it truly was, or
   else pale, which it never is on a watched touch or a solved reef. At each beat of a replay, the
-  plumes follow its wave. That the wave is the notes' own, and a replay's signs, are only tested.
-  (scene.stet)
+  plumes follow its wave. Which plumes a count leaves pale, that a replay's wave is the notes' own,
+  and a replay's signs are only tested. (scene.stet)
 - **Each sign has a cell to itself,** with no worm in it. (reef.stet)
 - **Writing a note changes no other,** and neither that nor loading saved notes changes a given.
   Loading keeps the player's own notes, if they're for the right number of worms. (puzzle.stet)
