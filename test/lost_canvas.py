@@ -88,8 +88,8 @@ def skip(reason):
     sys.exit(0)
 
 
-def check(browser):
-    browser.open(os.environ["URL"] + "/?reef=lagoon-2")
+def check(browser, port):
+    browser.open(f"http://127.0.0.1:{port}/?reef=lagoon-2")
     assert browser.becomes_true('document.querySelector("main > canvas")?.width > 300'), "no picture"
     browser.value_of("fewFrames().then(changedShare)")
     browser.call("Browser.crashGpuProcess", in_tab=False)
@@ -106,12 +106,12 @@ def main():
     signal.signal(signal.SIGALRM, lambda *_: sys.exit("Chromium stopped answering"))
     signal.alarm(150)
     files = functools.partial(http.server.SimpleHTTPRequestHandler, directory=os.environ["SITE"])
-    server = http.server.ThreadingHTTPServer(("127.0.0.1", int(os.environ["PORT"])), files)
+    server = http.server.ThreadingHTTPServer(("127.0.0.1", 0), files)
     threading.Thread(target=server.serve_forever, daemon=True).start()
     with tempfile.TemporaryDirectory(ignore_cleanup_errors=True) as profile:
         browser = Chromium(program, profile)
         try:
-            check(browser)
+            check(browser, server.server_port)
         finally:
             browser.process.terminate()
             browser.process.wait()
