@@ -21,7 +21,7 @@ pub var advice: Hint? = none
 // What's proved about hints and about winning takes it that the notes keep the givens.
 tested claim @notes == @reef.puzzle.restored(@notes)
 
-// The notes on the screen are the ones that a reload would bring back.
+// The notes on the screen are the ones that a reload would bring back, unless a save has failed.
 tested claim @notes == @saved.value.notes_for(@reef)
 
 // This is none only on a finished reef, where the player may touch any worm.
