@@ -35,6 +35,31 @@ Node 22.15 or later to build.
   played.
 - A rock's sign stands on that rock, or beside it if its worms leave no room.
 
+## Marks
+
+- On a counted touch, any pale worm can be marked "Ducked" or "Stayed out", given or not, from the
+  pad or by D and S. The same mark again rubs it out, and Erase leaves it alone. A mark belongs to
+  one worm on one touch. A replay or a solved reef shows none.
+- A worm is *in* if it's shown or marked as ducked, and *out* if it's shown or marked as out. A
+  touch that has marks **clashes** if the alarm, spreading from those that are in by each note's
+  least distance, reaches one that's out or exceeds a rock's count. It also clashes if the alarm,
+  spreading from the touched worm by each note's greatest distance and never through one that's
+  out, misses one that's in or falls short of a rock's count.
+- A clash points to such a worm, or failing that to a rock. A touch in conflict shows only its
+  conflict. With marks and no clash, an open touch says how many are left to place on each rock.
+- Hint names a wrong note first, then a wrong mark on any touch, and then a deduction, which never
+  rests on marks. One about a count names the worms that would duck and draws the chain to them, or
+  names those that the alarm couldn't reach.
+- Marks are saved, shared between tabs, undone and cleared along with the notes.
+
+These must always hold:
+
+- A clash is never false. When one is shown, no way of finishing the notes gives both that touch's
+  counts and its marks.
+- Marks give nothing away. Apart from Hint, what the page says of them follows from the touch, the
+  notes and the marks alone.
+- Marks never change a note, a verdict, which arrows the notes give, or when a reef is won.
+
 ## What's proved
 
 These hold for every colony and all notes, whenever the code returns an answer.
