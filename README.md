@@ -138,7 +138,7 @@ It's all in site/src.
 
 | Files | What they have |
 |-|-|
-| grid, alarm, touch, note, mark, verdict, loose_ends, arrows | The rules |
+| grid, alarm, touch, note, entry, verdict, loose_ends, arrows | The rules |
 | solver, hint, puzzle | Reasoning, and the type that has one answer |
 | level, rocks, colony, setter, reef | Growing a colony and setting its puzzle |
 | scene, layout, arc, motion, names, words, hint_words | What to show, as plain values |

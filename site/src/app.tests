@@ -23,7 +23,7 @@ test "each worm's tube is painted under its button" {
   }
 }
 
-test "a mark goes on the selected worm alone" {
+test "a note goes on the selected worm alone" {
   tab = open_game()
   expect tab.is_disabled("3")
   write(tab, "Eli", "3")

@@ -3,20 +3,20 @@ import browser
 import widgets/shortcuts { Command }
 import ./game
 import ./layout { Point, center_of, next_toward }
-import ./mark { Mark }
+import ./entry { Entry }
 
-pub type Action = mark(Mark) | move(Point) | turn(by: Int) | hint | undo | redo | let_go | help
+pub type Action = entry(Entry) | move(Point) | turn(by: Int) | hint | undo | redo | let_go | help
 
 pub const commands: List<Command<Action>> = [
-  Command { id: :mark(:exact(1)), label: "Write 1", keys: "1" },
-  Command { id: :mark(:exact(2)), label: "Write 2", keys: "2" },
-  Command { id: :mark(:exact(3)), label: "Write 3", keys: "3" },
-  Command { id: :mark(:exact(4)), label: "Write 4", keys: "4" },
-  Command { id: :mark(:at_most(2)), label: "At most 2", keys: "q" },
-  Command { id: :mark(:at_most(3)), label: "At most 3", keys: "w" },
-  Command { id: :mark(:at_least(2)), label: "At least 2", keys: "e" },
-  Command { id: :mark(:at_least(3)), label: "At least 3", keys: "r" },
-  Command { id: :mark(:erase), label: "Erase", keys: "backspace" },
+  Command { id: :entry(:exact(1)), label: "Write 1", keys: "1" },
+  Command { id: :entry(:exact(2)), label: "Write 2", keys: "2" },
+  Command { id: :entry(:exact(3)), label: "Write 3", keys: "3" },
+  Command { id: :entry(:exact(4)), label: "Write 4", keys: "4" },
+  Command { id: :entry(:at_most(2)), label: "At most 2", keys: "q" },
+  Command { id: :entry(:at_most(3)), label: "At most 3", keys: "w" },
+  Command { id: :entry(:at_least(2)), label: "At least 2", keys: "e" },
+  Command { id: :entry(:at_least(3)), label: "At least 3", keys: "r" },
+  Command { id: :entry(:erase), label: "Erase", keys: "backspace" },
   Command { id: :let_go, label: "Let go of the worm", keys: "escape" },
   Command { id: :move(Point { x: -1.0 }), label: "Worm to the left", keys: "left" },
   Command { id: :move(Point { x: 1.0 }), label: "Worm to the right", keys: "right" },
@@ -36,9 +36,9 @@ pub fn set_help_open(is_open: Bool) { @is_help_open = is_open }
 
 pub fn run(chosen: Action, is_repeat: Bool) {
   match chosen {
-    // A second press takes a mark off, so a key that's held down would make it flicker.
-    :mark(_) if is_repeat => return
-    :mark(made) => game.make_mark(made)
+    // A second press takes an entry off, so a key that's held down would make it flicker.
+    :entry(_) if is_repeat => return
+    :entry(made) => game.make_entry(made)
     :move(direction) => move_toward(direction)
     :turn(by) => turn_touches(by)
     :hint => ask_for_hint()

@@ -3,7 +3,7 @@ import router
 import storage
 import extra/undo
 import ./hint { Hint, hint_for }
-import ./mark { Mark }
+import ./entry { Entry }
 import ./note { Note, calmest }
 import ./progress { Progress }
 import ./reef { ReefId }
@@ -28,7 +28,7 @@ tested claim @notes == @saved.value.notes_for(@reef)
 pub var shown_touch: Int? = if @reef.puzzle.is_solved_by(@notes) { none } else { 0 }
 
 pub live verdicts = @reef.puzzle.verdicts_under(@notes)
-pub live can_mark = @selected is some(worm) and not @reef.puzzle.is_given(worm)
+pub live can_write = @selected is some(worm) and not @reef.puzzle.is_given(worm)
 pub live is_finished = @reef.puzzle.is_solved_by(@notes)
 
 live still = match @shown_touch {
@@ -107,9 +107,9 @@ pub fn take_hint() {
   write_note(taken.worm(), taken.note())
 }
 
-pub fn make_mark(mark: Mark) {
+pub fn make_entry(entry: Entry) {
   worm = @selected else return
-  write_note(worm, mark.made_on(@notes[worm]))
+  write_note(worm, entry.made_on(@notes[worm]))
 }
 
 fn write_note(worm: Int, note: Note) {

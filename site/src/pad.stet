@@ -1,7 +1,7 @@
 // The buttons below the reef, which write on the selected worm's tube or lead on to another reef.
 import icons { Icon }
 import ./game
-import ./mark { Mark }
+import ./entry { Entry }
 import ./names { name_of }
 
 pub view Pad() {
@@ -20,21 +20,21 @@ pub view Pad() {
     </p>
     <div class="numbers">
       for reach in 1..=4 {
-        <MarkButton mark={:exact(reach)} label="{reach}">"{reach}"</MarkButton>
+        <EntryButton entry={:exact(reach)} label="{reach}">"{reach}"</EntryButton>
       }
     </div>
     <div class="bounds">
       for reach in 2..=3 {
-        <MarkButton mark={:at_most(reach)} label="At most {reach}">"≤{reach}"</MarkButton>
+        <EntryButton entry={:at_most(reach)} label="At most {reach}">"≤{reach}"</EntryButton>
       }
       for reach in 2..=3 {
-        <MarkButton mark={:at_least(reach)} label="At least {reach}">"≥{reach}"</MarkButton>
+        <EntryButton entry={:at_least(reach)} label="At least {reach}">"≥{reach}"</EntryButton>
       }
       <button
         aria-label="Erase"
         data-tip="Erase"
-        disabled={not game.can_mark}
-        on.click={game.make_mark(:erase)}
+        disabled={not game.can_write}
+        on.click={game.make_entry(:erase)}
       >
         <Icon name={icons.eraser}/>
       </button>
@@ -42,12 +42,12 @@ pub view Pad() {
   </div>
 }
 
-view MarkButton(mark: Mark, label: Str, children: view()) {
+view EntryButton(entry: Entry, label: Str, children: view()) {
   <button
     aria-label={label}
-    aria-pressed={game.selected is some(worm) and mark.is_in(game.notes[worm])}
-    disabled={not game.can_mark}
-    on.click={game.make_mark(mark)}
+    aria-pressed={game.selected is some(worm) and entry.is_in(game.notes[worm])}
+    disabled={not game.can_write}
+    on.click={game.make_entry(entry)}
   >
     children()
   </button>

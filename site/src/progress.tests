@@ -16,7 +16,7 @@ test "notes outlast a reload" {
   expect tab.is_disabled("Undo")
 }
 
-test "Undo takes back a mark or a fresh start, and that's saved too" {
+test "Undo takes back a note or a fresh start, and that's saved too" {
   tab = open_game()
   expect tab.is_disabled("Start over")
   write(tab, "Dot", "2")

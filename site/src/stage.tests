@@ -51,8 +51,8 @@ fn read_reef(level: Level) -> Text {
 test "each tube has its own note and name, and a watched touch has no signs" {
   set_time_limit(120s)
   tab = open_game()
-  for (name, mark) in [("Bo", "At most 2"), ("Cleo", "At least 3"), ("Dot", "At least 2")] {
-    write(tab, name, mark)
+  for (name, entry) in [("Bo", "At most 2"), ("Cleo", "At least 3"), ("Dot", "At least 2")] {
+    write(tab, name, entry)
   }
 
   tab.click("At most 3")

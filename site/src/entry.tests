@@ -1,8 +1,8 @@
 import ./words { symbol_for }
 
-fn after(marks: [Mark]) -> Text {
+fn after(entries: [Entry]) -> Text {
   var note = Note {}
-  for mark in marks { note = mark.made_on(note) }
+  for entry in entries { note = entry.made_on(note) }
   symbol_for(note)
 }
 

@@ -1,10 +1,10 @@
-// The marks that a player can make on a worm's note.
+// The entries that a player can make in a worm's note.
 import ./alarm { Reach }
 import ./note { Note, exactly }
 
-pub type Mark = exact(Reach) | at_least(Reach) | at_most(Reach) | erase
+pub type Entry = exact(Reach) | at_least(Reach) | at_most(Reach) | erase
 
-pub fn Mark.is_in(self, note: Note) -> Bool {
+pub fn Entry.is_in(self, note: Note) -> Bool {
   match self {
     :exact(reach) => note == exactly(reach)
     :at_least(reach) => not note.is_exact() and note.least == reach
@@ -13,8 +13,9 @@ pub fn Mark.is_in(self, note: Note) -> Bool {
   }
 }
 
-// Making a mark again takes it off. A bound keeps the opposite bound, if the two can both be true.
-pub fn Mark.made_on(self, note: Note) -> Note {
+// Making an entry again takes it off. A bound keeps the opposite bound, if the two can both be
+// true.
+pub fn Entry.made_on(self, note: Note) -> Note {
   bounds = if note.is_exact() { Note {} } else { note }
   match self {
     :exact(reach) if not @is_in(note) => exactly(reach)
