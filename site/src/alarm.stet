@@ -96,6 +96,22 @@ pub fn wave_from(worms: [Worm], reaches: [Reach], touched: Int) -> Wave {
   spread(worms, reaches, List.filled_by(worms.size, worm => worm == touched))
 }
 
+// The nearest of the worms that startled `listener`, a beat before it ducked.
+pub fn startler_of(worms: [Worm], reaches: [Reach], wave: [Int?], listener: Int) -> Int {
+  proved require is_wave(worms, reaches, wave), 0 <= listener < worms.size
+  proved require wave[listener] is some(beat) and beat != 0
+  claim never panics
+  claim 0 <= result < worms.size and has_within_reach(worms, reaches, listener, result)
+  claim wave[listener] is some(beat) and wave[result] == some(beat - 1)
+
+  beat = wave[listener] else panic("the listener stayed out")
+  List
+      .filled_by(worms.size, source => source)
+      .filter(source => wave[source] == some(beat - 1) and startles(worms, reaches, source, listener))
+      .min_by(source => worms[source].cell.distance_to(worms[listener].cell))
+    else panic("no worm ducks without a cause")
+}
+
 // For each worm, whether it ducks at all.
 pub fn ducked_in(wave: [Int?]) -> List<Bool> { wave.map(beat => beat is not none) }
 

@@ -149,12 +149,19 @@ test "every touch is judged as the notes change, and a conflict says what's wron
   expect tab.texts(css(".verdict")) == ["Open", "Open", "Open"]
   write(tab, "Cleo", "3")
   expect tab.texts(css(".verdict")) == ["Conflict", "Open", "Open"]
-  expect tab.is_visible("By your notes Cleo would duck, but Cleo stayed out.")
+  expect tab.is_visible("By your notes Dot would startle Cleo, but Cleo stayed out.")
   tab.click("2")
   write(tab, "Dot", "1")
   expect tab.texts(css(".verdict")) == ["Conflict", "Solved", "Open"]
   expect tab.is_visible("By your notes the alarm can't reach Dot, but Dot ducked.")
   expect tab.is_visible("1 of 3 solved")
+}
+
+// Bo is nearer to Cleo, but stayed out. Dot was seen to duck, though these notes never reach her.
+test "a conflict names a worm that ducked as the one that would startle another" {
+  tab = open_game()
+  for (name, distance) in [("Cleo", "3"), ("Dot", "1"), ("Eli", "1")] { write(tab, name, distance) }
+  expect tab.is_visible("By your notes Dot would startle Cleo, but Cleo stayed out.")
 }
 
 test "an open touch says what's left to explain" {

@@ -80,7 +80,7 @@ spec fn is_progress(puzzle: Puzzle, notes: [Note], step: Step) -> Bool {
 // It's easiest to reason about a worm that stayed out, a short chain, and the touch that's on show.
 fn effort_of(step: Step, touch: Touch, is_shown: Bool) -> Int {
   effort = match step.conflict {
-    :would_duck(_) => 0
+    :would_duck(_, _) => 0
     :would_stay(_) => 2
     :too_many(_, _, _) => 1 + touch.total()
     :too_few(_, _, _) => 3 + touch.total()

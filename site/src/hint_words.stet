@@ -3,24 +3,23 @@ import ./hint { Hint }
 import ./names { name_of }
 import ./puzzle { Puzzle }
 import ./solver { Step }
-import ./touch { Touch }
 import ./words { describe_conflict, words_for }
 
 pub fn explain(puzzle: Puzzle, hint: Hint) -> Text {
   name = name_of(hint.worm())
   match hint {
     :mistake(_) => "Your note on {name} is wrong."
-    :deduction(touch, step) =>
-      "{reason_for(puzzle, puzzle.touches[touch], step)} So {name} is {words_for(step.note)}."
+    :deduction(_, step) =>
+      "{reason_for(puzzle, step)} So {name} is {words_for(step.note)}."
   }
 }
 
-fn reason_for(puzzle: Puzzle, touch: Touch, step: Step) -> Text {
+fn reason_for(puzzle: Puzzle, step: Step) -> Text {
   name = name_of(step.worm)
   match step.conflict {
-    :would_duck(_) => {
-      (distance, nearest) = nearest_ducked(puzzle, touch, step.worm)
-      "{name} stayed out, though {name_of(nearest)} ducked {distance} cells away."
+    :would_duck(worm, startler) => {
+      distance = puzzle.worms[startler].cell.distance_to(puzzle.worms[worm].cell)
+      "{name} stayed out, though {name_of(startler)} ducked {distance} cells away."
     }
     :would_stay(_) =>
       "{name} ducked, and no worm nearer than {step.note.least} cells could have ducked first."
@@ -33,15 +32,4 @@ fn reason_for(puzzle: Puzzle, touch: Touch, step: Step) -> Text {
       "If {name} were {supposed}, {describe_conflict(step.conflict)}."
     }
   }
-}
-
-// The distance to the nearest worm that was seen to duck, and which worm that is.
-fn nearest_ducked(puzzle: Puzzle, touch: Touch, worm: Int) -> (Int, Int) {
-  ducked = touch.known_ducked(puzzle.worms)
-  List
-      .filled_by(ducked.size, other => other)
-      .filter(other => ducked[other])
-      .map(other => (puzzle.worms[other].cell.distance_to(puzzle.worms[worm].cell), other))
-      .min()
-    else panic("the worm that's touched always ducks")
 }

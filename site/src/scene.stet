@@ -162,7 +162,7 @@ pub fn Scene.style_of(self, arrow: ArrowLook) -> ArrowStyle {
 
 pub fn Scene.worm_in_conflict(self) -> Int? {
   match @verdict {
-    :broken(:would_duck(worm)) | :broken(:would_stay(worm)) => worm
+    :broken(:would_duck(worm, _)) | :broken(:would_stay(worm)) => worm
     else => none
   }
 }

@@ -2,7 +2,7 @@
 // jumpiest colonies that the notes allow bound what all of the others would do.
 import ./alarm {
   Reach, Worm, ducked_in, goes_on_from_beat_one, has_within_reach, is_among, is_inside,
-  is_no_jumpier, spread, wave_from,
+  is_no_jumpier, spread, startler_of, wave_from,
 }
 import ./note { Note, all_allow, calmest, jumpiest }
 import ./touch { Touch, count_on, ducked_after, jumpier_worms_duck_more, known_ducked_did_duck }
@@ -11,7 +11,7 @@ part lemmas/verdict
 
 // A way in which a wave would differ from a touch's result.
 pub type Conflict =
-  | would_duck(worm: Int)
+  | would_duck(worm: Int, startler: Int)
   | would_stay(worm: Int)
   | too_many(rock: Int, at_least: Int, counted: Int)
   | too_few(rock: Int, at_most: Int, counted: Int)
@@ -62,7 +62,7 @@ pub spec fn sure_to_duck(worms: [Worm], least: [Reach], touch: Touch) -> List<Bo
   ducked_in(spread(worms, least, touch.known_ducked(worms)))
 }
 
-// The conflict names a worm that stayed out with one that ducked within its reach, or a rock where
+// The conflict names a worm that stayed out and one that ducked within its reach, or a rock where
 // more are sure to duck than were counted, and it has both of those numbers right.
 pub spec fn tells_of_excess(
   worms: [Worm],
@@ -71,10 +71,11 @@ pub spec fn tells_of_excess(
   conflict: Conflict,
 ) -> Bool {
   match (touch.sighting, conflict) {
-    (:seen(seen), :would_duck(worm)) => seen.size == worms.size
+    (:seen(seen), :would_duck(worm, startler)) => seen.size == worms.size
       and 0 <= worm < worms.size
       and not seen[worm]
-      and any other in 0..worms.size { seen[other] and has_within_reach(worms, least, worm, other) }
+      and seen.get(startler) == some(true)
+      and has_within_reach(worms, least, worm, startler)
     (:counted(counts), :too_many(rock, at_least, counted)) => counts.get(rock) == some(counted)
       and at_least == count_on(worms, sure_to_duck(worms, least, touch), rock)
       and at_least > counted
@@ -130,7 +131,8 @@ pub fn overshoot(worms: [Worm], least: [Reach], touch: Touch) -> Conflict? {
   match touch.sighting {
     :seen(_) => {
       // The others that would duck may only be following this one.
-      :would_duck(try wave.find(some(1)))
+      worm = try wave.find(some(1))
+      :would_duck(worm, startler_of(worms, least, wave, worm))
     }
     :counted(counts) => {
       ducked = ducked_in(wave)

@@ -17,7 +17,7 @@ test "a touch stays open while a gap in the notes could change its result" {
 }
 
 test "a conflict names the worm or the rock" {
-  expect judge(worms, [blank, blank, exactly(3)], watched) == :broken(:would_duck(2))
+  expect judge(worms, [blank, blank, exactly(3)], watched) == :broken(:would_duck(2, 1))
   expect judge(worms, [blank, exactly(1), blank], watched) == :broken(:would_stay(1))
   expect judge(worms, [blank, exactly(2), exactly(3)], counted) == :broken(:too_many(1, 2, 1))
   expect judge(worms, [blank, exactly(1), exactly(4)], counted) == :broken(:too_few(1, 0, 1))

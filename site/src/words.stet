@@ -84,7 +84,8 @@ pub fn describe_verdict(worms: [Worm], notes: [Note], touch: Touch, verdict: Ver
 
 pub fn describe_conflict(conflict: Conflict) -> Text {
   match conflict {
-    :would_duck(worm) => "{name_of(worm)} would duck, but {name_of(worm)} stayed out"
+    :would_duck(worm, startler) =>
+      "{name_of(startler)} would startle {name_of(worm)}, but {name_of(worm)} stayed out"
     :would_stay(worm) => "the alarm can't reach {name_of(worm)}, but {name_of(worm)} ducked"
     :too_many(rock, at_least, counted) => {
       few: Text = if counted == 0 { "none" } else { "only {counted}" }
