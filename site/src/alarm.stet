@@ -107,7 +107,9 @@ pub fn startler_of(worms: [Worm], reaches: [Reach], wave: [Int?], listener: Int)
   beat = wave[listener] else panic("the listener stayed out")
   List
       .filled_by(worms.size, source => source)
-      .filter(source => wave[source] == some(beat - 1) and startles(worms, reaches, source, listener))
+      .filter(
+        source => wave[source] == some(beat - 1) and startles(worms, reaches, source, listener)
+      )
       .min_by(source => worms[source].cell.distance_to(worms[listener].cell))
     else panic("no worm ducks without a cause")
 }

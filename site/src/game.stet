@@ -9,20 +9,23 @@ import ./progress { Progress }
 import ./reef { ReefId }
 import ./replay
 import ./scene { calm_scene, touch_scene }
+import ./work { Work }
 
-pub live saved = storage.slot("tube-worms", Progress {}, on.outside_change: take_other_tabs_notes())
+pub live saved = storage.slot("tube-worms", Progress {}, on.outside_change: take_other_tabs_work())
 
 pub var reef = wanted_reef().build()
-pub var notes = @saved.value.notes_for(@reef)
-pub var history = undo.History<List<Note>>.new()
+pub var work = @saved.value.work_for(@reef)
+pub live notes = @work.notes
+pub var history = undo.History<Work>.new()
 pub var selected: Int? = none
 pub var advice: Hint? = none
 
 // What's proved about hints and about winning takes it that the notes keep the givens.
 tested claim @notes == @reef.puzzle.restored(@notes)
 
-// The notes on the screen are the ones that a reload would bring back, unless a save has failed.
-tested claim @notes == @saved.value.notes_for(@reef)
+// The notes and marks in play are the ones that a reload would bring back, unless a save has
+// failed.
+tested claim @work == @saved.value.work_for(@reef)
 
 // This is none only on a finished reef, where the player may touch any worm.
 pub var shown_touch: Int? = if @reef.puzzle.is_solved_by(@notes) { none } else { 0 }
@@ -56,7 +59,7 @@ fn wanted_reef() -> ReefId {
 
 fn open(id: ReefId) {
   @reef = id.build()
-  @notes = @saved.value.notes_for(@reef)
+  @work = @saved.value.work_for(@reef)
   @history.clear()
   @selected = none
   clear_stage()
@@ -88,7 +91,7 @@ pub fn show_touch(index: Int) {
   }
 }
 
-// A replay or a hint is about one touch and one set of notes, so it ends when either changes.
+// A replay or a hint is about one touch and what was written, so it ends when either changes.
 fn clear_stage() {
   replay.stop()
   @advice = none
@@ -114,42 +117,42 @@ pub fn make_entry(entry: Entry) {
 
 fn write_note(worm: Int, note: Note) {
   catch_up()
-  write(@reef.puzzle.with_note(@notes, worm, note))
+  write(@work.with_note(@reef.puzzle, worm, note))
 }
 
 pub fn start_over() {
   catch_up()
-  write(@reef.puzzle.givens)
+  write(Work.fresh(@reef.puzzle))
 }
 
 pub fn step_back() {
   catch_up()
-  var earlier = copy @notes
+  var earlier = copy @work
   if @history.undo(edit earlier) { play_on(earlier) }
 }
 
 pub fn step_forward() {
   catch_up()
-  var later = copy @notes
+  var later = copy @work
   if @history.redo(edit later) { play_on(later) }
 }
 
-fn write(written: [Note]) {
-  if written == @notes { return }
-  @history.record(@notes)
+fn write(written: Work) {
+  if written == @work { return }
+  @history.record(@work)
   play_on(written)
 }
 
-// Every change that the player makes to the notes ends here.
-fn play_on(written: [Note]) {
-  show_notes(written)
+// Every change that the player makes to the notes or the marks ends here.
+fn play_on(written: Work) {
+  show_work(written)
   played = @reef
   @saved.change(it => it.keep(played, written))
 }
 
-fn show_notes(written: [Note]) {
+fn show_work(written: Work) {
   was_solved = @shown_touch is some(shown) and @verdicts[shown] == :solved
-  @notes = written
+  @work = written
   clear_stage()
   if @is_finished { celebrate() } else if not was_solved { show_touch(@shown_touch else 0) }
 }
@@ -159,14 +162,14 @@ fn celebrate() {
   if @reef.puzzle.touches.max_by(touch => touch.total()) is some(widest) { press_worm(widest.worm) }
 }
 
-// A reef's notes are saved whole, so a change has to start from the newest, even if this tab has
+// A reef's work is saved whole, so a change has to start from the newest, even if this tab has
 // yet to hear of them.
 fn catch_up() { @saved.read_again() }
 
 // Undo is cleared, or it could erase what was written there.
-fn take_other_tabs_notes() {
-  theirs = @saved.value.notes_for(@reef)
-  if theirs == @notes { return }
-  show_notes(theirs)
+fn take_other_tabs_work() {
+  theirs = @saved.value.work_for(@reef)
+  if theirs == @work { return }
+  show_work(theirs)
   @history.clear()
 }

@@ -9,8 +9,7 @@ pub fn explain(puzzle: Puzzle, hint: Hint) -> Text {
   name = name_of(hint.worm())
   match hint {
     :mistake(_) => "Your note on {name} is wrong."
-    :deduction(_, step) =>
-      "{reason_for(puzzle, step)} So {name} is {words_for(step.note)}."
+    :deduction(_, step) => "{reason_for(puzzle, step)} So {name} is {words_for(step.note)}."
   }
 }
 

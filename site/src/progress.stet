@@ -1,8 +1,10 @@
 // What the browser keeps between visits. Reefs are named here as they are in an address.
 import json { Json }
 import ./level { Level }
+import ./mark { Marks, has_any, restored_marks }
 import ./note { Note }
 import ./reef { Reef, ReefId, last_number }
+import ./work { Work }
 
 const reefs_in_a_row = 8
 
@@ -10,29 +12,51 @@ pub data Progress {
   last_reef: Text = "",
   notes: Map<Text, List<Note>> = Map(),
   solved: List<Text> = [],
+
+  // Only for the reefs that have any.
+  marks: Map<Text, Marks> = Map(),
 }
 
 pub Progress is Json
 
-pub fn Progress.notes_for(self, reef: Reef) -> List<Note> {
-  reef.puzzle.restored(@notes.get(reef.id.slug()) else [])
+pub fn Progress.work_for(self, reef: Reef) -> Work {
+  slug = reef.id.slug()
+  Work {
+    notes: reef.puzzle.restored(@notes.get(slug) else []),
+    marks: restored_marks(reef.puzzle, @marks.get(slug) else []),
+  }
 }
 
 // A reef that has once been solved stays on the list, even if it's started over.
-pub fn Progress.keep(edit self, reef: Reef, notes: [Note]) {
-  claim @notes.get(reef.id.slug()) == some(notes)
+pub fn Progress.keep(edit self, reef: Reef, work: Work) {
+  spec is_marked = any row in work.marks {
+    any mark in row { mark is not none }
+  }
+
+  // A reef with only marks has its notes saved too, so it counts as played.
+  claim @notes.get(reef.id.slug()) == some(work.notes)
+  claim @marks.get(reef.id.slug()) == if is_marked { some(work.marks) } else { none }
   claim every other: Text {
-    other == reef.id.slug() or @notes.get(other) == (old @notes).get(other)
+    other == reef.id.slug()
+      or (@notes.get(other) == (old @notes).get(other)
+        and @marks.get(other) == (old @marks).get(other))
   }
 
   claim every other: Text {
     @solved.has(other)
-      == ((old @solved).has(other) or (other == reef.id.slug() and reef.puzzle.is_solved_by(notes)))
+      == ((old @solved).has(other)
+        or (other == reef.id.slug() and reef.puzzle.is_solved_by(work.notes)))
   }
 
   slug = reef.id.slug()
-  @notes[slug] = notes
-  if reef.puzzle.is_solved_by(notes) and not @solved.has(slug) { @solved.push(slug) }
+  @notes[slug] = work.notes
+  if work.marks.any(row => has_any(row)) {
+    @marks[slug] = work.marks
+  } else {
+    _ = @marks.swap_remove(slug)
+  }
+
+  if reef.puzzle.is_solved_by(work.notes) and not @solved.has(slug) { @solved.push(slug) }
 }
 
 pub fn Progress.has_solved(self, id: ReefId) -> Bool { @solved.has(id.slug()) }

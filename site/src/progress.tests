@@ -86,7 +86,7 @@ test "however two tabs take turns, no note is lost from the screen or the storag
         if newest[1] == exactly(reach) { continue }
         newest[1] = exactly(reach)
         var theirs = saved_in(tab)
-        theirs.keep(reef, newest)
+        theirs.keep(reef, Work { ..theirs.work_for(reef), notes: newest })
         tab.store(:local, "tube-worms", json.encode(theirs), is_heard: is_heard)
         if not is_heard { continue }
       }
@@ -119,7 +119,7 @@ test "however two tabs take turns, no note is lost from the screen or the storag
     }
 
     shown = copy newest
-    expect saved_in(tab).notes_for(reef) == newest
+    expect saved_in(tab).work_for(reef).notes == newest
     for index in [1, 3] {
       expect about(tab, name_of(index)).contains("distance {words_for(newest[index])},")
     }

@@ -95,12 +95,20 @@ pub fn touch_scene(puzzle: Puzzle, notes: [Note], selected: Int?, shown: Int) ->
     every look in result.worms { look.plume != :unknown }
   }
 
+  // Until then, the pale worms are just those that can be marked.
+  claim if not puzzle.is_solved_by(notes) {
+    every worm, look in result.worms {
+      (look.plume == :unknown) == puzzle.touches[shown].leaves_in_doubt(puzzle.worms, worm)
+    }
+  }
+
   touch = puzzle.touches[shown]
   var scene = calm_scene(puzzle, notes, selected)
   scene.touched = touch.worm
   scene.tallies = tallies_of(puzzle.worms, touch)
   scene.verdict = judge(puzzle.worms, notes, touch)
-  ducked = if puzzle.is_solved_by(notes) {
+  is_finished = puzzle.is_solved_by(notes)
+  ducked = if is_finished {
     ducked_after(puzzle.worms, calmest(notes), touch.worm)
   } else {
     touch.known_ducked(puzzle.worms)
@@ -108,11 +116,10 @@ pub fn touch_scene(puzzle: Puzzle, notes: [Note], selected: Int?, shown: Int) ->
 
   proof shown_ducks_did_duck(puzzle, shown, ducked)
   must_duck = ducked_in(spread(puzzle.worms, calmest(notes), ducked))
-  for index, worm in puzzle.worms {
-    has_spare_count = scene.tallies.get(worm.rock) is some(tally)
-      and count_on(puzzle.worms, ducked, worm.rock) < tally.ducked
+  for index in 0..puzzle.worms.size {
+    is_pale = not is_finished and touch.leaves_in_doubt(puzzle.worms, index)
     edit look = scene.worms[index]
-    look.plume = if ducked[index] { :ducked } else if has_spare_count { :unknown } else { :out }
+    look.plume = if ducked[index] { :ducked } else if is_pale { :unknown } else { :out }
     look.passes_alarm = must_duck[index] and look.plume != :out
   }
 

@@ -4,6 +4,7 @@ import ./commands
 import ./game
 import ./picker
 import ./sound
+import ./work { Work }
 
 pub view Toolbar() {
   var is_picking = false
@@ -33,7 +34,7 @@ pub view Toolbar() {
       </Tool>
       <Tool
         label="Start over"
-        disabled={game.notes == game.reef.puzzle.givens}
+        disabled={game.work == Work.fresh(game.reef.puzzle)}
         on.click={game.start_over()}
       >
         <Icon name={icons.trash_2}/>

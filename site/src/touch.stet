@@ -117,6 +117,14 @@ fn is_emptied(worms: [Worm], counts: [Int], rock: Size) -> Bool {
   counts.get(rock) == some(population_of(worms, rock))
 }
 
+// Whether the result leaves it open if this worm ducked, which is when its plume is drawn pale.
+pub fn Touch.leaves_in_doubt(self, worms: [Worm], worm: Int) -> Bool {
+  :counted(counts) = @sighting else return false
+  known = @known_ducked(worms)
+  rock = worms[worm].rock
+  not known[worm] and count_on(worms, known, rock) < counts[rock]
+}
+
 // How many worms ducked in all.
 pub fn Touch.total(self) -> Int {
   match @sighting {

@@ -1,0 +1,44 @@
+// The player's guesses at what the pale worms of a counted touch did.
+import json { Json }
+import ./puzzle { Puzzle }
+
+pub table Mark | title: Str   | words: Str {
+  ducked       | "Ducked"     | "ducked"
+  stayed       | "Stayed out" | "stayed out"
+}
+
+pub Mark is Json
+
+// For each of a puzzle's touches, each worm's mark.
+pub type Marks = List<List<Mark?>>
+
+// Making a mark again rubs it out.
+pub fn Mark.made_on(self, before: Mark?) -> Mark? {
+  if before == some(self) { none } else { self }
+}
+
+pub fn has_any(marks: [Mark?]) -> Bool { marks.any(mark => mark is not none) }
+
+pub fn can_mark(puzzle: Puzzle, touch: Int, worm: Int) -> Bool {
+  puzzle.touches[touch].leaves_in_doubt(puzzle.worms, worm)
+}
+
+// There's a place for each worm on each touch.
+pub spec fn are_for(puzzle: Puzzle, marks: [List<Mark?>]) -> Bool {
+  marks.size == puzzle.touches.size and every row in marks { row.size == puzzle.worms.size }
+}
+
+// Marks that were saved, made safe to play on. They may have been edited by hand.
+pub fn restored_marks(puzzle: Puzzle, saved: [List<Mark?>]) -> Marks {
+  claim are_for(puzzle, result)
+  claim every touch, row in result {
+    every worm, mark in row {
+      is_saved = touch < saved.size and worm < saved[touch].size
+      mark == if is_saved and can_mark(puzzle, touch, worm) { saved[touch][worm] } else { none }
+    }
+  }
+
+  List.filled_by(puzzle.touches.size, touch => List.filled_by(puzzle.worms.size, worm => {
+    if can_mark(puzzle, touch, worm) { try (try saved.get(touch)).get(worm) } else { none }
+  }))
+}

@@ -1,0 +1,38 @@
+// All that the player has written on one reef. It's saved, and undone, as a whole.
+import ./mark { Mark, Marks, are_for, can_mark, restored_marks }
+import ./note { Note }
+import ./puzzle { Puzzle }
+
+pub data Work { notes: List<Note>, marks: Marks }
+
+pub fn Work.fresh(puzzle: Puzzle) -> Work {
+  Work { notes: puzzle.givens, marks: restored_marks(puzzle, []) }
+}
+
+pub fn Work.with_note(self, puzzle: Puzzle, worm: Int, note: Note) -> Work {
+  claim result.marks == @marks
+
+  Work { ..self, notes: puzzle.with_note(@notes, worm, note) }
+}
+
+// Only a pale worm takes a mark, and a solved reef has none that are pale.
+pub fn Work.with_mark(self, puzzle: Puzzle, touch: Int, worm: Int, mark: Mark?) -> Work {
+  spec is_pale = can_mark(puzzle, touch, worm) and not puzzle.is_solved_by(@notes)
+
+  // Verdicts, arrows and winning are worked out from the notes alone, so a mark changes none.
+  claim result.notes == @notes
+  claim if are_for(puzzle, @marks) { are_for(puzzle, result.marks) }
+  claim every at, row in @marks {
+    every other, before in row {
+      result.marks[at][other]
+        == if at == touch and other == worm and is_pale { mark } else { before }
+    }
+  }
+
+  var written = self
+  if can_mark(puzzle, touch, worm) and not puzzle.is_solved_by(@notes) {
+    written.marks[touch][worm] = mark
+  }
+
+  written
+}
