@@ -91,16 +91,27 @@ h1 { margin: 0 1rem 0 0; font-size: 1.45rem; font-style: italic; white-space: no
   align-self: center;
   display: flex;
   align-items: center;
-  gap: 0.4rem 1rem;
+  gap: 0.4rem 0.75rem;
+  max-width: 100%;
   padding: 0.5rem 0.6rem 0.5rem 1.1rem;
   border: 1px solid var(--line);
   border-radius: 18px;
   background: rgb(3 24 33 / 0.8);
 }
 
-.pad p { width: 11rem; margin: 0; color: var(--mist); font-size: 0.9rem; line-height: 1.25 }
+
+.pad p {
+  flex: 0 4 11rem;
+  width: 11rem;
+  min-width: 8.5rem;
+  margin: 0;
+  color: var(--mist);
+  font-size: 0.875rem;
+  line-height: 1.15;
+}
+
 .pad strong { color: var(--gold) }
-.pad div { display: flex; gap: 0.35rem }
+.pad div { display: flex; gap: 0.3rem; min-width: 0 }
 
 .pad button {
   min-width: 0;
@@ -123,11 +134,21 @@ h1 { margin: 0 1rem 0 0; font-size: 1.45rem; font-style: italic; white-space: no
   font-weight: 700;
 }
 
+.pad .marks { flex: none }
+
+.pad .marks button {
+  flex-direction: column;
+  gap: 0;
+  width: 4.5rem;
+  font-size: 0.72rem;
+  white-space: nowrap;
+}
+
 .pad .numbers button:hover:enabled { --key: white }
 .pad div button[aria-pressed="true"] { background: var(--gold); color: var(--deep) }
 .pad button:disabled { opacity: 0.3 }
 .onward { column-gap: 0.5rem }
-.onward p { width: auto; margin-inline-end: 0.75rem }
+.onward p { flex: initial; width: auto; margin-inline-end: 0.75rem }
 .onward .primary { background: var(--good); color: var(--deep); font-weight: 600 }
 .onward button { width: auto; height: 3.1rem; padding: 0 1.1rem }
 
@@ -324,9 +345,12 @@ dialog.help { width: min(40rem, 100vw - 1.5rem); max-width: none }
   .caption h2 { font-size: 1.1rem }
   .caption p { font-size: 0.82rem }
   .pad { flex-wrap: wrap; justify-content: center; gap: 0.3rem; width: 100%; padding: 0.4rem }
-  .pad p { width: 100%; margin: 0; font-size: 0.82rem; text-align: center }
-  .pad div { flex: 1; gap: 0.2rem }
+  .pad p { order: -2; flex: 1 0 calc(100% - 10rem); margin: 0; font-size: 0.82rem; text-align: center }
+  .onward p { flex-basis: 100% }
+  .pad div { flex: 1 0 45%; gap: 0.2rem }
   .pad div button, .pad .numbers button { flex: 1; width: 0; height: 2.75rem }
   .pad .bounds button { font-size: 0.85rem }
+  .pad .marks { order: -1; flex: 0 0 9.5rem }
+  .pad .marks button { height: 2.25rem }
   .onward button { height: 2.75rem }
 }

@@ -3,9 +3,19 @@ import browser
 import widgets/shortcuts { Command }
 import ./game
 import ./layout { Point, center_of, next_toward }
+import ./mark { Mark }
 import ./entry { Entry }
 
-pub type Action = entry(Entry) | move(Point) | turn(by: Int) | hint | undo | redo | let_go | help
+pub type Action =
+  | entry(Entry)
+  | mark(Mark)
+  | move(Point)
+  | turn(by: Int)
+  | hint
+  | undo
+  | redo
+  | let_go
+  | help
 
 pub const commands: List<Command<Action>> = [
   Command { id: :entry(:exact(1)), label: "Write 1", keys: "1" },
@@ -17,6 +27,8 @@ pub const commands: List<Command<Action>> = [
   Command { id: :entry(:at_least(2)), label: "At least 2", keys: "e" },
   Command { id: :entry(:at_least(3)), label: "At least 3", keys: "r" },
   Command { id: :entry(:erase), label: "Erase", keys: "backspace" },
+  Command { id: :mark(:ducked), label: "Mark as ducked", keys: "d" },
+  Command { id: :mark(:stayed), label: "Mark as stayed out", keys: "s" },
   Command { id: :let_go, label: "Let go of the worm", keys: "escape" },
   Command { id: :move(Point { x: -1.0 }), label: "Worm to the left", keys: "left" },
   Command { id: :move(Point { x: 1.0 }), label: "Worm to the right", keys: "right" },
@@ -36,9 +48,10 @@ pub fn set_help_open(is_open: Bool) { @is_help_open = is_open }
 
 pub fn run(chosen: Action, is_repeat: Bool) {
   match chosen {
-    // A second press takes an entry off, so a key that's held down would make it flicker.
-    :entry(_) if is_repeat => return
+    // A second press takes either off, so a key that's held down would make it flicker.
+    :entry(_) | :mark(_) if is_repeat => return
     :entry(made) => game.make_entry(made)
+    :mark(made) => game.make_mark(made)
     :move(direction) => move_toward(direction)
     :turn(by) => turn_touches(by)
     :hint => ask_for_hint()

@@ -4,6 +4,7 @@ import storage
 import extra/undo
 import ./hint { Hint, hint_for }
 import ./entry { Entry }
+import ./mark { Mark }
 import ./note { Note, calmest }
 import ./progress { Progress }
 import ./reef { ReefId }
@@ -34,8 +35,13 @@ pub live verdicts = @reef.puzzle.verdicts_under(@notes)
 pub live can_write = @selected is some(worm) and not @reef.puzzle.is_given(worm)
 pub live is_finished = @reef.puzzle.is_solved_by(@notes)
 
+pub live can_mark = @selected is some(worm) and @still.worms[worm].plume == :unknown
+
+// The selected worm's mark, on the touch that's shown.
+pub live selected_mark = if @selected is some(worm) { @still.worms[worm].mark } else { none }
+
 live still = match @shown_touch {
-  some(index) => touch_scene(@reef.puzzle, @notes, @selected, index)
+  some(index) => touch_scene(@reef.puzzle, @notes, @selected, index).with_marks(@work.marks[index])
   none => calm_scene(@reef.puzzle, @notes, @selected)
 }
 
@@ -118,6 +124,16 @@ pub fn make_entry(entry: Entry) {
 fn write_note(worm: Int, note: Note) {
   catch_up()
   write(@work.with_note(@reef.puzzle, worm, note))
+}
+
+pub fn make_mark(mark: Mark) {
+  (some(touch), some(worm)) = (@shown_touch, @selected) else return
+  write_mark(touch, worm, mark.made_on(@selected_mark))
+}
+
+fn write_mark(touch: Int, worm: Int, mark: Mark?) {
+  catch_up()
+  write(@work.with_mark(@reef.puzzle, touch, worm, mark))
 }
 
 pub fn start_over() {

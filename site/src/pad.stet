@@ -1,7 +1,8 @@
-// The buttons below the reef, which write on the selected worm's tube or lead on to another reef.
+// The buttons below the reef, which write on the selected worm or lead on to another reef.
 import icons { Icon }
 import ./game
 import ./entry { Entry }
+import ./mark { Mark }
 import ./names { name_of }
 
 pub view Pad() {
@@ -39,6 +40,22 @@ pub view Pad() {
         <Icon name={icons.eraser}/>
       </button>
     </div>
+    if game.reef.puzzle.touches.any(touch => touch.is_counted()) { <MarkButtons/> }
+  </div>
+}
+
+view MarkButtons() {
+  <div class="marks" role="group" aria-label="Your guess on this touch">
+    for mark in Mark.all {
+      <button
+        aria-pressed={game.selected_mark == some(mark)}
+        disabled={not game.can_mark}
+        on.click={game.make_mark(mark)}
+      >
+        <Icon name={if mark == :ducked { icons.chevron_down } else { icons.sprout }}/>
+        {mark.title}
+      </button>
+    }
   </div>
 }
 

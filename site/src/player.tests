@@ -1,6 +1,7 @@
 // What page tests share: ways to act as a player, and to read the reef back.
 import test_tabs { BrowserTab, TestColor, css, open_blank_tab, wait }
 import ./layout { Point }
+import ./names { name_of }
 
 pub fn open_game(address: Str = "/") -> BrowserTab {
   tab = open_blank_tab()
@@ -47,3 +48,20 @@ pub fn colors_near(tab: BrowserTab, name: Str, points: [Point]) -> List<TestColo
 }
 
 pub fn brightness(color: TestColor) -> Int { max(color.r, max(color.g, color.b)) }
+
+// Lagoon 2, showing Bo's touch. Its counts are Coral 3 of Cleo, Dot, Eli and Fern, Amber 1 of Ada
+// and Bo, and Violet 1 of Gus and Hal. In truth Cleo, Dot, Eli and Hal ducked.
+pub fn open_bos_touch() -> BrowserTab {
+  tab = open_game("/?reef=lagoon-2")
+  tab.click(css("#touch-3"))
+  tab
+}
+
+// The marks that a screen reader is told of, such as "Hal ducked".
+pub fn marks_in(tab: BrowserTab) -> List<Text> {
+  List.filled_by(tab.count(css("#seabed button")), index => index).filter_map(index => {
+    said = tab.name_of(css("#worm-{index}"))
+    (mark, _) = (try said.cut_text("may have ducked, marked as ").1).cut_text(" (your guess)")
+    "{name_of(index)} {mark}"
+  })
+}

@@ -4,6 +4,7 @@ import ./alarm { Wave, Worm, ducked_in, is_among, spread }
 import ./arc { Arc, arc_between }
 import ./arrows { arrows_under }
 import ./grid { Cell }
+import ./mark { Mark }
 import ./note { Note, calmest }
 import ./puzzle { Puzzle }
 import ./touch { Touch, count_on, ducked_after, known_ducked_did_duck, population_of }
@@ -22,6 +23,7 @@ pub data WormLook {
   is_given: Bool,
   plume: Plume = :out,
   passes_alarm: Bool = false,
+  mark: Mark? = none,
 }
 
 pub data ArrowLook { source: Int, listener: Int, arc: Arc }
@@ -126,6 +128,24 @@ pub fn touch_scene(puzzle: Puzzle, notes: [Note], selected: Int?, shown: Int) ->
   scene
 }
 
+// The same reef with a touch's marks. They only show on pale plumes, so a solved reef has none.
+pub fn Scene.with_marks(self, marks: [Mark?]) -> Scene {
+  require marks.size == @worms.size
+  claim result == Scene { ..self, worms: result.worms } and result.worms.size == @worms.size
+  claim every worm, look in @worms {
+    result.worms[worm]
+      == WormLook { ..look, mark: if look.plume == :unknown { marks[worm] } else { none } }
+  }
+
+  var scene = self
+  for index, mark in marks {
+    edit look = scene.worms[index]
+    look.mark = if look.plume == :unknown { mark } else { none }
+  }
+
+  scene
+}
+
 // The same reef partway through a replay. Its signs count up as the worms duck.
 pub fn Scene.during(self, playback: Playback) -> Scene {
   claim result.worms.size == @worms.size
@@ -134,12 +154,15 @@ pub fn Scene.during(self, playback: Playback) -> Scene {
       == some(if ducks_on is some(at) and at <= playback.beat { Plume.ducked } else { Plume.out })
   }
 
+  claim every worm in 0..playback.wave.size { result.worms[worm].mark is none }
+
   Playback { touched, wave, beat } = playback
   var scene = Scene { ..self, touched, is_replay: true }
   for index, ducks_on in wave {
     edit look = scene.worms[index]
     look.passes_alarm = ducks_on is some(at) and at <= beat
     look.plume = if look.passes_alarm { :ducked } else { :out }
+    look.mark = none
   }
 
   for edit tally in scene.tallies {

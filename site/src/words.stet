@@ -38,6 +38,7 @@ pub fn describe_worm(scene: Scene, index: Int) -> Text {
     :unknown => "may have ducked"
   })
 
+  if worm.mark is some(mark) { parts.push("marked as {mark.words} (your guess)") }
   sources = scene.arrows.filter(arrow => arrow.listener == index).map(arrow => arrow.source)
   if not sources.is_empty() { parts.push("startled by {list_of(sources)}") }
   parts.join(", ")
