@@ -114,6 +114,7 @@ h1 { margin: 0 1rem 0 0; font-size: 1.45rem; font-style: italic; white-space: no
 .pad div { display: flex; gap: 0.3rem; min-width: 0 }
 
 .pad button {
+  flex-shrink: 1;
   min-width: 0;
   background: rgb(170 230 220 / 0.14);
   width: 2.6rem;

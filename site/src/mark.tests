@@ -1,5 +1,6 @@
 import test_tabs { BrowserTab, css, wait }
-import ./player { about, marks_in, open_bos_touch, open_game, worm, write }
+import ./layout { Point }
+import ./player { about, colors_near, marks_in, open_bos_touch, open_game, worm, write }
 
 with test_tabs
 
@@ -27,6 +28,36 @@ test "a mark belongs to one pale worm on one counted touch" {
   for name in ["Fern", "Hal"] { expect_no_mark_on(tab, name) }
   tab.click(css("#touch-3"))
   expect marks_in(tab) == ["Fern stayed out", "Hal ducked"]
+}
+
+// What most of the points across a worm's plume are in.
+fn look_of(tab: BrowserTab, name: Str) -> Text {
+  colors =
+    colors_near(tab, name, List.filled_by(21, step => Point { x: F64(step - 10) * 0.02, y: -0.59 }))
+  if colors.count(it => it.r > 200 and it.g > 200 and it.b > 180) > 10 { return "paper" }
+  if colors.count(it => it.r < 50 and it.b > 120) > 10 { "pencil" } else { "neither" }
+}
+
+test "on a phone, each mark looks unlike the other, and unlike any plume" {
+  tab = open_bos_touch()
+  tab.resize(360, 640, pixel_ratio: 2.0)
+  write(tab, "Fern", "Stayed out")
+  write(tab, "Hal", "Ducked")
+  tab.press("escape")
+  wait(2s)
+  expect look_of(tab, "Fern") == "paper" and look_of(tab, "Hal") == "pencil"
+  for name in ["Ada", "Bo", "Gus"] { expect look_of(tab, name) == "neither" }
+}
+
+test "the pad's buttons stay apart however narrow it is" {
+  tab = open_bos_touch()
+  for width in [1000, 740, 320] {
+    tab.resize(width, 700)
+    boxes = tab.bounding_boxes(css(".pad button"))
+    for index, box in boxes {
+      expect box.width >= 24.0 and not boxes[..index].any(other => other.overlaps(box))
+    }
+  }
 }
 
 test "D and S make a mark, the same again rubs it out, and Erase leaves it" {

@@ -5,9 +5,7 @@ import ../layout { Point, center_of, corner_of }
 import ../names { name_of }
 import ../scene { WormLook }
 import ../words { symbol_for }
-import ./shapes { Pen, fill, gold, hexagons, ink, line, move, pill, stroke, write }
-
-const pencil = "#0a5f8a"
+import ./shapes { Pen, fill, gold, hexagons, ink, line, move, pencil, pill, stroke, write }
 
 // Cells that are surely within the worm's reach are bright, and those that may be are faint.
 pub fn paint_ruler(pen: Pen, cells: [Cell], selected: WormLook, worms: [WormLook]) {

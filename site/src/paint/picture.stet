@@ -71,8 +71,9 @@ fn paint_worms(pen: Pen, scene: Scene, motions: [Motion], seconds: F64) {
     paint_worm(pen, Pose {
       worm: index,
       hue: rock_of(worm.rock).hue,
-      openness: motions[index].extent(),
+      openness: if worm.mark == some(:ducked) { 0.0 } else { motions[index].extent() },
       is_pale: worm.plume == :unknown,
+      mark: worm.mark,
       seconds,
     })
 

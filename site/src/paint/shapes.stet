@@ -9,6 +9,7 @@ pub type Pen = CanvasRenderingContext2D
 pub const ink = "#04202b"
 pub const alarm_red = "#ff7a68"
 pub const gold = "#ffd773"
+pub const pencil = "#0a5f8a"
 
 pub fn move(pen: Pen, to: Point) { pen.move_to(to.x, to.y) }
 pub fn line(pen: Pen, to: Point) { pen.line_to(to.x, to.y) }

@@ -2,20 +2,23 @@
 import browser
 import math { pi }
 import ../layout { Point, toward }
-import ./shapes { Pen, circle, curve, fill, ink, move, oval, scatter, stroke }
+import ../mark { Mark }
+import ./shapes { Pen, circle, curve, fill, ink, line, move, oval, pencil, scatter, stroke }
 
 const mouth = Point { y: -17.0 }
 const feather_count = 11
 const feather_length = 55.0
+const paper = "#fbf3df"
 
 // `openness` runs from 0, when the plume is inside the tube, to 1.
-pub data Pose { worm: Int, hue: Int, openness: F64, is_pale: Bool, seconds: F64 }
+pub data Pose { worm: Int, hue: Int, openness: F64, is_pale: Bool, mark: Mark?, seconds: F64 }
 
 pub fn paint_worm(pen: Pen, pose: Pose) {
   oval(pen, Point { x: 3.0, y: 27.0 }, 30.0, 9.0)
   fill(pen, "rgb(0 10 18 / 0.35)")
+  if pose.mark is some(mark) { paint_mark(pen, mark) }
   paint_tube(pen)
-  if pose.openness > 0.03 { paint_plume(pen, pose) }
+  if pose.mark is none and pose.openness > 0.03 { paint_plume(pen, pose) }
   paint_face(pen, pose)
 }
 
@@ -57,6 +60,40 @@ fn paint_plume(pen: Pen, pose: Pose) {
   pen.line_width = 8.5 * pose.openness
   pen.stroke()
   pen.restore()
+}
+
+// A mark is a paper fan where the plume would be. It's as large as one, so that it shows on a
+// phone. A plume is sketched on it if the worm stayed out, and it's penciled over if the worm
+// ducked.
+fn paint_mark(pen: Pen, mark: Mark) {
+  pen.begin_path()
+  move(pen, mouth + Point { y: 8.0 })
+  pen.arc(mouth.x, mouth.y, 50, -pi / 2.0 - 1.05, -pi / 2.0 + 1.05)
+  pen.close_path()
+  fill(pen, if mark == :ducked { pencil } else { paper })
+  pen.save()
+  pen.line_cap = :butt
+  pen.set_line_dash([10.0, 7.0])
+  stroke(pen, if mark == :ducked { paper } else { pencil }, 4.0)
+  pen.restore()
+
+  pen.begin_path()
+  match mark {
+    :ducked => {
+      move(pen, mouth + Point { x: -16.0, y: -35.0 })
+      line(pen, mouth + Point { y: -19.0 })
+      line(pen, mouth + Point { x: 16.0, y: -35.0 })
+      stroke(pen, paper, 8.0)
+    }
+    :stayed => {
+      for feather in -2..=2 {
+        move(pen, mouth)
+        line(pen, mouth + toward(F64(feather) * 0.38 - pi / 2.0) * 39.0)
+      }
+
+      stroke(pen, pencil, 4.0)
+    }
+  }
 }
 
 fn trace_feathers(pen: Pen, pose: Pose, length: F64) {
