@@ -96,6 +96,55 @@ pub fn wave_from(worms: [Worm], reaches: [Reach], touched: Int) -> Wave {
   spread(worms, reaches, List.filled_by(worms.size, worm => worm == touched))
 }
 
+// The wave from one worm, if those that are marked in `barred` neither duck nor pass the alarm on.
+pub fn wave_around(worms: [Worm], reaches: [Reach], touched: Int, barred: [Bool]) -> Wave {
+  require reaches.size == worms.size and barred.size == worms.size
+  claim result.size == worms.size
+  claim every worm in 0..worms.size { (result[worm] == some(0)) == (worm == touched) }
+  claim every worm in 0..worms.size {
+    if barred[worm] and worm != touched { result[worm] is none }
+  }
+
+  claim every worm in 0..worms.size { is_heard_around(worms, reaches, result, barred, worm) }
+  claim every worm in 0..worms.size { has_cause(worms, reaches, result, worm) }
+
+  var wave: Wave = List.filled_by(worms.size, worm => if worm == touched { some(0) } else { none })
+  var beat = 0
+  while wave.has(some(beat)) {
+    invariant wave.size == worms.size and 0 <= beat
+    invariant every worm in 0..worms.size {
+      if wave[worm] is some(at) { at <= beat }
+    }
+
+    invariant every source in 0..worms.size {
+      if wave[source] is some(at) and at < beat {
+        is_heard_around(worms, reaches, wave, barred, source)
+      }
+    }
+
+    next = passed_on(worms, reaches, wave, beat)
+    wave = List.filled_by(worms.size, worm => if barred[worm] { wave[worm] } else { next[worm] })
+    beat += 1
+  }
+
+  wave
+}
+
+// If `source` ducks, so does every worm that has it within reach, unless that one is barred.
+spec fn is_heard_around(
+  worms: [Worm],
+  reaches: [Reach],
+  wave: [Int?],
+  barred: [Bool],
+  source: Int,
+) -> Bool {
+  every listener in 0..worms.size {
+    if wave[source] is not none and has_within_reach(worms, reaches, listener, source) {
+      barred[listener] or wave[listener] is not none
+    }
+  }
+}
+
 // The nearest of the worms that startled `listener`, a beat before it ducked.
 pub fn startler_of(worms: [Worm], reaches: [Reach], wave: [Int?], listener: Int) -> Int {
   proved require is_wave(worms, reaches, wave), 0 <= listener < worms.size

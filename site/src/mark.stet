@@ -17,6 +17,12 @@ pub fn Mark.made_on(self, before: Mark?) -> Mark? {
   if before == some(self) { none } else { self }
 }
 
+pub spec fn all_true(marks: [Mark?], ducked: [Bool]) -> Bool {
+  marks.size == ducked.size and every worm, mark in marks {
+    mark != some(if ducked[worm] { Mark.stayed } else { Mark.ducked })
+  }
+}
+
 pub fn has_any(marks: [Mark?]) -> Bool { marks.any(mark => mark is not none) }
 
 pub fn can_mark(puzzle: Puzzle, touch: Int, worm: Int) -> Bool {
