@@ -13,6 +13,7 @@
   --gold: #ffd773;
   --good: #7df0b4;
   --bad: #ff9285;
+  --clash: #ffb04d;
 }
 
 body { background: var(--deep); color: var(--foam) }
@@ -179,6 +180,7 @@ h1 { margin: 0 1rem 0 0; font-size: 1.45rem; font-style: italic; white-space: no
 .caption .hint, .tools .ask { color: var(--gold) }
 .game .solved { color: var(--good) }
 .game .broken { color: var(--bad) }
+.game .clash { color: var(--clash) }
 
 /* The touches */
 
@@ -214,8 +216,8 @@ button.touch {
 
 button.touch:hover { background: rgb(170 230 220 / 0.1) }
 button.touch[aria-pressed="true"] { border-color: #7fe3ee; background: rgb(60 190 215 / 0.2) }
-.touch strong, .verdict { display: flex; align-items: center; gap: 0.35rem }
-.verdict { position: relative; color: var(--mist); font-size: 0.8rem }
+.touch strong, .standing, .standing > span { display: flex; align-items: center; gap: 0.35rem }
+.standing { position: relative; color: var(--mist); font-size: 0.8rem }
 
 .result {
   grid-column: 1 / -1;
@@ -334,7 +336,7 @@ dialog.help { width: min(40rem, 100vw - 1.5rem); max-width: none }
   .help { font-size: 0.9rem }
   .tools button { width: 2.1rem; min-width: 0; padding: 0 }
 
-  .ask span, .touch strong svg, .verdict span {
+  .ask span, .touch strong svg, .standing > span > span {
     position: absolute;
     width: 1px;
     overflow: hidden;

@@ -1,10 +1,14 @@
 // The lines above the reef, which say what it's showing.
 import icons { Icon }
+import ./clash { left_to_place }
 import ./game
 import ./hint { Hint }
 import ./hint_words { explain }
+import ./mark { has_any }
 import ./replay
-import ./words { describe_touch, describe_verdict, describe_wave }
+import ./words {
+  describe_clash, describe_left_to_place, describe_touch, describe_verdict, describe_wave,
+}
 
 pub view Caption() {
   <div class="caption" role="status">
@@ -22,9 +26,21 @@ view TouchCaption(index: Int) {
 view VerdictLine(index: Int) {
   puzzle = game.reef.puzzle
   verdict = game.verdicts[index]
+  marks = game.work.marks[index]
+  clash = game.clashes[index]
 
-  <p class.solved={verdict == :solved} class.broken={verdict is :broken(_)}>
-    {describe_verdict(puzzle.worms, game.notes, puzzle.touches[index], verdict)}
+  <p
+    class.solved={verdict == :solved}
+    class.broken={verdict is :broken(_)}
+    class.clash={clash is not none}
+  >
+    if clash is some(trouble) {
+      {describe_clash(trouble, marks, verdict)}
+    } else if verdict == :open and has_any(marks) {
+      {describe_left_to_place(left_to_place(puzzle.worms, puzzle.touches[index], marks))}
+    } else {
+      {describe_verdict(puzzle.worms, game.notes, puzzle.touches[index], verdict)}
+    }
     if verdict == :solved {
       <button class="small" on.click={game.show_touch(index)}>
         <Icon name={icons.play}/>"Replay"

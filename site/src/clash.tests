@@ -1,8 +1,10 @@
 import random
+import test_tabs { BrowserTab, css, wait }
 import ./helpers { SmallColony, every_filling }
 import ./level { Level }
 import ./mark { can_mark }
 import ./note { exactly }
+import ./player { about, color_near, marks_in, open_bos_touch, write }
 import ./reef { ReefId }
 import ./verdict { judge }
 
@@ -128,4 +130,107 @@ test "when there's a clash, no way to fill the notes gives the counts and the ma
     expect not touch.fits(colony.worms(), reaches)
       or [0, 1, 2, 3].any(worm => marks[worm] is some(mark) and (mark == :ducked) != ducked[worm])
   }
+}
+
+fn caption_of(tab: BrowserTab) -> Text { tab.texts(css(".caption p")).join("") }
+
+// What Bo's card says. No other card may show a clash.
+fn card_of(tab: BrowserTab) -> Text {
+  expect tab.count(css(".touch:not(#touch-3) .clash")) == 0
+  tab.texts(css("#touch-3 .standing > span")).join(", ")
+}
+
+fn is_glowing(tab: BrowserTab, name: Str) -> Bool {
+  color = color_near(tab, name, -0.38, 0.15)
+  color.r > 150 and color.g > 90 and color.b < 90
+}
+
+test "with marks and no clash, the caption says how many are left to place" with test_tabs {
+  tab = open_bos_touch()
+  write(tab, "Fern", "Stayed out")
+  expect caption_of(tab)
+    == "Ducked worms left to place: 3 on Coral rock, 1 on Violet rock and none elsewhere."
+  write(tab, "Hal", "Ducked")
+  expect caption_of(tab) == "Ducked worms left to place: 3 on Coral rock and none elsewhere."
+  expect card_of(tab) == "Open"
+  for name in ["Cleo", "Dot", "Eli"] { write(tab, name, "Ducked") }
+  expect caption_of(tab) == "No ducked worms are left to place on any rock."
+}
+
+test "too many marks on a rock clash, and a false mark alone says nothing" with test_tabs {
+  tab = open_bos_touch()
+  write(tab, "Gus", "Ducked")
+  write(tab, "Hal", "Ducked")
+  expect card_of(tab) == "Open, Clash"
+  expect caption_of(tab)
+    == "Clash: by your notes and marks at least 2 would duck on Violet rock, but only 1 did."
+  tab.press("d")
+  expect marks_in(tab) == ["Gus ducked"] and card_of(tab) == "Open"
+  expect caption_of(tab) == "Ducked worms left to place: 3 on Coral rock and none elsewhere."
+}
+
+test "a note can bring on a clash, and erasing it leaves the mark" with test_tabs {
+  tab = open_bos_touch()
+  write(tab, "Eli", "Ducked")
+  write(tab, "Gus", "Stayed out")
+  expect card_of(tab) == "Open" and not is_glowing(tab, "Gus")
+  tab.click("At least 2")
+  expect card_of(tab) == "Open, Clash" and is_glowing(tab, "Gus") and not is_glowing(tab, "Eli")
+  expect caption_of(tab)
+    == "Clash: by your notes and marks Eli would startle Gus, who is marked as stayed out."
+  tab.click("Erase")
+  expect card_of(tab) == "Open" and about(tab, "Gus").contains("not known")
+  expect marks_in(tab) == ["Eli ducked", "Gus stayed out"]
+}
+
+test "a clash names a worm that's cut off, until a conflict takes its place" with test_tabs {
+  tab = open_bos_touch()
+  write(tab, "Eli", "Stayed out")
+  write(tab, "Hal", "Ducked")
+  expect caption_of(tab)
+    == "Clash: by your notes and marks the alarm can't reach Hal, who is marked as ducked."
+  write(tab, "Ada", "2")
+  expect card_of(tab) == "Conflict" and not is_glowing(tab, "Hal")
+  expect caption_of(tab) == "By your notes at least 2 would duck on Amber rock, but only 1 did."
+}
+
+test "a clash can name a worm that's shown as out, and not marked" with test_tabs {
+  tab = open_bos_touch()
+  tab.click(css("#touch-4"))
+  write(tab, "Bo", "2")
+  write(tab, "Cleo", "Ducked")
+  expect caption_of(tab)
+    == "Clash: by your notes and marks Cleo would startle Bo, but Bo stayed out."
+}
+
+test "a solved touch can clash, and a false mark doesn't keep the reef from being won"
+    with test_tabs {
+  set_time_limit(120s)
+  tab = open_bos_touch()
+  write(tab, "Hal", "Ducked")
+  for (name, distance) in [
+    ("Ada", "1"), ("Bo", "2"), ("Cleo", "2"), ("Dot", "4"), ("Eli", "3"), ("Gus", "2"),
+    ("Hal", "1"),
+  ] {
+    write(tab, name, distance)
+  }
+
+  expect card_of(tab) == "Solved, Clash"
+  expect caption_of(tab).starts_with(
+    "Solved, with a clash: by your notes and marks the alarm can't reach Hal, who is marked as ducked."
+  )
+  write(tab, "Fern", "Ducked")
+  expect marks_in(tab) == ["Fern ducked", "Hal ducked"]
+  write(tab, "Gus", "1")
+  write(tab, "Hal", "4")
+  expect tab.is_visible("Lagoon 2 is solved.")
+  tab.click(css("#touch-3"))
+  tab.set_frame_rate(1)
+  wait(6s)
+  expect card_of(tab) == "Solved" and not caption_of(tab).contains("clash")
+  expect about(tab, "Fern").contains(", out") and not about(tab, "Fern").contains("marked")
+
+  // They were only hidden.
+  tab.click("Undo")
+  expect marks_in(tab) == ["Fern ducked", "Hal ducked"]
 }

@@ -32,6 +32,7 @@ tested claim @work == @saved.value.work_for(@reef)
 pub var shown_touch: Int? = if @reef.puzzle.is_solved_by(@notes) { none } else { 0 }
 
 pub live verdicts = @reef.puzzle.verdicts_under(@notes)
+pub live clashes = @work.clashes(@reef.puzzle)
 pub live can_write = @selected is some(worm) and not @reef.puzzle.is_given(worm)
 pub live is_finished = @reef.puzzle.is_solved_by(@notes)
 
@@ -41,7 +42,8 @@ pub live can_mark = @selected is some(worm) and @still.worms[worm].plume == :unk
 pub live selected_mark = if @selected is some(worm) { @still.worms[worm].mark } else { none }
 
 live still = match @shown_touch {
-  some(index) => touch_scene(@reef.puzzle, @notes, @selected, index).with_marks(@work.marks[index])
+  some(index) => touch_scene(@reef.puzzle, @notes, @selected, index)
+    .with_marks(@work.marks[index], @clashes[index])
   none => calm_scene(@reef.puzzle, @notes, @selected)
 }
 

@@ -8,7 +8,7 @@ import ./mark { Mark }
 import ./note { Note, calmest }
 import ./puzzle { Puzzle }
 import ./touch { Touch, count_on, ducked_after, known_ducked_did_duck, population_of }
-import ./verdict { Verdict, judge }
+import ./verdict { Conflict, Verdict, judge }
 
 part lemmas/scene
 
@@ -40,6 +40,7 @@ pub data Scene {
   touched: Int? = none,
   tallies: List<Tally> = [],
   verdict: Verdict = :open,
+  clash: Conflict? = none,
   is_replay: Bool = false,
 
   // The arrows that the alarm is traveling along at this moment of a replay.
@@ -129,15 +130,15 @@ pub fn touch_scene(puzzle: Puzzle, notes: [Note], selected: Int?, shown: Int) ->
 }
 
 // The same reef with a touch's marks. They only show on pale plumes, so a solved reef has none.
-pub fn Scene.with_marks(self, marks: [Mark?]) -> Scene {
+pub fn Scene.with_marks(self, marks: [Mark?], clash: Conflict?) -> Scene {
   require marks.size == @worms.size
-  claim result == Scene { ..self, worms: result.worms } and result.worms.size == @worms.size
+  claim result == Scene { ..self, clash, worms: result.worms } and result.worms.size == @worms.size
   claim every worm, look in @worms {
     result.worms[worm]
       == WormLook { ..look, mark: if look.plume == :unknown { marks[worm] } else { none } }
   }
 
-  var scene = self
+  var scene = Scene { ..self, clash }
   for index, mark in marks {
     edit look = scene.worms[index]
     look.mark = if look.plume == :unknown { mark } else { none }
@@ -157,7 +158,7 @@ pub fn Scene.during(self, playback: Playback) -> Scene {
   claim every worm in 0..playback.wave.size { result.worms[worm].mark is none }
 
   Playback { touched, wave, beat } = playback
-  var scene = Scene { ..self, touched, is_replay: true }
+  var scene = Scene { ..self, touched, clash: none, is_replay: true }
   for index, ducks_on in wave {
     edit look = scene.worms[index]
     look.passes_alarm = ducks_on is some(at) and at <= beat
@@ -190,16 +191,21 @@ pub fn Scene.style_of(self, arrow: ArrowLook) -> ArrowStyle {
   if @worms[arrow.listener].plume == :out and @verdict is :broken(_) { :wrong } else { :live }
 }
 
-pub fn Scene.worm_in_conflict(self) -> Int? {
-  match @verdict {
-    :broken(:would_duck(worm, _)) | :broken(:would_stay(worm)) => worm
+// The conflict or the clash that the picture points to.
+fn Scene.trouble(self) -> Conflict? {
+  if @verdict is :broken(conflict) { conflict } else { @clash }
+}
+
+pub fn Scene.worm_in_trouble(self) -> Int? {
+  match try @trouble() {
+    :would_duck(worm, _) | :would_stay(worm) => worm
     else => none
   }
 }
 
-pub fn Scene.rock_in_conflict(self) -> Int? {
-  match @verdict {
-    :broken(:too_many(rock, _, _)) | :broken(:too_few(rock, _, _)) => rock
+pub fn Scene.rock_in_trouble(self) -> Int? {
+  match try @trouble() {
+    :too_many(rock, _, _) | :too_few(rock, _, _) => rock
     else => none
   }
 }

@@ -96,6 +96,17 @@ fn read_signs(level: Level) -> List<Text> {
   read_cells(level).values().filter(text => text.contains("/"))
 }
 
+test "a clash on a rock hangs its numbers from that rock's sign" {
+  tab = open_game("/?reef=lagoon-2")
+  tab.click(css("#touch-3"))
+  for name in ["Gus", "Hal"] { write(tab, name, "Ducked") }
+  tab.press("escape")
+  expect read_signs(:lagoon) == ["Coral 3/4", "Amber 1/2", "Violet 1/2 2 > 1"]
+  for name in ["Gus", "Hal"] { write(tab, name, "Stayed out") }
+  tab.press("escape")
+  expect read_signs(:lagoon) == ["Coral 3/4", "Amber 1/2", "Violet 1/2 0 < 1"]
+}
+
 test "signs count up as a replay's worms duck" {
   set_time_limit(120s)
   tab = open_game("/?reef=lagoon-2")

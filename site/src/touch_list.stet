@@ -26,7 +26,12 @@ pub view TouchList() {
             on.click={game.show_touch(index)}
           >
             <strong><Icon name={icons.pointer}/>{name_of(touch.worm)}</strong>
-            <Status verdict={game.verdicts[index]}/>
+            <span class="standing">
+              <Status verdict={game.verdicts[index]}/>
+              if game.clashes[index] is not none {
+                <span class="clash"><Icon name={icons.zap}/><span>"Clash"</span></span>
+              }
+            </span>
             <Result touch={touch}/>
           </button>
         </li>

@@ -1,6 +1,7 @@
 // The game's sentences and labels.
 import ./alarm { Worm }
 import ./loose_ends { LooseEnds, loose_ends_of }
+import ./mark { Mark }
 import ./names { name_of, rock_of }
 import ./note { Note }
 import ./scene { Scene }
@@ -46,9 +47,12 @@ pub fn describe_worm(scene: Scene, index: Int) -> Text {
 
 // The worms' names, as in "Ada, Bo and Cleo".
 pub fn list_of(worms: [Int]) -> Text {
-  last = name_of(worms.last() else return "nobody")
-  others = worms[..worms.size - 1].map(worm => name_of(worm))
-  if others.is_empty() { last } else { "{others.join(", ")} and {last}" }
+  if worms.is_empty() { "nobody" } else { joined(worms.map(worm => name_of(worm)), "and") }
+}
+
+fn joined(items: [Text], conjunction: Str) -> Text {
+  (others, last) = (items[..items.size - 1], items[items.size - 1])
+  if others.is_empty() { last } else { "{others.join(", ")} {conjunction} {last}" }
 }
 
 // The worms that were seen to duck, apart from the one that was touched.
@@ -97,6 +101,34 @@ pub fn describe_conflict(conflict: Conflict) -> Text {
       "{few} could duck on {rock_of(rock).title} rock, but {counted} did"
     }
   }
+}
+
+pub fn describe_clash(clash: Conflict, marks: [Mark?], verdict: Verdict) -> Text {
+  trouble: Text = match clash {
+    :would_duck(worm, startler) if marks[worm] is not none =>
+      "{name_of(startler)} would startle {name_of(worm)}, who is marked as stayed out"
+    :would_stay(worm) if marks[worm] is not none =>
+      "the alarm can't reach {name_of(worm)}, who is marked as ducked"
+    else => describe_conflict(clash)
+  }
+
+  if verdict == :solved {
+    "Solved, with a clash: by your notes and marks {trouble}. The replay follows your notes."
+  } else {
+    "Clash: by your notes and marks {trouble}."
+  }
+}
+
+// `left` has a number for each rock.
+pub fn describe_left_to_place(left: [Int]) -> Text {
+  var parts = List<Text>()
+  for rock, count in left {
+    if count > 0 { parts.push("{count} on {rock_of(rock).title} rock") }
+  }
+
+  if parts.is_empty() { return "No ducked worms are left to place on any rock." }
+  if parts.size < left.size { parts.push("none elsewhere") }
+  "Ducked worms left to place: {joined(parts, "and")}."
 }
 
 fn describe_loose_ends(ends: LooseEnds) -> Text {

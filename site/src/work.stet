@@ -1,7 +1,9 @@
 // All that the player has written on one reef. It's saved, and undone, as a whole.
+import ./clash { clash_of }
 import ./mark { Mark, Marks, are_for, can_mark, restored_marks }
 import ./note { Note }
 import ./puzzle { Puzzle }
+import ./verdict { Conflict, judge }
 
 pub data Work { notes: List<Note>, marks: Marks }
 
@@ -35,4 +37,25 @@ pub fn Work.with_mark(self, puzzle: Puzzle, touch: Int, worm: Int, mark: Mark?) 
   }
 
   written
+}
+
+// The clash to show for each touch. One that's in conflict shows only that, and a solved reef none.
+pub fn Work.clashes(self, puzzle: Puzzle) -> List<Conflict?> {
+  require @notes.size == puzzle.worms.size, @marks.size == puzzle.touches.size
+  claim result.size == puzzle.touches.size
+  claim every index, touch in puzzle.touches {
+    is_hidden = puzzle.is_solved_by(@notes) or judge(puzzle.worms, @notes, touch) is :broken(_)
+    result[index]
+      == if is_hidden { none } else { clash_of(puzzle.worms, @notes, touch, @marks[index]) }
+  }
+
+  List.filled_by(puzzle.touches.size, index => {
+    touch = puzzle.touches[index]
+    clash = try clash_of(puzzle.worms, @notes, touch, @marks[index])
+    if puzzle.is_solved_by(@notes) or judge(puzzle.worms, @notes, touch) is :broken(_) {
+      none
+    } else {
+      clash
+    }
+  })
 }

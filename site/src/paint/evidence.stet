@@ -1,10 +1,13 @@
-// What a touch showed: who was touched, each rock's count, and where the notes go wrong.
+// What a touch showed: who was touched, each rock's count, and where the notes or marks go wrong.
 import browser
 import ../grid { Cell }
 import ../layout { Point, center_of }
 import ../names { rock_of }
 import ../scene { Tally }
-import ./shapes { Pen, alarm_red, fill, hexagons, ink, pill, stroke, write }
+import ../verdict { Conflict }
+import ./shapes {
+  Pen, alarm_red, clash_orange, fill, hexagons, ink, pill, stroke, stroke_dashed, write,
+}
 
 pub fn paint_tally(pen: Pen, tally: Tally, cell: Cell, is_in_conflict: Bool) {
   at = center_of(cell)
@@ -20,6 +23,28 @@ pub fn paint_conflict(pen: Pen, cell: Cell, seconds: F64) {
   hexagons(pen, [cell])
   fill(pen, "rgb(255 70 50 / {0.5 + 0.15 * (seconds * 4.0).sin()})")
   stroke(pen, alarm_red, 4.0)
+}
+
+pub fn paint_clash(pen: Pen, cell: Cell, seconds: F64) {
+  hexagons(pen, [cell])
+  fill(pen, "rgb(255 160 40 / {0.55 + 0.15 * (seconds * 4.0).sin()})")
+  stroke_dashed(pen, clash_orange, 6.0)
+}
+
+// Rings a rock's sign, and hangs from it the number that the marks lead to, against the count.
+pub fn paint_sign_clash(pen: Pen, cell: Cell, clash: Conflict) {
+  numbers: Text = match clash {
+    :too_many(_, at_least, counted) => "{at_least} > {counted}"
+    :too_few(_, at_most, counted) => "{at_most} < {counted}"
+    else => return
+  }
+
+  pill(pen, center_of(cell), 90.0, 66.0)
+  stroke_dashed(pen, clash_orange, 6.0)
+  at = center_of(cell) + Point { y: 42.0 }
+  pill(pen, at, 84.0, 30.0)
+  fill(pen, clash_orange)
+  write(pen, numbers, at + Point { y: 1.0 }, 25.0, ink)
 }
 
 // A diver's glove, whose finger rests on the rim of the tube.

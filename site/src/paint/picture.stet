@@ -8,7 +8,7 @@ import ../reef { Reef, ReefId }
 import ../replay { beat_length }
 import ../scene { Scene }
 import ./arrows { paint_arrow }
-import ./evidence { paint_conflict, paint_finger, paint_tally }
+import ./evidence { paint_clash, paint_conflict, paint_finger, paint_sign_clash, paint_tally }
 import ./ground { paint_ground }
 import ./notes { paint_name, paint_note, paint_ruler }
 import ./shapes { Pen, alarm_red }
@@ -51,14 +51,19 @@ pub fn Painter.paint(edit self, reef: Reef, scene: Scene, frame: Frame, seconds:
     paint_ruler(pen, reef.id.level.seabed().cells(), scene.worms[worm], scene.worms)
   }
 
-  if scene.worm_in_conflict() is some(worm) { paint_conflict(pen, scene.worms[worm].cell, seconds) }
+  if scene.worm_in_trouble() is some(worm) {
+    cell = scene.worms[worm].cell
+    if scene.clash is none {
+      paint_conflict(pen, cell, seconds)
+    } else {
+      paint_clash(pen, cell, seconds)
+    }
+  }
+
   paint_worms(pen, scene, @motions, seconds)
   paint_arrows(pen, scene)
   paint_splashes(pen, scene, @motions)
-  for tally in scene.tallies {
-    paint_tally(pen, tally, @sign_cells[tally.rock], scene.rock_in_conflict() == some(tally.rock))
-  }
-
+  paint_signs(pen, scene, @sign_cells)
   paint_labels(pen, scene, scale_of(reef, frame))
   if scene.touched is some(worm) { paint_finger(pen, scene.worms[worm].cell, seconds) }
 }
@@ -102,6 +107,17 @@ fn paint_splashes(pen: Pen, scene: Scene, motions: [Motion]) {
   for arrow in scene.sparks {
     share = (motions[arrow.source].startled_for else continue) * 1000.0 / F64(beat_length.ms())
     paint_spark(pen, arrow.arc.at(min(share, 1.0)))
+  }
+}
+
+fn paint_signs(pen: Pen, scene: Scene, cells: [Cell]) {
+  for tally in scene.tallies {
+    is_in_conflict = scene.clash is none and scene.rock_in_trouble() == some(tally.rock)
+    paint_tally(pen, tally, cells[tally.rock], is_in_conflict)
+  }
+
+  if scene.clash is some(clash) and scene.rock_in_trouble() is some(rock) {
+    paint_sign_clash(pen, cells[rock], clash)
   }
 }
 

@@ -8,6 +8,7 @@ pub type Pen = CanvasRenderingContext2D
 
 pub const ink = "#04202b"
 pub const alarm_red = "#ff7a68"
+pub const clash_orange = "#ffb04d"
 pub const gold = "#ffd773"
 pub const pencil = "#0a5f8a"
 
@@ -24,6 +25,15 @@ pub fn stroke(pen: Pen, color: Str, width: F64) {
   pen.stroke_style = color
   pen.line_width = width
   pen.stroke()
+}
+
+// What's only guessed or supposed is drawn in dashes.
+pub fn stroke_dashed(pen: Pen, color: Str, width: F64) {
+  pen.save()
+  pen.line_cap = :butt
+  pen.set_line_dash([10.0, 7.0])
+  stroke(pen, color, width)
+  pen.restore()
 }
 
 pub fn oval(pen: Pen, center: Point, radius_x: F64, radius_y: F64) {

@@ -3,7 +3,9 @@ import browser
 import math { pi }
 import ../layout { Point, toward }
 import ../mark { Mark }
-import ./shapes { Pen, circle, curve, fill, ink, line, move, oval, pencil, scatter, stroke }
+import ./shapes {
+  Pen, circle, curve, fill, ink, line, move, oval, pencil, scatter, stroke, stroke_dashed,
+}
 
 const mouth = Point { y: -17.0 }
 const feather_count = 11
@@ -71,11 +73,7 @@ fn paint_mark(pen: Pen, mark: Mark) {
   pen.arc(mouth.x, mouth.y, 50, -pi / 2.0 - 1.05, -pi / 2.0 + 1.05)
   pen.close_path()
   fill(pen, if mark == :ducked { pencil } else { paper })
-  pen.save()
-  pen.line_cap = :butt
-  pen.set_line_dash([10.0, 7.0])
-  stroke(pen, if mark == :ducked { paper } else { pencil }, 4.0)
-  pen.restore()
+  stroke_dashed(pen, if mark == :ducked { paper } else { pencil }, 4.0)
 
   pen.begin_path()
   match mark {
