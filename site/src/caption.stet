@@ -53,7 +53,7 @@ view HintLine(hint: Hint) {
   <p class="hint">
     <span>{explain(game.reef.puzzle, hint)}</span>
     <button class="small" on.click={game.take_hint()}>
-      if hint is :mistake(_) { "Erase it" } else { "Write it in" }
+      if hint is :deduction(_, _) { "Write it in" } else { "Erase it" }
     </button>
   </p>
 }

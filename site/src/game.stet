@@ -2,10 +2,10 @@
 import router
 import storage
 import extra/undo
-import ./hint { Hint, hint_for }
+import ./hint { Hint, advice_for }
 import ./entry { Entry }
 import ./mark { Mark }
-import ./note { Note, calmest }
+import ./note { calmest }
 import ./progress { Progress }
 import ./reef { ReefId }
 import ./replay
@@ -106,8 +106,13 @@ fn clear_stage() {
 }
 
 pub fn ask_for_hint() {
-  found = hint_for(@reef.puzzle, @notes, @shown_touch else 0) else return
-  if found is :deduction(touch, _) { show_touch(touch) }
+  found = advice_for(@reef.puzzle, @work, @shown_touch else 0) else return
+  if found is :deduction(touch, _) | :wrong_mark(touch, _) {
+    // The touch may be solved, but its replay would hide the marks.
+    @shown_touch = touch
+    clear_stage()
+  }
+
   select(found.worm())
   @advice = found
 }
@@ -115,27 +120,22 @@ pub fn ask_for_hint() {
 pub fn take_hint() {
   taken = @advice else return
   select(taken.worm())
-  write_note(taken.worm(), taken.note())
+  catch_up()
+  write(taken.taken_on(@reef.puzzle, @work))
 }
 
 pub fn make_entry(entry: Entry) {
   worm = @selected else return
-  write_note(worm, entry.made_on(@notes[worm]))
-}
-
-fn write_note(worm: Int, note: Note) {
+  note = entry.made_on(@notes[worm])
   catch_up()
   write(@work.with_note(@reef.puzzle, worm, note))
 }
 
 pub fn make_mark(mark: Mark) {
   (some(touch), some(worm)) = (@shown_touch, @selected) else return
-  write_mark(touch, worm, mark.made_on(@selected_mark))
-}
-
-fn write_mark(touch: Int, worm: Int, mark: Mark?) {
+  made = mark.made_on(@selected_mark)
   catch_up()
-  write(@work.with_mark(@reef.puzzle, touch, worm, mark))
+  write(@work.with_mark(@reef.puzzle, touch, worm, made))
 }
 
 pub fn start_over() {

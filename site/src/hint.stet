@@ -1,31 +1,74 @@
 // Finds the player's next step, by the same reasoning that the setter checked the reef with.
+import ./mark { Mark, all_true, are_for }
 import ./note { Note, all_allow, all_within }
 import ./puzzle { Puzzle }
 import ./solver { Step, is_settled, is_sound, is_stuck, step_for, true_note_is_settled }
-import ./touch { Touch }
+import ./touch { Touch, ducked_after }
+import ./work { Work }
 
-pub type Hint = mistake(worm: Int) | deduction(touch: Int, step: Step)
+pub type Hint =
+  | mistake(worm: Int)
+  | wrong_mark(touch: Int, worm: Int)
+  | deduction(touch: Int, step: Step)
 
 pub fn Hint.worm(self) -> Int {
   match self {
-    :mistake(worm) => worm
+    :mistake(worm) | :wrong_mark(_, worm) => worm
     :deduction(_, step) => step.worm
   }
 }
 
-// What the worm's note becomes if the player takes the hint.
-pub fn Hint.note(self) -> Note {
+// What the work becomes if the player takes the hint.
+pub fn Hint.taken_on(self, puzzle: Puzzle, work: Work) -> Work {
   match self {
-    :mistake(_) => Note {}
-    :deduction(_, step) => step.note
+    :mistake(worm) => work.with_note(puzzle, worm, Note {})
+    :wrong_mark(touch, worm) => work.with_mark(puzzle, touch, worm, none)
+    :deduction(_, step) => work.with_note(puzzle, step.worm, step.note)
   }
 }
 
-// A mistake comes first, since nothing that's deduced from one can be trusted.
+// A wrong mark comes after a wrong note, and before a deduction. The marks change nothing else.
+pub fn advice_for(puzzle: Puzzle, work: Work, shown_touch: Int) -> Hint? {
+  require work.notes.size == puzzle.worms.size
+
+  spec from_notes = hint_for(puzzle, work.notes, shown_touch)
+  spec are_all_true = every touch, marks in work.marks { all_true(marks, truth_of(puzzle, touch)) }
+  claim if are_for(puzzle, work.marks) {
+    match result {
+      some(:wrong_mark(touch, worm)) => from_notes is some(:deduction(_, _))
+        and work.marks[touch][worm]
+          == some(if truth_of(puzzle, touch)[worm] { Mark.stayed } else { Mark.ducked })
+      else => result == from_notes and (are_all_true or from_notes is not some(:deduction(_, _)))
+    }
+  }
+
+  claim if puzzle.is_solved_by(work.notes) { result is none }
+
+  found = try hint_for(puzzle, work.notes, shown_touch)
+  if found is :mistake(_) { return found }
+  for touch, marks in work.marks {
+    ducked = ducked_after(puzzle.worms, puzzle.answer, puzzle.touches[touch].worm)
+    for worm, mark in marks {
+      if mark is some(made) and (made == :ducked) != ducked[worm] {
+        return :wrong_mark(touch, worm)
+      }
+    }
+  }
+
+  found
+}
+
+spec fn truth_of(puzzle: Puzzle, touch: Int) -> List<Bool> {
+  ducked_after(puzzle.worms, puzzle.answer, puzzle.touches[touch].worm)
+}
+
+// The hint that the notes alone call for. A mistake comes first, since nothing that's deduced from
+// one can be trusted.
 pub fn hint_for(puzzle: Puzzle, notes: [Note], shown_touch: Int) -> Hint? {
   require notes.size == puzzle.worms.size
   claim match result {
     some(:mistake(worm)) => not notes[worm].allows(puzzle.answer[worm])
+    some(:wrong_mark(_, _)) => false
     some(:deduction(touch, step)) =>
       is_progress(puzzle, notes, step) and follows(puzzle, notes, touch, step)
     none => if all_within(notes, puzzle.givens) { puzzle.is_solved_by(notes) }

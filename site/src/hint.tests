@@ -3,26 +3,35 @@ import ./alarm { Reach, wave_from }
 import ./helpers { in_a_row }
 import ./hint_words { explain }
 import ./level { Level }
+import ./mark { restored_marks }
 import ./names { name_of }
 import ./note { exactly }
-import ./player { about, open_game, worm, write }
+import ./player { about, marks_in, open_bos_touch, open_game, worm, write }
 import ./reef { ReefId }
 import ./touch { count_touch }
 
-test "hints alone finish a reef, whatever the notes began as" (
+test "hints alone finish a reef, whatever the notes and marks began as" (
   level: Level,
   seed: u8,
   scribbles: [Note; 16],
+  guesses: [Mark?; 16],
 ) {
   set_time_limit(120s)
   puzzle = ReefId { level, number: Int(seed) + 1 }.build().puzzle
-  var notes = puzzle.restored(scribbles[..level.worms])
-  while hint_for(puzzle, notes, 0) is some(hint) {
-    expect not puzzle.is_given(hint.worm())
-    notes = puzzle.with_note(notes, hint.worm(), hint.note())
+  var work = Work {
+    notes: puzzle.restored(scribbles[..level.worms]),
+    marks: restored_marks(puzzle, puzzle.touches.map(_ => guesses.map(it => it))),
   }
 
-  expect puzzle.is_solved_by(notes)
+  while advice_for(puzzle, work, 0) is some(hint) {
+    expect hint is :wrong_mark(_, _) or not puzzle.is_given(hint.worm())
+
+    // By the time of a deduction, all that's written is true.
+    if hint is :deduction(_, _) { expect work.clashes(puzzle).all(clash => clash is none) }
+    work = hint.taken_on(puzzle, work)
+  }
+
+  expect puzzle.is_solved_by(work.notes)
 }
 
 test "what a hint says of a watched touch is true of the real colony" (level: Level, seed: u8) {
@@ -114,6 +123,43 @@ test "a hint points out a wrong note, even one that's in no conflict yet" with t
   tab.click(worm("Bo"))
   tab.click("Erase it")
   expect about(tab, "Eli").contains("not known")
+}
+
+test "a hint names a wrong note first, and then a wrong mark on any touch" with test_tabs {
+  tab = open_bos_touch()
+  write(tab, "Eli", "Ducked")
+  write(tab, "Gus", "Ducked")
+  write(tab, "Ada", "2")
+  tab.click(css("#touch-0"))
+  tab.click("Hint")
+  expect tab.is_visible("Your note on Ada is wrong.")
+  tab.click("Erase it")
+  tab.click("Hint")
+  expect tab.is_visible("Your mark on Gus is wrong for this touch.")
+  expect tab.texts(css(".touch[aria-pressed=true] strong")) == ["Bo"]
+  tab.click(worm("Eli"))
+  tab.click("Erase it")
+  expect marks_in(tab) == ["Eli ducked"]
+  tab.click("Hint")
+  expect tab.is_visible("Write it in")
+}
+
+test "a wrong mark on a solved touch isn't hidden by a replay, and a won reef has no hint"
+    with test_tabs {
+  tab = open_bos_touch()
+  write(tab, "Fern", "Ducked")
+  for (name, distance) in [
+    ("Ada", "1"), ("Cleo", "2"), ("Dot", "4"), ("Eli", "3"), ("Gus", "1"), ("Hal", "4"),
+  ] {
+    write(tab, name, distance)
+  }
+
+  tab.click("Hint")
+  expect tab.is_visible("Your mark on Fern is wrong for this touch.")
+  expect marks_in(tab) == ["Fern ducked"]
+  write(tab, "Bo", "2")
+  tab.press("h")
+  expect tab.is_visible("You know every worm here!") and not tab.is_visible("Erase it")
 }
 
 test "a hint goes when the notes, the touch or the reef change" with test_tabs {

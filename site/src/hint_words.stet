@@ -9,6 +9,7 @@ pub fn explain(puzzle: Puzzle, hint: Hint) -> Text {
   name = name_of(hint.worm())
   match hint {
     :mistake(_) => "Your note on {name} is wrong."
+    :wrong_mark(_, _) => "Your mark on {name} is wrong for this touch."
     :deduction(_, step) => "{reason_for(puzzle, step)} So {name} is {words_for(step.note)}."
   }
 }
