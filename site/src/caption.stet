@@ -51,7 +51,7 @@ view VerdictLine(index: Int) {
 
 view HintLine(hint: Hint) {
   <p class="hint">
-    <span>{explain(game.reef.puzzle, hint)}</span>
+    <span>{explain(game.reef.puzzle, game.notes, hint)}</span>
     <button class="small" on.click={game.take_hint()}>
       if hint is :deduction(_, _) { "Write it in" } else { "Erase it" }
     </button>

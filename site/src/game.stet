@@ -10,6 +10,7 @@ import ./progress { Progress }
 import ./reef { ReefId }
 import ./replay
 import ./scene { calm_scene, touch_scene }
+import ./supposition { supposition_of }
 import ./work { Work }
 
 pub live saved = storage.slot("tube-worms", Progress {}, on.outside_change: take_other_tabs_work())
@@ -41,9 +42,16 @@ pub live can_mark = @selected is some(worm) and @still.worms[worm].plume == :unk
 // The selected worm's mark, on the touch that's shown.
 pub live selected_mark = if @selected is some(worm) { @still.worms[worm].mark } else { none }
 
+live chain = match @advice {
+  some(:deduction(touch, step)) =>
+    supposition_of(@reef.puzzle.worms, @notes, @reef.puzzle.touches[touch], step).chain
+  else => []
+}
+
 live still = match @shown_touch {
   some(index) => touch_scene(@reef.puzzle, @notes, @selected, index)
     .with_marks(@work.marks[index], @clashes[index])
+    .with_chain(@chain)
   none => calm_scene(@reef.puzzle, @notes, @selected)
 }
 

@@ -41,7 +41,7 @@ test "what a hint says of a watched touch is true of the real colony" (level: Le
   while hint_for(puzzle, notes, Int(seed) % puzzle.touches.size) is some(:deduction(touch, step)) {
     notes[step.worm] = step.note
     if puzzle.touches[touch].is_counted() { continue }
-    said = explain(puzzle, :deduction(touch, step))
+    said = explain(puzzle, notes, :deduction(touch, step))
     name = name_of(step.worm)
     wave = wave_from(puzzle.worms, puzzle.answer, puzzle.touches[touch].worm)
     away = puzzle.worms.map(other => other.cell.distance_to(puzzle.worms[step.worm].cell))
@@ -64,18 +64,20 @@ test "what a hint says of a watched touch is true of the real colony" (level: Le
   expect puzzle.is_solved_by(notes)
 }
 
+fn said_of(puzzle: Puzzle, notes: [Note]) -> Text {
+  explain(puzzle, notes, hint_for(puzzle, notes, 0) else panic("no hint"))
+}
+
 test "a hint about counts says what would go wrong" {
   worms = in_a_row([(0, 0), (3, 1), (6, 1)])
   reaches: List<Reach> = [2, 3, 2]
   touches = [count_touch(worms, reaches, 0, 2), count_touch(worms, reaches, 2, 2)]
   puzzle =
     Puzzle.checked(worms, touches, reaches.map(reach => exactly(reach))) else panic("no puzzle")
-  unsure_of_bo = hint_for(puzzle, [exactly(2), Note {}, exactly(2)], 0) else panic("no hint")
-  expect explain(puzzle, unsure_of_bo)
-    == "If Bo were 2 or less, none could duck on Amber rock, but 1 did. So Bo is at least 3."
-  unsure_of_cleo = hint_for(puzzle, [exactly(2), exactly(3), Note {}], 0) else panic("no hint")
-  expect explain(puzzle, unsure_of_cleo)
-    == "If Cleo were 3 or more, at least 2 would duck on Amber rock, but only 1 did. So Cleo is at most 2."
+  expect said_of(puzzle, [exactly(2), Note {}, exactly(2)])
+    == "If Bo were 2 or less, the alarm couldn't reach Bo or Cleo. Then none could duck on Amber rock, but 1 did. So Bo is at least 3."
+  expect said_of(puzzle, [exactly(2), exactly(3), Note {}])
+    == "If Cleo were 3 or more, at least 2 would duck on Amber rock (Bo and Cleo), but only 1 did. So Cleo is at most 2."
 }
 
 test "a hint about counts supposes just 1 or just 4, where that's all that it rules out" {
@@ -84,12 +86,10 @@ test "a hint about counts supposes just 1 or just 4, where that's all that it ru
   touches = [count_touch(worms, reaches, 0, 2)]
   puzzle =
     Puzzle.checked(worms, touches, reaches.map(reach => exactly(reach))) else panic("no puzzle")
-  unsure_of_bo = hint_for(puzzle, [exactly(1), Note {}, exactly(3)], 0) else panic("no hint")
-  expect explain(puzzle, unsure_of_bo)
-    == "If Bo were 1, none could duck on Amber rock, but 1 did. So Bo is at least 2."
-  unsure_of_cleo = hint_for(puzzle, [exactly(1), exactly(2), Note {}], 0) else panic("no hint")
-  expect explain(puzzle, unsure_of_cleo)
-    == "If Cleo were 4, at least 2 would duck on Amber rock, but only 1 did. So Cleo is at most 3."
+  expect said_of(puzzle, [exactly(1), Note {}, exactly(3)])
+    == "If Bo were 1, the alarm couldn't reach Bo or Cleo. Then none could duck on Amber rock, but 1 did. So Bo is at least 2."
+  expect said_of(puzzle, [exactly(1), exactly(2), Note {}])
+    == "If Cleo were 4, at least 2 would duck on Amber rock (Bo and Cleo), but only 1 did. So Cleo is at most 3."
 }
 
 test "the page's hints talk a player through the first reef" with test_tabs {

@@ -1,21 +1,25 @@
 // Puts a hint's reasoning into words.
 import ./hint { Hint }
 import ./names { name_of }
+import ./note { Note }
 import ./puzzle { Puzzle }
 import ./solver { Step }
-import ./words { describe_conflict, words_for }
+import ./supposition { supposition_of }
+import ./touch { Touch }
+import ./words { any_of, describe_conflict, describe_excess, words_for }
 
-pub fn explain(puzzle: Puzzle, hint: Hint) -> Text {
+pub fn explain(puzzle: Puzzle, notes: [Note], hint: Hint) -> Text {
   name = name_of(hint.worm())
   match hint {
     :mistake(_) => "Your note on {name} is wrong."
     :wrong_mark(_, _) => "Your mark on {name} is wrong for this touch."
-    :deduction(_, step) => "{reason_for(puzzle, step)} So {name} is {words_for(step.note)}."
+    :deduction(touch, step) => "{reason_for(puzzle, notes, puzzle.touches[touch], step)} So {name} is {words_for(step.note)}."
   }
 }
 
-fn reason_for(puzzle: Puzzle, step: Step) -> Text {
+fn reason_for(puzzle: Puzzle, notes: [Note], touch: Touch, step: Step) -> Text {
   name = name_of(step.worm)
+  named = supposition_of(puzzle.worms, notes, touch, step).named
   match step.conflict {
     :would_duck(worm, startler) => {
       distance = puzzle.worms[startler].cell.distance_to(puzzle.worms[worm].cell)
@@ -23,13 +27,14 @@ fn reason_for(puzzle: Puzzle, step: Step) -> Text {
     }
     :would_stay(_) =>
       "{name} ducked, and no worm nearer than {step.note.least} cells could have ducked first."
-    :too_many(_, _, _) => {
+    :too_many(rock, at_least, counted) => {
       supposed: Text = if step.note.most == 3 { "4" } else { "{step.note.most + 1} or more" }
-      "If {name} were {supposed}, {describe_conflict(step.conflict)}."
+      "If {name} were {supposed}, {describe_excess(rock, at_least, counted, named: named)}."
     }
     :too_few(_, _, _) => {
       supposed: Text = if step.note.least == 2 { "1" } else { "{step.note.least - 1} or less" }
-      "If {name} were {supposed}, {describe_conflict(step.conflict)}."
+      cut_off = "the alarm couldn't reach {any_of(named)}"
+      "If {name} were {supposed}, {cut_off}. Then {describe_conflict(step.conflict)}."
     }
   }
 }

@@ -2,7 +2,7 @@
 // only read to tell whether the reef is finished, so the picture can't give it away.
 import ./alarm { Wave, Worm, ducked_in, is_among, spread }
 import ./arc { Arc, arc_between }
-import ./arrows { arrows_under }
+import ./arrows { Arrow, arrows_under }
 import ./grid { Cell }
 import ./mark { Mark }
 import ./note { Note, calmest }
@@ -43,6 +43,9 @@ pub data Scene {
   clash: Conflict? = none,
   is_replay: Bool = false,
 
+  // The way that a hint supposes the alarm to go.
+  chain: List<ArrowLook> = [],
+
   // The arrows that the alarm is traveling along at this moment of a replay.
   sparks: List<ArrowLook> = [],
 }
@@ -59,14 +62,16 @@ pub fn calm_scene(puzzle: Puzzle, notes: [Note], selected: Int?) -> Scene {
     is_given: puzzle.is_given(worm),
   })
 
+  Scene { worms, arrows: looks_of(arrows_under(puzzle.worms, notes), worms), selected }
+}
+
+fn looks_of(arrows: [Arrow], worms: [WormLook]) -> List<ArrowLook> {
   cells = worms.map(worm => worm.cell)
-  arrows = arrows_under(puzzle.worms, notes).map(arrow => ArrowLook {
+  arrows.map(arrow => ArrowLook {
     source: arrow.source,
     listener: arrow.listener,
     arc: arc_between(cells[arrow.source], cells[arrow.listener], cells),
   })
-
-  Scene { worms, arrows, selected }
 }
 
 // The reef just after one of its touches. Wrong notes can give the right counts, so the notes only
@@ -145,6 +150,10 @@ pub fn Scene.with_marks(self, marks: [Mark?], clash: Conflict?) -> Scene {
   }
 
   scene
+}
+
+pub fn Scene.with_chain(self, chain: [Arrow]) -> Scene {
+  Scene { ..self, chain: looks_of(chain, @worms) }
 }
 
 // The same reef partway through a replay. Its signs count up as the worms duck.

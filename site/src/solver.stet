@@ -108,7 +108,7 @@ fn raise_floor(worms: [Worm], notes: [Note], touch: Touch, worm: Int) -> Step? {
   step
 }
 
-fn supposing(take reaches: List<Reach>, worm: Int, reach: Reach) -> List<Reach> {
+pub fn supposing(take reaches: List<Reach>, worm: Int, reach: Reach) -> List<Reach> {
   reaches[worm] = reach
   reaches
 }

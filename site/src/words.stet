@@ -42,6 +42,10 @@ pub fn describe_worm(scene: Scene, index: Int) -> Text {
   if worm.mark is some(mark) { parts.push("marked as {mark.words} (your guess)") }
   sources = scene.arrows.filter(arrow => arrow.listener == index).map(arrow => arrow.source)
   if not sources.is_empty() { parts.push("startled by {list_of(sources)}") }
+  if scene.chain.first_where(arrow => arrow.listener == index) is some(link) {
+    parts.push("the hint supposes {name_of(link.source)} would startle it")
+  }
+
   parts.join(", ")
 }
 
@@ -49,6 +53,9 @@ pub fn describe_worm(scene: Scene, index: Int) -> Text {
 pub fn list_of(worms: [Int]) -> Text {
   if worms.is_empty() { "nobody" } else { joined(worms.map(worm => name_of(worm)), "and") }
 }
+
+// The same for a sentence that denies something of them all, as in "Ada, Bo or Cleo".
+pub fn any_of(worms: [Int]) -> Text { joined(worms.map(worm => name_of(worm)), "or") }
 
 fn joined(items: [Text], conjunction: Str) -> Text {
   (others, last) = (items[..items.size - 1], items[items.size - 1])
@@ -92,15 +99,18 @@ pub fn describe_conflict(conflict: Conflict) -> Text {
     :would_duck(worm, startler) =>
       "{name_of(startler)} would startle {name_of(worm)}, but {name_of(worm)} stayed out"
     :would_stay(worm) => "the alarm can't reach {name_of(worm)}, but {name_of(worm)} ducked"
-    :too_many(rock, at_least, counted) => {
-      few: Text = if counted == 0 { "none" } else { "only {counted}" }
-      "at least {at_least} would duck on {rock_of(rock).title} rock, but {few} did"
-    }
+    :too_many(rock, at_least, counted) => describe_excess(rock, at_least, counted)
     :too_few(rock, at_most, counted) => {
       few: Text = if at_most == 0 { "none" } else { "at most {at_most}" }
       "{few} could duck on {rock_of(rock).title} rock, but {counted} did"
     }
   }
+}
+
+pub fn describe_excess(rock: Int, at_least: Int, counted: Int, named: [Int] = []) -> Text {
+  names: Text = if named.is_empty() { "" } else { " ({list_of(named)})" }
+  few: Text = if counted == 0 { "none" } else { "only {counted}" }
+  "at least {at_least} would duck on {rock_of(rock).title} rock{names}, but {few} did"
 }
 
 pub fn describe_clash(clash: Conflict, marks: [Mark?], verdict: Verdict) -> Text {

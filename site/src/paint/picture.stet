@@ -88,6 +88,7 @@ fn paint_worms(pen: Pen, scene: Scene, motions: [Motion], seconds: F64) {
 
 fn paint_arrows(pen: Pen, scene: Scene) {
   for arrow in scene.arrows {
+    if scene.chain.has(arrow) { continue }
     match scene.style_of(arrow) {
       :wrong => paint_arrow(pen, arrow.arc, alarm_red, 4.5)
       :live => paint_arrow(pen, arrow.arc, "#d9fbff", 3.5)
@@ -95,6 +96,8 @@ fn paint_arrows(pen: Pen, scene: Scene) {
       :idle => paint_arrow(pen, arrow.arc, "rgb(175 224 232 / 0.75)", 2.4)
     }
   }
+
+  for link in scene.chain { paint_arrow(pen, link.arc, "#ff8af0", 6.0, is_dashed: true) }
 }
 
 fn paint_splashes(pen: Pen, scene: Scene, motions: [Motion]) {
