@@ -54,6 +54,16 @@ pub view Help(on.close) {
         "The touched worm counts too, and a pale worm may be in or out."
       </li>
       <li>
+        <strong>"Mark a pale worm "</strong>
+        "as Ducked or Stayed out, to pencil in your guess for that touch. "
+        "The same mark again rubs it out. Marks never change your notes, or solve a touch."
+      </li>
+      <li>
+        <strong>"A clash "</strong>
+        "means that a touch's marks, its counts and your notes can't all be right. "
+        "A wrong mark doesn't always clash, but Hint will find it."
+      </li>
+      <li>
         <strong>"Arrows follow your notes, "</strong>
         "from a worm to each one that it's sure to startle. "
         "Use ≤ and ≥ for what you only partly know."

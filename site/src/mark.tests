@@ -179,3 +179,12 @@ test "progress that was saved before there were marks opens whole" {
   tab.click("Tide pool 1, solved")
   expect tab.is_visible("Tide pool 1 is solved.")
 }
+
+test "the help explains marks, and lists their keys" {
+  tab = open_game()
+  tab.click("How to play")
+  tab.click("Keys")
+  for words in ["Mark a pale worm", "A clash", "Mark as ducked", "Mark as stayed out"] {
+    expect tab.has_text(css(".help"), words)
+  }
+}
