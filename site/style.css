@@ -154,13 +154,14 @@ h1 { margin: 0 1rem 0 0; font-size: 1.45rem; font-style: italic; white-space: no
 .onward .primary { background: var(--good); color: var(--deep); font-weight: 600 }
 .onward button { width: auto; height: 3.1rem; padding: 0 1.1rem }
 
-/* The caption has a fixed height, so that the reef stays still as its words change. */
+/* The caption has room for all but the longest hints, so the reef stays still as its words change. */
 
 .caption {
   display: grid;
   place-content: center;
   gap: 0.15rem;
-  height: 5rem;
+  flex: none;
+  min-height: 5rem;
   text-align: center;
 }
 
@@ -281,6 +282,7 @@ dialog h2, dialog h3 { margin: 0; letter-spacing: 0 }
   max-width: 34rem;
   color: #c4e4e2;
   font-size: 0.85rem;
+  line-height: 1.25;
   text-align: center;
 }
 
@@ -304,7 +306,7 @@ dialog.help { width: min(40rem, 100vw - 1.5rem); max-width: none }
 
 /* On a narrow screen, the touches become a row above the reef. */
 
-@media (max-width: 62rem) {
+@media (max-width: 62rem), (max-height: 32rem) {
   .game {
     grid-template: "header" auto "touches" auto "main" minmax(0, 1fr) / minmax(0, 1fr);
     min-height: 38rem;
@@ -328,7 +330,7 @@ dialog.help { width: min(40rem, 100vw - 1.5rem); max-width: none }
   }
 }
 
-@media (max-width: 46rem) {
+@media (max-width: 46rem), (max-height: 32rem), (max-width: 62rem) and (max-height: 38rem) {
   .game > header { flex-wrap: wrap; padding: 0.35rem 0.5rem 0.25rem; row-gap: 0.1rem }
   h1 { flex-basis: 100%; margin: 0; font-size: 1.05rem; text-align: center }
   .tools { gap: 0 }
@@ -344,8 +346,8 @@ dialog.help { width: min(40rem, 100vw - 1.5rem); max-width: none }
   }
 
   .game > main { padding: 0 0.25rem 0.4rem }
-  .caption { height: 5.6rem; padding: 0 0.4rem }
-  .caption h2 { font-size: 1.1rem }
+  .caption { min-height: 6.2rem; padding: 0 0.4rem }
+  .caption h2 { font-size: 1rem }
   .caption p { font-size: 0.82rem }
   .pad { flex-wrap: wrap; justify-content: center; gap: 0.3rem; width: 100%; padding: 0.4rem }
   .pad p { order: -2; flex: 1 0 calc(100% - 10rem); margin: 0; font-size: 0.82rem; text-align: center }
@@ -356,4 +358,39 @@ dialog.help { width: min(40rem, 100vw - 1.5rem); max-width: none }
   .pad .marks { order: -1; flex: 0 0 9.5rem }
   .pad .marks button { height: 2.25rem }
   .onward button { height: 2.75rem }
+}
+
+/* On a phone that's held sideways, the reef has the whole height, and the rest goes beside it. */
+
+@media (orientation: landscape) and (min-width: 34rem)
+    and ((max-height: 32rem) or ((max-width: 62rem) and (max-height: 38rem))) {
+  .game {
+    grid-template:
+      "header header" auto
+      "reef touches" auto
+      "reef caption" minmax(min-content, 1fr)
+      "reef pad" auto
+      / minmax(0, 1fr) min(23rem, 56%);
+    min-height: 0;
+  }
+
+  .game > header { flex-wrap: nowrap; padding-block: 0.1rem }
+  h1 { flex-basis: auto; margin-inline: 0.25rem 0.75rem }
+  aside { position: relative; padding: 0.2rem 0.25rem 0 0 }
+
+  .game > main {
+    grid-area: 2 / 1 / -1 / -1;
+    display: grid;
+    grid-template: subgrid / subgrid;
+    padding-bottom: 0.25rem;
+  }
+
+  .seabed-room { grid-area: reef }
+  .caption { grid-area: caption; min-height: 0 }
+  .pad { grid-area: pad; padding: 0.3rem }
+  .pad div button, .pad .numbers button { height: 2.4rem }
+
+  /* A new player's reminder takes a strip from under the reef. */
+  .reminder { grid-area: pad / reef; align-self: end; margin: 0 0.25rem; font-size: 0.72rem }
+  main:has(.reminder) .seabed-room { margin-bottom: 1.9rem }
 }

@@ -201,6 +201,35 @@ test "the largest reef fits a phone, and can be played with a finger" {
   expect pad.y + pad.height <= 700.0 and tab.bounding_box(worm("Pip")).width >= 30.0
 }
 
+test "on a phone, upright or sideways, the reef and the pad are in view together" {
+  set_time_limit(120s)
+  (width, height) = each((360, 640), (800, 360))
+  tab = open_game("/?reef=trench-1")
+  tab.set_frame_rate(1)
+  tab.resize(width, height)
+
+  // The last of these hints is among the longest that there are.
+  for _ in 0..14 {
+    tab.press("h")
+    tab.click("Write it in")
+  }
+
+  tab.press("h")
+  expect tab.texts(css(".hint span"))[0].size > 130
+  boxes =
+    ["#seabed", ".pad", ".caption", "aside", ".reminder"].map(part => tab.bounding_box(css(part)))
+  for index, box in boxes {
+    expect box.x >= 0.0 and box.x + box.width <= F64(width)
+    expect box.y >= 0.0 and box.y + box.height <= F64(height)
+    expect not boxes[..index].any(other => other.overlaps(box))
+  }
+
+  expect tab.bounding_box(worm("Pip")).width >= 24.0
+  tab.click(css("#touch-2"))
+  write(tab, "Ada", "Ducked")
+  expect about(tab, "Ada").contains("marked as ducked")
+}
+
 // How many points across a worm's tube are in the blue of the player's pencil.
 fn pencil_on(tab: BrowserTab, name: Str) -> Int {
   List
