@@ -92,4 +92,5 @@ fn turn_touches(by: Int) {
   }
 
   game.show_touch(next)
+  Window.scroll_into_view("touch-{next}")
 }

@@ -36,6 +36,22 @@ test "keys go round the touches in both directions" {
   }
 }
 
+// This reef has nine touches, which is more than either list has room for.
+test "N and P bring the touch's card into view" {
+  (width, height) = each((1100, 600), (320, 640))
+  tab = open_game("/?reef=trench-301")
+  tab.resize(width, height)
+  last = tab.bounding_box(css("#touch-8"))
+  expect last.x + last.width > F64(width) or last.y > F64(height)
+  for key in ["p", "n"] {
+    tab.press(key)
+    card = tab.bounding_box(css(".touch[aria-pressed=true]"))
+    list = tab.bounding_box(css("aside"))
+    expect card.x >= list.x and (card.x + card.width).floor() <= list.x + list.width
+    expect card.y >= list.y - 0.5 and (card.y + card.height).floor() <= list.y + list.height
+  }
+}
+
 test "keys don't write on the reef while the help is open" {
   tab = open_game()
   tab.click(worm("Bo"))
