@@ -8,7 +8,8 @@
 //     E . . . . .
 import math { tau }
 import test_tabs { BrowserTab, TestColor, css, open_blank_tab, wait }
-import ./layout { Point }
+import ./arc { arc_between }
+import ./layout { Point, center_of }
 import ./names { Rock, name_of, rock_of }
 import ./player { about, brightness, color_near, colors_near, open_game, worm, write }
 import ./reef { ReefId }
@@ -108,6 +109,28 @@ test "an arrow's head is at the worm that would be startled" {
   tab.press("escape")
   wait(800ms)
   expect_head_at_end(thickness_along(tab, "Bo", Point { x: -1.0, y: 1.732 }))
+}
+
+test "on a phone, every arrow's head shows, even between diagonal neighbors or below a name" {
+  set_time_limit(120s)
+  cells = ReefId { level: :trench, number: 2 }.build().puzzle.worms.map(it => it.cell)
+  tab = open_game("/?reef=trench-2")
+  tab.resize(360, 640, pixel_ratio: 3.0)
+  write(tab, "Ada", "3")
+  write(tab, "Hal", "2")
+
+  // With Gus picked, the names near him are at their widest.
+  tab.click(worm("Gus"))
+  wait(2s)
+  for (source, listener) in [(2, 3), (3, 2), (3, 0), (6, 0), (10, 7), (10, 11), (11, 10)] {
+    head = arc_between(cells[source], cells[listener], cells).head(14.0)
+    middle = (head.tip + head.left + head.right) / 3.0
+    inside = [head.tip, head.left, head.right].map(corner => (corner + middle) / 2.0)
+    places = inside.map(point => (point - center_of(cells[listener])) / 100.0)
+    for color in colors_near(tab, name_of(listener), places) {
+      expect color.g > 160 and color.b > color.r + 25
+    }
+  }
 }
 
 test "a replay's spark sets out from the worm that ducked" {

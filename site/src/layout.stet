@@ -34,6 +34,26 @@ pub fn center_of(cell: Cell) -> Point {
   }
 }
 
+// Names shrink less than the reef does, so that they can be read on a phone. This is their limit.
+pub const largest_name_size = 23.0
+
+// The plate under a worm's tube, which has its name.
+pub data Plate { center: Point, width: F64, height: F64 }
+
+pub fn plate_of(cell: Cell, letters: Int, size: F64) -> Plate {
+  Plate {
+    center: center_of(cell) + Point { y: 33.0 + size * 0.55 },
+    width: size * (0.6 * F64(letters) + 0.9),
+    height: size * 1.35,
+  }
+}
+
+// A plate's ends are round.
+pub fn Plate.covers(self, point: Point) -> Bool {
+  away = point - @center
+  Point { x: max(0.0, away.x.abs() - (@width - @height) / 2.0), y: away.y }.length() < @height / 2.0
+}
+
 // A side runs from the corner with its number to the next, and faces the neighbor with its number.
 pub fn corner_of(cell: Cell, corner: Int) -> Point {
   center_of(cell) + toward((F64(corner) - 0.5) * tau / 6.0) * corner_radius

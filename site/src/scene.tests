@@ -1,5 +1,5 @@
 import ./alarm { wave_from }
-import ./layout { center_of }
+import ./layout { center_of, largest_name_size, plate_of }
 import ./level { Level }
 import ./note { exactly }
 import ./reef { ReefId }
@@ -49,7 +49,12 @@ test "every arrow starts at its source and ends at its listener" {
   expect scene.arrows.size >= puzzle.worms.size
   for arrow in scene.arrows {
     expect (arrow.arc.from - center_of(puzzle.worms[arrow.source].cell)).length() < 55.0
-    expect (arrow.arc.to - center_of(puzzle.worms[arrow.listener].cell)).length() < 55.0
+
+    // One that comes from below may stop at the listener's name.
+    home = puzzle.worms[arrow.listener].cell
+    just_ahead = arrow.arc.to + (center_of(home) - arrow.arc.to) * 0.2
+    expect (arrow.arc.to - center_of(home)).length() < 55.0
+      or plate_of(home, 7, largest_name_size).covers(just_ahead)
   }
 }
 

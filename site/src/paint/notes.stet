@@ -1,7 +1,7 @@
 // The player's notes, and the ruler that's laid around the selected worm.
 import browser
 import ../grid { Cell }
-import ../layout { Point, center_of, corner_of }
+import ../layout { Point, center_of, corner_of, plate_of }
 import ../names { name_of }
 import ../scene { WormLook }
 import ../words { symbol_for }
@@ -69,16 +69,16 @@ pub fn paint_note(pen: Pen, worm: WormLook) {
 
 // `distance` is how far the worm is from the selected one, if that's worth showing.
 pub fn paint_name(pen: Pen, index: Int, worm: WormLook, distance: Int?, size: F64) {
-  at = center_of(worm.cell) + Point { y: 33.0 + size * 0.55 }
   text = if distance is some(cells) and cells > 0 {
     "{name_of(index)} ↔{cells}"
   } else {
     name_of(index)
   }
 
-  pill(pen, at, size * (0.6 * F64(text.char_count()) + 0.9), size * 1.35)
+  plate = plate_of(worm.cell, text.char_count(), size)
+  pill(pen, plate.center, plate.width, plate.height)
   fill(pen, if distance == some(0) { gold } else { "rgb(3 24 33 / 0.82)" })
-  write(pen, text, at + Point { y: 0.5 }, size, match distance {
+  write(pen, text, plate.center + Point { y: 0.5 }, size, match distance {
     some(0) => ink
     some(_) => gold
     none => "#e9f8f5"

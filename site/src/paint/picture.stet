@@ -1,17 +1,17 @@
 // Paints the whole picture, a frame at a time.
 import browser
 import ../grid { Cell }
-import ../layout { Point, center_of, size_of }
+import ../layout { Point, center_of, largest_name_size, size_of }
 import ../motion { Motion, advance }
 import ../names { rock_of }
 import ../reef { Reef, ReefId }
 import ../replay { beat_length }
 import ../scene { Scene }
-import ./arrows { paint_arrow }
+import ./arrows { arrows_to_paint, paint_head, paint_shaft }
 import ./evidence { paint_clash, paint_conflict, paint_finger, paint_sign_clash, paint_tally }
 import ./ground { paint_ground }
 import ./notes { paint_name, paint_note, paint_ruler }
-import ./shapes { Pen, alarm_red }
+import ./shapes { Pen }
 import ./splash { paint_ripple, paint_spark }
 import ./water { paint_water }
 import ./worm { Pose, paint_worm }
@@ -61,11 +61,15 @@ pub fn Painter.paint(edit self, reef: Reef, scene: Scene, frame: Frame, seconds:
   }
 
   paint_worms(pen, scene, @motions, seconds)
-  paint_arrows(pen, scene)
+  arrows = arrows_to_paint(scene, scale_of(reef, frame))
+  for arrow in arrows { paint_shaft(pen, arrow) }
   paint_splashes(pen, scene, @motions)
   paint_signs(pen, scene, @sign_cells)
   paint_labels(pen, scene, scale_of(reef, frame))
   if scene.touched is some(worm) { paint_finger(pen, scene.worms[worm].cell, seconds) }
+
+  // Heads go on last, so that nothing can hide which way an arrow points.
+  for arrow in arrows { paint_head(pen, arrow) }
 }
 
 fn paint_worms(pen: Pen, scene: Scene, motions: [Motion], seconds: F64) {
@@ -84,20 +88,6 @@ fn paint_worms(pen: Pen, scene: Scene, motions: [Motion], seconds: F64) {
 
     pen.restore()
   }
-}
-
-fn paint_arrows(pen: Pen, scene: Scene) {
-  for arrow in scene.arrows {
-    if scene.chain.has(arrow) { continue }
-    match scene.style_of(arrow) {
-      :wrong => paint_arrow(pen, arrow.arc, alarm_red, 4.5)
-      :live => paint_arrow(pen, arrow.arc, "#d9fbff", 3.5)
-      :idle if scene.selected == some(arrow.listener) => paint_arrow(pen, arrow.arc, "#a5d8e2", 3.0)
-      :idle => paint_arrow(pen, arrow.arc, "rgb(175 224 232 / 0.75)", 2.4)
-    }
-  }
-
-  for link in scene.chain { paint_arrow(pen, link.arc, "#ff8af0", 6.0, is_dashed: true) }
 }
 
 fn paint_splashes(pen: Pen, scene: Scene, motions: [Motion]) {
@@ -125,8 +115,7 @@ fn paint_signs(pen: Pen, scene: Scene, cells: [Cell]) {
 }
 
 fn paint_labels(pen: Pen, scene: Scene, scale: F64) {
-  // Names shrink less than the reef does, so that they can be read on a phone.
-  size = (12.5 / scale).clamp(12.0, 23.0)
+  size = (12.5 / scale).clamp(12.0, largest_name_size)
   for index, worm in scene.worms {
     paint_note(pen, worm)
     paint_name(pen, index, worm, scene.distance_from_selected(index), size)
