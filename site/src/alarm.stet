@@ -91,6 +91,8 @@ fn is_startled(worms: [Worm], reaches: [Reach], wave: [Int?], beat: Int, listene
 
 // The wave that follows a touch of one worm.
 pub fn wave_from(worms: [Worm], reaches: [Reach], touched: Int) -> Wave {
+  require reaches.size == worms.size
+  claim never panics
   claim is_wave_from(worms, reaches, touched, result)
 
   spread(worms, reaches, List.filled_by(worms.size, worm => worm == touched))
@@ -99,6 +101,7 @@ pub fn wave_from(worms: [Worm], reaches: [Reach], touched: Int) -> Wave {
 // The wave from one worm, if those that are marked in `barred` neither duck nor pass the alarm on.
 pub fn wave_around(worms: [Worm], reaches: [Reach], touched: Int, barred: [Bool]) -> Wave {
   require reaches.size == worms.size and barred.size == worms.size
+  claim never panics
   claim result.size == worms.size
   claim every worm in 0..worms.size { (result[worm] == some(0)) == (worm == touched) }
   claim every worm in 0..worms.size {
@@ -111,7 +114,7 @@ pub fn wave_around(worms: [Worm], reaches: [Reach], touched: Int, barred: [Bool]
   var wave: Wave = List.filled_by(worms.size, worm => if worm == touched { some(0) } else { none })
   var beat = 0
   while wave.has(some(beat)) {
-    invariant wave.size == worms.size and 0 <= beat
+    invariant wave.size == worms.size and 0 <= beat <= ducked_before(wave, beat) <= wave.size
     invariant every worm in 0..worms.size {
       if wave[worm] is some(at) { at <= beat }
     }
@@ -154,13 +157,26 @@ pub fn startler_of(worms: [Worm], reaches: [Reach], wave: [Int?], listener: Int)
   claim wave[listener] is some(beat) and wave[result] == some(beat - 1)
 
   beat = wave[listener] else panic("the listener stayed out")
-  List
-      .filled_by(worms.size, source => source)
-      .filter(
-        source => wave[source] == some(beat - 1) and startles(worms, reaches, source, listener)
-      )
-      .min_by(source => worms[source].cell.distance_to(worms[listener].cell))
-    else panic("no worm ducks without a cause")
+  var nearest: Int? = none, least_distance = 0
+  for source, worm in worms {
+    invariant match nearest {
+      some(found) => 0 <= found < worms.size
+        and wave[found] == some(beat - 1)
+        and has_within_reach(worms, reaches, listener, found)
+      none => every other in 0..source {
+        wave[other] != some(beat - 1) or not has_within_reach(worms, reaches, listener, other)
+      }
+    }
+
+    if wave[source] != some(beat - 1) or not startles(worms, reaches, source, listener) { continue }
+    distance = worm.cell.distance_to(worms[listener].cell)
+    if nearest is none or distance < least_distance {
+      nearest = source
+      least_distance = distance
+    }
+  }
+
+  nearest else panic("no worm ducks without a cause")
 }
 
 // For each worm, whether it ducks at all.

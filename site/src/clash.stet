@@ -1,19 +1,30 @@
 // Holds a counted touch's marks up against its counts and the notes. Nothing here is given the
 // puzzle's answer, so marks can't give it away.
-import ./alarm { Reach, Worm, ducked_in, has_within_reach, spread, startler_of, wave_around }
+import ./alarm {
+  Reach, Worm, ducked_in, going_around_misses_nobody, has_within_reach, is_inside, spread,
+  startler_of, wave_around, wave_from,
+}
 import ./mark { Mark, all_true, has_any }
 import ./note { Note, all_allow, calmest, jumpiest }
-import ./touch { Touch, count_on, ducked_after }
+import ./touch { Touch, count_on, ducked_after, known_ducked_did_duck, other_ducks_are_in_doubt }
 import ./verdict { Conflict }
+
+part lemmas/clash
 
 // The worms that are shown or marked as ducked.
 pub fn worms_in(worms: [Worm], touch: Touch, marks: [Mark?]) -> List<Bool> {
+  require marks.size == worms.size, touch.is_complete(worms)
+  claim never panics
+
   known = touch.known_ducked(worms)
   List.filled_by(worms.size, worm => known[worm] or marks[worm] == some(:ducked))
 }
 
 // The worms that are shown or marked as out.
 pub fn worms_out(worms: [Worm], touch: Touch, marks: [Mark?]) -> List<Bool> {
+  require marks.size == worms.size, touch.is_complete(worms)
+  claim never panics
+
   is_in = worms_in(worms, touch, marks)
   List.filled_by(
     worms.size,
@@ -31,6 +42,8 @@ pub fn clash_of(worms: [Worm], notes: [Note], touch: Touch, marks: [Mark?]) -> C
     if result is not none and all_allow(notes, reaches) and touch.fits(worms, reaches) {
       not all_true(marks, ducked_after(worms, reaches, touch.worm))
     }
+  } by {
+    truth_is_within_bounds(worms, notes, touch, marks, reaches)
   }
 
   // There's a clash just when the rule says so, and it points to a rock only if no worm will do.

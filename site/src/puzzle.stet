@@ -106,6 +106,15 @@ pub proof fn solving_every_touch_wins(puzzle: Puzzle, notes: [Note]) {
   require every worm in 0..notes.size { notes[worm].is_within(puzzle.givens[worm]) }
   claim puzzle.is_solved_by(notes)
     == every touch in puzzle.touches { judge(puzzle.worms, notes, touch) == :solved }
+
+  // If every touch is solved, both ends of the notes fit them all, so each is the one answer.
+  prove all_allow(notes, calmest(notes)) and all_allow(puzzle.givens, calmest(notes))
+  prove all_allow(notes, jumpiest(notes)) and all_allow(puzzle.givens, jumpiest(notes))
+  prove every touch in puzzle.touches {
+    if judge(puzzle.worms, notes, touch) == :solved {
+      touch.fits(puzzle.worms, calmest(notes)) and touch.fits(puzzle.worms, jumpiest(notes))
+    }
+  }
 }
 
 // So the number of worms that a caption gives is the number that ducked.

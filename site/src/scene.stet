@@ -137,7 +137,8 @@ pub fn touch_scene(puzzle: Puzzle, notes: [Note], selected: Int?, shown: Int) ->
 // The same reef with a touch's marks. They only show on pale plumes, so a solved reef has none.
 pub fn Scene.with_marks(self, marks: [Mark?], clash: Conflict?) -> Scene {
   require marks.size == @worms.size
-  claim result == Scene { ..self, clash, worms: result.worms } and result.worms.size == @worms.size
+  claim identical(result, Scene { ..self, clash, worms: result.worms })
+    and result.worms.size == @worms.size
   claim every worm, look in @worms {
     result.worms[worm]
       == WormLook { ..look, mark: if look.plume == :unknown { marks[worm] } else { none } }

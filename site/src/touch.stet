@@ -119,6 +119,9 @@ fn is_emptied(worms: [Worm], counts: [Int], rock: Size) -> Bool {
 
 // Whether the result leaves it open if this worm ducked, which is when its plume is drawn pale.
 pub fn Touch.leaves_in_doubt(self, worms: [Worm], worm: Int) -> Bool {
+  require @is_complete(worms), 0 <= worm < worms.size
+  claim never panics
+
   :counted(counts) = @sighting else return false
   known = @known_ducked(worms)
   rock = worms[worm].rock

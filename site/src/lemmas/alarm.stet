@@ -59,6 +59,35 @@ pub proof fn stays_among(worms: [Worm], reaches: [Reach], wave: [Int?], group: [
   if beat > 0 { stays_among(worms, reaches, wave, group, beat - 1) }
 }
 
+// Barring worms that stay out anyway keeps the alarm from none that duck.
+pub proof fn going_around_misses_nobody(
+  worms: [Worm],
+  calm: [Reach],
+  jumpy: [Reach],
+  touched: Int,
+  barred: [Bool],
+) {
+  require is_no_jumpier(calm, jumpy), calm.size == worms.size, barred.size == worms.size
+
+  spec wave = wave_from(worms, calm, touched)
+  spec around = wave_around(worms, jumpy, touched, barred)
+
+  require every worm in 0..worms.size {
+    if barred[worm] { wave[worm] is none }
+  }
+
+  claim is_among(ducked_in(wave), ducked_in(around))
+
+  spec both =
+    range_list(0, worms.size).map(worm => wave[worm] is not none and around[worm] is not none)
+  prove is_closed(worms, calm, both)
+  prove every worm in 0..worms.size {
+    if wave[worm] is not none { both[worm] }
+  } by {
+    stays_among(worms, calm, wave, both, wave[worm] else 0)
+  }
+}
+
 // A wave that startles nobody on its first beat goes no further.
 pub proof fn goes_on_from_beat_one(worms: [Worm], reaches: [Reach], wave: [Int?]) {
   require is_wave(worms, reaches, wave)

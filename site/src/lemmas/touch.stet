@@ -31,3 +31,27 @@ proof fn first_counts_add_up(worms: [Worm], ducked: [Bool], counts: [Int], rocks
 
   if rocks > 0 { first_counts_add_up(worms, ducked, counts, rocks - 1) }
 }
+
+// A worm that ducked, and that the result doesn't show, leaves its rock a count to spare.
+pub proof fn other_ducks_are_in_doubt(worms: [Worm], reaches: [Reach], touch: Touch, worm: Int) {
+  require reaches.size == worms.size, 0 <= worm < worms.size
+  require touch.is_complete(worms), touch.fits(worms, reaches)
+  claim if ducked_after(worms, reaches, touch.worm)[worm] and not touch.known_ducked(worms)[worm] {
+    touch.leaves_in_doubt(worms, worm)
+  }
+
+  known_ducked_did_duck(worms, reaches, touch)
+  one_more_counts_more(
+    worms,
+    touch.known_ducked(worms),
+    ducked_after(worms, reaches, touch.worm),
+    worm,
+  )
+}
+
+proof fn one_more_counts_more(worms: [Worm], fewer: [Bool], more: [Bool], worm: Int) {
+  require is_among(fewer, more), more.size == worms.size, 0 <= worm < worms.size
+  claim if more[worm] and not fewer[worm] {
+    count_on(worms, fewer, worms[worm].rock) < count_on(worms, more, worms[worm].rock)
+  }
+}
