@@ -78,6 +78,7 @@ pub proof fn going_around_misses_nobody(
 
   claim is_among(ducked_in(wave), ducked_in(around))
 
+  // The worms that are in both waves pass the alarm to no others, so the first stays among them.
   spec both =
     range_list(0, worms.size).map(worm => wave[worm] is not none and around[worm] is not none)
   prove is_closed(worms, calm, both)

@@ -23,7 +23,6 @@ proof fn truth_is_within_bounds(
   }
 
   if is_possible {
-    known_ducked_did_duck(worms, reaches, touch)
     prove every worm in 0..worms.size {
       if bounds.is_out[worm] { not truth[worm] }
     } by {

@@ -40,7 +40,6 @@ pub proof fn other_ducks_are_in_doubt(worms: [Worm], reaches: [Reach], touch: To
     touch.leaves_in_doubt(worms, worm)
   }
 
-  known_ducked_did_duck(worms, reaches, touch)
   one_more_counts_more(
     worms,
     touch.known_ducked(worms),
