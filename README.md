@@ -6,11 +6,12 @@ count for each rock, and you work out every distance.
 
 Choose a touch to see its result. Pick a worm to measure from it, and write its distance or a bound
 such as ≥2. Arrows show who would startle whom under your notes, and a touch that they explain
-replays as a wave. Hint gives the next deduction with its reason, and `?` has the rules and the
-keys. Once a reef is solved, you can touch any worm.
+replays as a wave. Where a touch was only counted, you can mark who you think ducked. Hint gives the
+next deduction with its reason, and `?` has the rules and the keys. Once a reef is solved, you can
+touch any worm.
 
 There are four levels, of 5 to 16 worms, with 9,999 reefs each. An address such as `?reef=lagoon-3`
-always opens the same reef. Notes are kept in the browser.
+always opens the same reef. Notes and marks are kept in the browser.
 
     stet run --watch       # serves it at http://127.0.0.1:8080
     stet test --scripts    # the page's tests need Chromium, and the script Python
@@ -33,6 +34,8 @@ Node 22.15 or later to build.
 - An arrow is drawn once it's certain, so worms that are side by side have arrows from the start.
 - The picker offers a level's first few reefs, more as they're solved, and any other that's been
   played.
+- An arrow stops short of its listener's name, and its head is painted over everything else.
+- On a short, wide screen the touches, the caption and the pad go beside the reef.
 - A rock's sign stands on that rock, or beside it if its worms leave no room.
 
 ## Marks
@@ -51,6 +54,15 @@ Node 22.15 or later to build.
   rests on marks. One about a count names the worms that would duck and draws the chain to them, or
   names those that the alarm couldn't reach.
 - Marks are saved, shared between tabs, undone and cleared along with the notes.
+
+Where the ticket was silent:
+
+- A mark that's made during a replay ends the replay. A replay hides a clash in the picture, and
+  leaves it on the card and in the caption.
+- Winning a reef only hides its marks, so Undo brings them back.
+- Undo doesn't turn to the touch whose mark it takes back.
+- A reef with no counted touch has no buttons for marks.
+- A page from before there were marks drops them all if it saves, as from a tab that was left open.
 
 These must always hold:
 
@@ -81,11 +93,24 @@ These hold for every colony and all notes, whenever the code returns an answer.
   gives its result, and if it's called a conflict, none does. Once every note is exact, no touch is
   left open, but a conflict in unfinished notes may go unnoticed for a while. (verdict.stet)
 - **A conflict names a worm or a rock where the notes go wrong,** with the right numbers. One about
-  too many ducking takes it that the worms which the result shows to have ducked did. (verdict.stet)
+  too many ducking takes it that the worms which the result shows to have ducked did. If it says
+  that a worm would duck, it names one that was seen to duck and is near enough. (verdict.stet)
+- **A clash is never false.** No way of finishing the notes gives both the touch's counts and its
+  marks. (clash.stet)
+- **A touch clashes just when the rule above says so,** unless it's in conflict or the reef is
+  solved, and so by nothing but the touch, the notes and the marks. The clash points to a worm
+  that's reached or missed, or to a rock if there's none, with the right numbers. Its wording, and
+  how many are left to place, are only tested. (clash.stet, alarm.stet, work.stet)
+- **Making a mark changes no note and no other mark,** and only a worm that's pale on that touch
+  takes one. Writing a note changes no mark. Loading keeps just the marks on pale worms. Verdicts,
+  arrows and winning are never given the marks. (work.stet, mark.stet)
+- **Marks reach the painter only on pale plumes,** so never on a solved reef, and a replay takes
+  them off. They change no plume, arrow or sign. (scene.stet)
 - **A reef is won just when every touch is solved,** if the notes keep the givens. (puzzle.stet)
-- **A hint never misleads.** It names a wrong note if there is one. Otherwise it narrows a note,
-  keeps the true distance in it, and follows from the notes and the touch that it names. Its
-  wording, the reason that it gives and writing it in are only tested. (hint.stet)
+- **A hint never misleads.** It names a wrong note if there is one, and failing that a wrong mark.
+  Otherwise it narrows a note, keeps the true distance in it, and follows from the notes and the
+  touch that it names, whatever the marks are. A solved reef has none. Its wording, the reason that
+  it gives, the worms and the chain in that, and taking it are only tested. (hint.stet)
 - **Nobody has to guess.** There's a hint for any notes that keep the givens, until the reef is
   solved. (hint.stet, puzzle.stet)
 - **The list of arrows** has one from a worm to another just when the first is within the least
@@ -98,15 +123,18 @@ These hold for every colony and all notes, whenever the code returns an answer.
 - **Each sign has a cell to itself,** with no worm in it. (reef.stet)
 - **Writing a note changes no other,** and neither that nor loading saved notes changes a given.
   Loading keeps the player's own notes, if they're for the right number of worms. (puzzle.stet)
-- **The picker's list has every reef that has notes or was solved,** once each and in order. How
-  many others it offers is only tested. (progress.stet)
-- **Saving one reef's notes changes no other's,** and no two reefs have the same address. The way
-  through the browser's storage is only tested. (progress.stet, reef.stet)
+- **The picker's list has every reef that has notes or was solved,** once each and in order. Saving
+  marks saves the notes too, so that covers a reef with only marks. How many others it offers is
+  only tested. (progress.stet)
+- **Saving one reef's notes and marks changes no other's,** and no two reefs have the same address.
+  The way through the browser's storage is only tested. (progress.stet, reef.stet)
 
 The proofs stop at plain values, and none covers the painter, the views or the game's handlers. The
 claims share some short definitions with the code, so read these as part of them: `Note.allows`,
 `Note.is_exact`, `calmest`, `jumpiest`, `ducked_in`, `Touch.known_ducked`, `Touch.is_complete`,
-`Puzzle.is_given` and `ReefId.slug`. The claim about a total assumes that adding the counts returns.
+`Touch.leaves_in_doubt`, `can_mark`, `worms_in`, `worms_out`, `Puzzle.is_given` and `ReefId.slug`.
+The claim about a total assumes that adding the counts returns, and those about which clash or hint
+is shown assume that finding one does.
 
 ## What's only tested
 
@@ -123,12 +151,15 @@ claims share some short definitions with the code, so read these as part of them
   note on a few reefs, with its cell, on its way to the canvas (stage.tests). Pixels show that each
   kind of writing arrives and can be seen, but no test recognizes a digit from its pixels.
 - **What's drawn on it.** Page tests find an arrow's head and a replay's spark in the pixels, and
-  check the colors of rocks, plumes, givens and conflicts.
+  check the colors of rocks, plumes, marks, givens, conflicts, clashes and a hint's chain.
+- On 20 Trench reefs, fewer than 1 in 500 of the arrows that notes could give has its head on
+  another worm or a name.
+- Clashes are compared with a slow model on 30 reefs, which also checks who counts as in or out.
 - The picture comes back whole after the browser wipes its canvases (test/lost_canvas.py).
-- The lists and the sentences. That the page's notes keep the givens, and are the ones that were
-  saved, is checked after every event in a page test.
+- The lists and the sentences. That the page's notes keep the givens, and that they and the marks
+  are the ones that were saved, is checked after every event in a page test.
 - Replays, Undo, saving, two tabs at once, addresses, the keyboard, reduced motion and a phone's
-  layout.
+  layout, upright and sideways. Progress that was saved before there were marks opens whole.
 
 The sound is played in tests, but nothing checks how it sounds, or that turning it off silences it.
 
@@ -139,7 +170,8 @@ It's all in site/src.
 | Files | What they have |
 |-|-|
 | grid, alarm, touch, note, entry, verdict, loose_ends, arrows | The rules |
-| solver, hint, puzzle | Reasoning, and the type that has one answer |
+| mark, clash, work | Marks, and the notes and marks together |
+| solver, hint, supposition, puzzle | Reasoning, and the type that has one answer |
 | level, rocks, colony, setter, reef | Growing a colony and setting its puzzle |
 | scene, layout, arc, motion, names, words, hint_words | What to show, as plain values |
 | lemmas/ | The longer proofs |
