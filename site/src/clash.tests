@@ -140,8 +140,9 @@ fn card_of(tab: BrowserTab) -> Text {
   tab.texts(css("#touch-3 .standing > span")).join(", ")
 }
 
+// This looks to the right of the tube, since Hal's arrow to Gus has its head on the left.
 fn is_glowing(tab: BrowserTab, name: Str) -> Bool {
-  color = color_near(tab, name, -0.38, 0.15)
+  color = color_near(tab, name, 0.38, 0.15)
   color.r > 150 and color.g > 90 and color.b < 90
 }
 
