@@ -154,7 +154,7 @@ h1 { margin: 0 1rem 0 0; font-size: 1.45rem; font-style: italic; white-space: no
 .onward .primary { background: var(--good); color: var(--deep); font-weight: 600 }
 .onward button { width: auto; height: 3.1rem; padding: 0 1.1rem }
 
-/* The caption has room for all but the longest hints, so the reef stays still as its words change. */
+/* The caption has room for all but the longest hints, so the reef stays still as it changes. */
 
 .caption {
   display: grid;
@@ -350,7 +350,7 @@ dialog.help { width: min(40rem, 100vw - 1.5rem); max-width: none }
   .caption h2 { font-size: 1rem }
   .caption p { font-size: 0.82rem }
   .pad { flex-wrap: wrap; justify-content: center; gap: 0.3rem; width: 100%; padding: 0.4rem }
-  .pad p { order: -2; flex: 1 0 calc(100% - 10rem); margin: 0; font-size: 0.82rem; text-align: center }
+  .pad p { order: -2; flex: 1 0 calc(100% - 10rem); font-size: 0.82rem; text-align: center }
   .onward p { flex-basis: 100% }
   .pad div { flex: 1 0 45%; gap: 0.2rem }
   .pad div button, .pad .numbers button { flex: 1; width: 0; height: 2.75rem }

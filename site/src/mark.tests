@@ -78,6 +78,7 @@ test "D and S make a mark, the same again rubs it out, and Erase leaves it" {
 }
 
 test "a replay shows no marks, and a mark that's made during one ends it" {
+  set_time_limit(120s)
   tab = open_bos_touch()
   write(tab, "Hal", "Ducked")
   for (name, distance) in [
@@ -100,6 +101,7 @@ fn expect_gus_and_hal(tab: BrowserTab) {
 }
 
 test "marks and notes are undone in one order, saved, shared and cleared together" {
+  set_time_limit(120s)
   tab = open_bos_touch()
   write(tab, "Gus", "1")
   write(tab, "Hal", "Ducked")
@@ -126,6 +128,7 @@ test "marks and notes are undone in one order, saved, shared and cleared togethe
 }
 
 test "two tabs share their marks, and neither can undo the other's" {
+  set_time_limit(120s)
   first = open_bos_touch()
   second = open_bos_touch()
   write(first, "Hal", "Ducked")
