@@ -6,9 +6,9 @@ count for each rock, and you work out every distance.
 
 Choose a touch to see its result. Pick a worm to measure from it, and write its distance or a bound
 such as ≥2. Arrows show who would startle whom under your notes, and a touch that they explain
-replays as a wave. Where a touch was only counted, you can mark who you think ducked. Hint gives the
-next deduction with its reason, and `?` has the rules and the keys. Once a reef is solved, you can
-touch any worm.
+replays as a wave. Note limits writes "at most" for all the worms that stayed out. Where a touch was
+only counted, you can mark who you think ducked. Hint gives the next deduction with its reason, and
+`?` has the rules and the keys. Once a reef is solved, you can touch any worm.
 
 There are four levels, of 5 to 16 worms, with 9,999 reefs each. An address such as `?reef=lagoon-3`
 always opens the same reef. Notes and marks are kept in the browser.
@@ -53,14 +53,14 @@ Node 22.15 or later to build.
 - Hint names a wrong note first, then a wrong mark on any touch, and then a deduction, which never
   rests on marks. One about a count names the worms that would duck and draws the chain to them, or
   names those that the alarm couldn't reach.
-- Marks are saved, shared between tabs, undone and cleared along with the notes.
+- Marks are saved, shared between tabs, undone and cleared along with the notes. When Undo or Redo
+  changes one mark and nothing else, it turns to that mark's touch, without a replay.
 
 Where the ticket was silent:
 
 - A mark that's made during a replay ends the replay. A replay hides a clash in the picture, and
   leaves it on the card and in the caption.
 - Winning a reef only hides its marks, so Undo brings them back.
-- Undo doesn't turn to the touch whose mark it takes back.
 - A reef with no counted touch has no buttons for marks.
 - A page from before there were marks drops them all if it saves, as from a tab that was left open.
 
@@ -71,6 +71,27 @@ These must always hold:
 - Marks give nothing away. Apart from Hint, what the page says of them follows from the touch, the
   notes and the marks alone.
 - Marks never change a note, a verdict, which arrows the notes give, or when a reef is won.
+
+## Note limits
+
+- The pad's "Note limits", or L, works on the touch that's shown, with or without a picked worm. Each
+  worm that's shown to have stayed out keeps just those distances in its note that are less than its
+  distance from the nearest worm that's shown to have ducked. A note that would have none is left.
+- A pale worm counts as neither, and the notes aren't used to work out who ducked.
+- When a press would change nothing, the button is off and L does nothing.
+- The caption names the worms whose notes changed, until the player writes, undoes or turns to
+  another touch. The notes themselves are like any others.
+
+Where the ticket was silent:
+
+- A pale worm is still in doubt once it's marked, since a mark is a guess and never changes a note.
+- The names stay through a replay, a hint about the same touch, and a win, where they last until the
+  next touch. They go when another tab writes on the reef, or on a reload.
+
+These must always hold:
+
+- A press only ever narrows notes, and a second press straight after changes nothing.
+- One Undo takes back all that one press wrote.
 
 ## What's proved
 
