@@ -146,6 +146,14 @@ h1 { margin: 0 1rem 0 0; font-size: 1.45rem; font-style: italic; white-space: no
   white-space: nowrap;
 }
 
+.pad .limits {
+  flex: none;
+  width: 3.25rem;
+  font-size: 0.72rem;
+  line-height: 1.15;
+  white-space: normal;
+}
+
 .pad .numbers button:hover:enabled { --key: white }
 .pad div button[aria-pressed="true"] { background: var(--gold); color: var(--deep) }
 .pad button:disabled { opacity: 0.3 }
@@ -330,6 +338,15 @@ dialog.help { width: min(40rem, 100vw - 1.5rem); max-width: none }
   }
 }
 
+/* Where one row is too short for all of the pad, its prompt goes above the buttons. */
+
+@media (46rem < width <= 50rem) and (height > 38rem),
+    (62rem < width <= 68rem) and (height > 32rem) {
+  .pad:has(.marks) { flex-wrap: wrap; padding-inline: 0.6rem }
+  .pad:has(.marks) p { flex: 1 0 100%; text-align: center }
+  .pad:has(.marks) :is(.numbers, .bounds) { flex: 1 }
+}
+
 @media (max-width: 46rem), (max-height: 32rem), (max-width: 62rem) and (max-height: 38rem) {
   .game > header { flex-wrap: wrap; padding: 0.35rem 0.5rem 0.25rem; row-gap: 0.1rem }
   h1 { flex-basis: 100%; margin: 0; font-size: 1.05rem; text-align: center }
@@ -350,13 +367,22 @@ dialog.help { width: min(40rem, 100vw - 1.5rem); max-width: none }
   .caption h2 { font-size: 1rem }
   .caption p { font-size: 0.82rem }
   .pad { flex-wrap: wrap; justify-content: center; gap: 0.3rem; width: 100%; padding: 0.4rem }
-  .pad p { order: -2; flex: 1 0 calc(100% - 10rem); font-size: 0.82rem; text-align: center }
+
+  .pad p {
+    order: -2;
+    flex: 1 0 calc(100% - 12.5rem);
+    min-width: 0;
+    font-size: 0.82rem;
+    text-align: center;
+  }
+
   .onward p { flex-basis: 100% }
   .pad div { flex: 1 0 45%; gap: 0.2rem }
   .pad div button, .pad .numbers button { flex: 1; width: 0; height: 2.75rem }
   .pad .bounds button { font-size: 0.85rem }
-  .pad .marks { order: -1; flex: 0 0 9.5rem }
-  .pad .marks button { height: 2.25rem }
+  .pad .marks { order: -1; flex: 0 0 8.6rem }
+  .pad .limits { order: -1; width: 3rem }
+  .pad .marks button, .pad .limits { height: 2.25rem }
   .onward button { height: 2.75rem }
 }
 

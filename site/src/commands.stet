@@ -9,6 +9,7 @@ import ./entry { Entry }
 pub type Action =
   | entry(Entry)
   | mark(Mark)
+  | note_limits
   | move(Point)
   | turn(by: Int)
   | hint
@@ -29,6 +30,7 @@ pub const commands: List<Command<Action>> = [
   Command { id: :entry(:erase), label: "Erase", keys: "backspace" },
   Command { id: :mark(:ducked), label: "Mark as ducked", keys: "d" },
   Command { id: :mark(:stayed), label: "Mark as stayed out", keys: "s" },
+  Command { id: :note_limits, label: "Note limits", keys: "l" },
   Command { id: :let_go, label: "Let go of the worm", keys: "escape" },
   Command { id: :move(Point { x: -1.0 }), label: "Worm to the left", keys: "left" },
   Command { id: :move(Point { x: 1.0 }), label: "Worm to the right", keys: "right" },
@@ -52,6 +54,7 @@ pub fn run(chosen: Action, is_repeat: Bool) {
     :entry(_) | :mark(_) if is_repeat => return
     :entry(made) => game.make_entry(made)
     :mark(made) => game.make_mark(made)
+    :note_limits => game.note_limits()
     :move(direction) => move_toward(direction)
     :turn(by) => turn_touches(by)
     :hint => ask_for_hint()

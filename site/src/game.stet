@@ -39,6 +39,9 @@ pub live is_finished = @reef.puzzle.is_solved_by(@notes)
 
 pub live can_mark = @selected is some(worm) and @still.worms[worm].plume == :unknown
 
+pub live can_note_limits =
+  @shown_touch is some(touch) and @work.with_limits(@reef.puzzle, touch) != @work
+
 // The selected worm's mark, on the touch that's shown.
 pub live selected_mark = if @selected is some(worm) { @still.worms[worm].mark } else { none }
 
@@ -144,6 +147,12 @@ pub fn make_mark(mark: Mark) {
   made = mark.made_on(@selected_mark)
   catch_up()
   write(@work.with_mark(@reef.puzzle, touch, worm, made))
+}
+
+pub fn note_limits() {
+  touch = @shown_touch else return
+  catch_up()
+  write(@work.with_limits(@reef.puzzle, touch))
 }
 
 pub fn start_over() {

@@ -69,6 +69,12 @@ pub view Help(on.close) {
         "Use ≤ and ≥ for what you only partly know."
       </li>
       <li>
+        <strong>"Note limits "</strong>
+        "does the measuring for the touch on show. Each worm that stayed out has its note narrowed "
+        "to less than its distance from the nearest that ducked. Pale worms don't count, even if "
+        "they're marked, and a note that would have no distance left is yours to sort out."
+      </li>
+      <li>
         <strong>"A touch is solved "</strong>
         "once your notes leave it no other way to go, and then it replays as a wave."
       </li>

@@ -1,7 +1,10 @@
 import random
+import test_tabs { BrowserTab, css, wait }
 import ./helpers { SmallColony, every_filling, in_a_row }
 import ./level { Level }
+import ./names { name_of }
 import ./note { exactly }
+import ./player { about, marks_in, open_game, write }
 import ./reef { ReefId }
 import ./scene { touch_scene }
 
@@ -62,4 +65,134 @@ test "on real reefs, the limits are those that a player would measure in the pic
       }
     }
   }
+}
+
+// The player's own notes, as a screen reader is told of them, such as "Bo at most 2, Cleo 1".
+fn notes_in(tab: BrowserTab) -> Text {
+  List
+    .filled_by(tab.count(css("#seabed button")), index => index)
+    .filter_map(index => {
+      said = tab.name_of(css("#worm-{index}"))
+      if said.contains("not known") or said.contains("given") { return none }
+      "{name_of(index)} {(try said.cut_text("distance ").1).cut(',').0}"
+    })
+    .join(", ")
+}
+
+fn turn_to(tab: BrowserTab, name: Str) {
+  index = tab.texts(css(".touch strong")).find(name) else panic("{name} wasn't touched")
+  tab.click(css("#touch-{index}"))
+}
+
+fn open_touch(reef: Str, name: Str) -> BrowserTab {
+  tab = open_game("/?reef={reef}")
+  tab.set_frame_rate(1)
+  turn_to(tab, name)
+  tab
+}
+
+fn verdict_in(tab: BrowserTab) -> Text {
+  tab.texts(css(".touch[aria-pressed=true] .verdict")).join("")
+}
+
+const adas_limits = "Bo at most 2, Cleo 1, Dot 1, Eli at most 3, Gus at most 2"
+
+test "one press notes a touch's limits, which are undone, redone and saved as one" with test_tabs {
+  set_time_limit(120s)
+  tab = open_touch("trench-2", "Ada")
+  expect tab.is_enabled("Note limits")
+  tab.press("l")
+  expect notes_in(tab) == adas_limits and tab.is_disabled("Note limits")
+  tab.press("l")
+  tab.click("Undo")
+  expect notes_in(tab) == "" and tab.is_disabled("Undo") and tab.is_enabled("Note limits")
+  tab.click("Redo")
+  expect notes_in(tab) == adas_limits
+  tab.reload()
+  second = open_touch("trench-2", "Ada")
+  for each_tab in [tab, second] { expect notes_in(each_tab) == adas_limits }
+}
+
+test "another touch's limits never widen a note, and can be written over" with test_tabs {
+  tab = open_touch("trench-2", "Ada")
+  tab.press("l")
+  turn_to(tab, "Ivy")
+  tab.press("l")
+  expect notes_in(tab) == "Ada at most 3, Bo at most 2, Cleo 1, Dot 1, Eli 1, Fern 1, Gus at most 2"
+  write(tab, "Ada", "4")
+  expect notes_in(tab).starts_with("Ada 4, Bo at most 2,")
+}
+
+test "limits keep a note's least distance, and can solve a touch" with test_tabs {
+  (before, after) = each(("At least 2", "2 or 3"), ("At least 3", "3"))
+  tab = open_touch("lagoon-2", "Hal")
+  write(tab, "Eli", before)
+  expect verdict_in(tab) == "Open"
+  tab.click("Note limits")
+  expect notes_in(tab) == "Eli {after}, Gus 1" and verdict_in(tab) == "Solved"
+}
+
+test "a note that would have no distance left stays in conflict" with test_tabs {
+  tab = open_touch("lagoon-2", "Hal")
+  write(tab, "Gus", "At least 2")
+  tab.press("l")
+  expect notes_in(tab) == "Eli at most 3, Gus at least 2"
+  expect verdict_in(tab) == "Conflict" and tab.is_disabled("Note limits")
+}
+
+test "a touch with no limits to note leaves nothing to undo" with test_tabs {
+  tab = open_touch("lagoon-2", "Gus")
+  expect tab.is_disabled("Note limits")
+  tab.press("l")
+  expect notes_in(tab) == "" and tab.is_disabled("Undo")
+  turn_to(tab, "Ada")
+  tab.press("l")
+  expect notes_in(tab) == "Gus 1" and about(tab, "Fern").contains("distance 3, given")
+}
+
+test "limits can win the reef" with test_tabs {
+  tab = open_game()
+  for (name, distance) in [("Cleo", "2"), ("Dot", "2"), ("Eli", "4")] { write(tab, name, distance) }
+  turn_to(tab, "Cleo")
+  tab.press("l")
+  expect notes_in(tab) == "Bo 1, Cleo 2, Dot 2, Eli 4" and tab.is_visible("Tide pool 1 is solved.")
+  tab.press("l")
+  tab.click("Undo")
+  expect notes_in(tab) == "Cleo 2, Dot 2, Eli 4"
+}
+
+// Taken as facts, these would narrow Fern, who is two cells from Ivy, and Mo, who is three from
+// Kit.
+test "marks make no difference to the limits, and are kept" with test_tabs {
+  tab = open_touch("trench-2", "Ada")
+  write(tab, "Ivy", "Ducked")
+  write(tab, "Mo", "Stayed out")
+  tab.press("l")
+  expect notes_in(tab) == adas_limits and marks_in(tab) == ["Ivy ducked", "Mo stayed out"]
+}
+
+test "limits start from another tab's notes, even before they're heard of" with test_tabs {
+  tab = open_touch("lagoon-2", "Hal")
+  theirs = `{"notes":{"lagoon-2":[{"least":4},{},{},{},{"least":2},{},{},{}]}}`
+  tab.store(:local, "tube-worms", theirs, is_heard: false)
+  tab.press("l")
+  tab.reload()
+  expect notes_in(tab) == "Ada 4, Eli 2 or 3, Gus 1"
+}
+
+test "the keys still work once the button has turned itself off" with test_tabs {
+  tab = open_touch("trench-2", "Ada")
+  tab.click("Note limits")
+  expect notes_in(tab) == adas_limits
+  wait(1s)
+  tab.press("ctrl+z")
+  expect notes_in(tab) == ""
+}
+
+test "the help explains the button, and lists its key" with test_tabs {
+  tab = open_game()
+  tab.click("How to play")
+  tab.click("Keys")
+  expect tab.has_text(css(".help ul"), "Note limits does the measuring for the touch on show.")
+  expect tab.has_text(css(".help dl"), "Note limits")
 }

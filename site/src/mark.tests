@@ -51,7 +51,7 @@ test "on a phone, each mark looks unlike the other, and unlike any plume" {
 
 test "the pad's buttons stay apart however narrow it is" {
   tab = open_bos_touch()
-  for width in [1000, 740, 320] {
+  for width in [1090, 1000, 802, 740, 320] {
     tab.resize(width, 700)
     boxes = tab.bounding_boxes(css(".pad button"))
     for index, box in boxes {

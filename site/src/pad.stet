@@ -1,4 +1,4 @@
-// The buttons below the reef, which write on the selected worm or lead on to another reef.
+// The buttons below the reef, which write notes and marks or lead on to another reef.
 import icons { Icon }
 import ./game
 import ./entry { Entry }
@@ -41,6 +41,9 @@ pub view Pad() {
       </button>
     </div>
     if game.reef.puzzle.touches.any(touch => touch.is_counted()) { <MarkButtons/> }
+    <button class="limits" disabled={not game.can_note_limits} on.click={game.note_limits()}>
+      "Note limits"
+    </button>
   </div>
 }
 

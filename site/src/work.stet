@@ -1,5 +1,6 @@
 // All that the player has written on one reef. It's saved, and undone, as a whole.
 import ./clash { clash_of }
+import ./limits { within_limits }
 import ./mark { Mark, Marks, are_for, can_mark, restored_marks }
 import ./note { Note }
 import ./puzzle { Puzzle }
@@ -15,6 +16,10 @@ pub fn Work.with_note(self, puzzle: Puzzle, worm: Int, note: Note) -> Work {
   claim result.marks == @marks
 
   Work { ..self, notes: puzzle.with_note(@notes, worm, note) }
+}
+
+pub fn Work.with_limits(self, puzzle: Puzzle, touch: Int) -> Work {
+  Work { ..self, notes: within_limits(puzzle.worms, @notes, puzzle.touches[touch]) }
 }
 
 // Only a pale worm takes a mark, and a solved reef has none that are pale.
