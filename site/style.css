@@ -162,7 +162,7 @@ h1 { margin: 0 1rem 0 0; font-size: 1.45rem; font-style: italic; white-space: no
 .onward .primary { background: var(--good); color: var(--deep); font-weight: 600 }
 .onward button { width: auto; height: 3.1rem; padding: 0 1.1rem }
 
-/* The caption has room for all but the longest hints, so the reef stays still as it changes. */
+/* The caption has room for all but its longest text, so the reef stays still as it changes. */
 
 .caption {
   display: grid;
@@ -186,6 +186,7 @@ h1 { margin: 0 1rem 0 0; font-size: 1.45rem; font-style: italic; white-space: no
   vertical-align: middle;
 }
 
+.caption .limited { color: var(--foam) }
 .caption .hint, .tools .ask { color: var(--gold) }
 .game .solved { color: var(--good) }
 .game .broken { color: var(--bad) }

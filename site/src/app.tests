@@ -224,6 +224,18 @@ test "the largest reef fits a phone, and can be played with a finger" {
   expect pad.y + pad.height <= 700.0 and tab.bounding_box(worm("Pip")).width >= 30.0
 }
 
+fn expect_all_in_view(tab: BrowserTab, width: Int, height: Int) {
+  boxes =
+    ["#seabed", ".pad", ".caption", "aside", ".reminder"].map(part => tab.bounding_box(css(part)))
+  for index, box in boxes {
+    expect box.x >= 0.0 and box.x + box.width <= F64(width)
+    expect box.y >= 0.0 and box.y + box.height <= F64(height)
+    expect not boxes[..index].any(other => other.overlaps(box))
+  }
+
+  expect tab.bounding_box(worm("Pip")).width >= 24.0
+}
+
 test "on a phone, upright or sideways, the reef and the pad are in view together" {
   set_time_limit(120s)
   (width, height) = each((360, 640), (800, 360))
@@ -239,18 +251,22 @@ test "on a phone, upright or sideways, the reef and the pad are in view together
 
   tab.press("h")
   expect tab.texts(css(".hint span"))[0].size > 130
-  boxes =
-    ["#seabed", ".pad", ".caption", "aside", ".reminder"].map(part => tab.bounding_box(css(part)))
-  for index, box in boxes {
-    expect box.x >= 0.0 and box.x + box.width <= F64(width)
-    expect box.y >= 0.0 and box.y + box.height <= F64(height)
-    expect not boxes[..index].any(other => other.overlaps(box))
-  }
-
-  expect tab.bounding_box(worm("Pip")).width >= 24.0
+  expect_all_in_view(tab, width, height)
   tab.click(css("#touch-2"))
   write(tab, "Ada", "Ducked")
   expect about(tab, "Ada").contains("marked as ducked")
+}
+
+// This touch's limits, with the hint that follows them, make one of the fullest captions.
+test "the reef and the pad stay in view when the caption names the limits too" {
+  set_time_limit(120s)
+  (width, height) = each((360, 640), (800, 360))
+  tab = open_game("/?reef=trench-276")
+  tab.set_frame_rate(1)
+  tab.resize(width, height)
+  for target in [css("#touch-2"), "Note limits", "Hint"] { tab.click(target) }
+  expect tab.texts(css(".hint span"))[0].size > 130 and tab.texts(css(".limited"))[0].size > 45
+  expect_all_in_view(tab, width, height)
 }
 
 // How many points across a worm's tube are in the blue of the player's pencil.

@@ -7,12 +7,15 @@ import ./hint_words { explain }
 import ./mark { has_any }
 import ./replay
 import ./words {
-  describe_clash, describe_left_to_place, describe_touch, describe_verdict, describe_wave,
+  describe_clash, describe_left_to_place, describe_touch, describe_verdict, describe_wave, list_of,
 }
 
 pub view Caption() {
   <div class="caption" role="status">
     if game.shown_touch is some(index) { <TouchCaption index={index}/> } else { <FreePlayCaption/> }
+    if not game.limited.is_empty() {
+      <p class="limited">"Noted limits for {list_of(game.limited)}."</p>
+    }
   </div>
 }
 

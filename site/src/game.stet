@@ -22,6 +22,9 @@ pub var history = undo.History<Work>.new()
 pub var selected: Int? = none
 pub var advice: Hint? = none
 
+// The worms whose notes were just changed by noting limits, for the caption to name.
+pub var limited: List<Int> = []
+
 // What's proved about hints and about winning takes it that the notes keep the givens.
 tested claim @notes == @reef.puzzle.restored(@notes)
 
@@ -81,6 +84,7 @@ fn open(id: ReefId) {
   @work = @saved.value.work_for(@reef)
   @history.clear()
   @selected = none
+  @limited.clear()
   clear_stage()
   @shown_touch = if @is_finished { none } else { 0 }
 }
@@ -97,17 +101,24 @@ pub fn press_worm(worm: Int) {
   select(worm)
   if @is_finished {
     @shown_touch = none
+    @limited.clear()
     replay.play(@reef.puzzle.worms, calmest(@notes), worm)
   }
 }
 
 // A touch that's solved is replayed, and any other is shown as it ended.
 pub fn show_touch(index: Int) {
-  @shown_touch = index
-  clear_stage()
+  turn_to(index)
   if @verdicts[index] == :solved {
     replay.play(@reef.puzzle.worms, calmest(@notes), @reef.puzzle.touches[index].worm)
   }
+}
+
+// Shows a touch as it ended, even if it's solved.
+fn turn_to(index: Int) {
+  if @shown_touch != some(index) { @limited.clear() }
+  @shown_touch = index
+  clear_stage()
 }
 
 // A replay or a hint is about one touch and what was written, so it ends when either changes.
@@ -120,8 +131,7 @@ pub fn ask_for_hint() {
   found = advice_for(@reef.puzzle, @work, @shown_touch else 0) else return
   if found is :deduction(touch, _) | :wrong_mark(touch, _) {
     // The touch may be solved, but its replay would hide the marks.
-    @shown_touch = touch
-    clear_stage()
+    turn_to(touch)
   }
 
   select(found.worm())
@@ -152,7 +162,11 @@ pub fn make_mark(mark: Mark) {
 pub fn note_limits() {
   touch = @shown_touch else return
   catch_up()
-  write(@work.with_limits(@reef.puzzle, touch))
+  written = @work.with_limits(@reef.puzzle, touch)
+  changed = @work.notes_changed_in(written)
+  if changed.is_empty() { return }
+  write(written)
+  @limited = changed
 }
 
 pub fn start_over() {
@@ -188,6 +202,7 @@ fn play_on(written: Work) {
 fn show_work(written: Work) {
   was_solved = @shown_touch is some(shown) and @verdicts[shown] == :solved
   @work = written
+  @limited.clear()
   clear_stage()
   if @is_finished { celebrate() } else if not was_solved { show_touch(@shown_touch else 0) }
 }

@@ -4,7 +4,7 @@ import ./helpers { SmallColony, every_filling, in_a_row }
 import ./level { Level }
 import ./names { name_of }
 import ./note { exactly }
-import ./player { about, marks_in, open_game, write }
+import ./player { about, marks_in, open_game, worm, write }
 import ./reef { ReefId }
 import ./scene { touch_scene }
 
@@ -95,6 +95,10 @@ fn verdict_in(tab: BrowserTab) -> Text {
   tab.texts(css(".touch[aria-pressed=true] .verdict")).join("")
 }
 
+// What the caption says of the limits that were just noted.
+fn news_in(tab: BrowserTab) -> Text { tab.texts(css(".caption .limited")).join("") }
+
+const adas_news = "Noted limits for Bo, Cleo, Dot, Eli and Gus."
 const adas_limits = "Bo at most 2, Cleo 1, Dot 1, Eli at most 3, Gus at most 2"
 
 test "one press notes a touch's limits, which are undone, redone and saved as one" with test_tabs {
@@ -103,6 +107,7 @@ test "one press notes a touch's limits, which are undone, redone and saved as on
   expect tab.is_enabled("Note limits")
   tab.press("l")
   expect notes_in(tab) == adas_limits and tab.is_disabled("Note limits")
+  expect news_in(tab) == adas_news
   tab.press("l")
   tab.click("Undo")
   expect notes_in(tab) == "" and tab.is_disabled("Undo") and tab.is_enabled("Note limits")
@@ -119,6 +124,7 @@ test "another touch's limits never widen a note, and can be written over" with t
   turn_to(tab, "Ivy")
   tab.press("l")
   expect notes_in(tab) == "Ada at most 3, Bo at most 2, Cleo 1, Dot 1, Eli 1, Fern 1, Gus at most 2"
+  expect news_in(tab) == "Noted limits for Ada, Eli and Fern."
   write(tab, "Ada", "4")
   expect notes_in(tab).starts_with("Ada 4, Bo at most 2,")
 }
@@ -130,6 +136,8 @@ test "limits keep a note's least distance, and can solve a touch" with test_tabs
   expect verdict_in(tab) == "Open"
   tab.click("Note limits")
   expect notes_in(tab) == "Eli {after}, Gus 1" and verdict_in(tab) == "Solved"
+  tab.click("Replay")
+  expect news_in(tab) == "Noted limits for Eli and Gus."
 }
 
 test "a note that would have no distance left stays in conflict" with test_tabs {
@@ -137,6 +145,7 @@ test "a note that would have no distance left stays in conflict" with test_tabs 
   write(tab, "Gus", "At least 2")
   tab.press("l")
   expect notes_in(tab) == "Eli at most 3, Gus at least 2"
+  expect news_in(tab) == "Noted limits for Eli."
   expect verdict_in(tab) == "Conflict" and tab.is_disabled("Note limits")
 }
 
@@ -157,6 +166,9 @@ test "limits can win the reef" with test_tabs {
   tab.press("l")
   expect notes_in(tab) == "Bo 1, Cleo 2, Dot 2, Eli 4" and tab.is_visible("Tide pool 1 is solved.")
   tab.press("l")
+  expect news_in(tab) == "Noted limits for Bo."
+  tab.click(worm("Dot"))
+  expect news_in(tab) == ""
   tab.click("Undo")
   expect notes_in(tab) == "Cleo 2, Dot 2, Eli 4"
 }
@@ -178,6 +190,40 @@ test "limits start from another tab's notes, even before they're heard of" with 
   tab.press("l")
   tab.reload()
   expect notes_in(tab) == "Ada 4, Eli 2 or 3, Gus 1"
+}
+
+test "the caption keeps its names while the player only looks at the same touch" with test_tabs {
+  tab = open_touch("trench-276", "Hal")
+  news = "Noted limits for Bo, Cleo, Dot, Fern, Jo and Pip."
+  tab.press("l")
+  tab.click(worm("Ada"))
+  for key in ["l", "backspace", "escape", "ctrl+shift+z", "h"] { tab.press(key) }
+  expect tab.is_visible("Write it in") and news_in(tab) == news
+  turn_to(tab, "Hal")
+  expect news_in(tab) == news and tab.has_text(css(".caption"), "The signs count who ducked")
+}
+
+type Sequel = note | mark | undo | turn | hint_elsewhere | other_tab | other_reef
+
+test "the caption drops its names once the notes, the marks or the touch change" with test_tabs {
+  set_time_limit(120s)
+  tab = open_touch("trench-2", "Ivy")
+  tab.press("l")
+  expect news_in(tab).starts_with("Noted limits for Ada,")
+  match each(Sequel.all) {
+    :note => write(tab, "Pip", "2")
+    :mark => write(tab, "Pip", "Ducked")
+    :undo => for button in ["Undo", "Redo"] { tab.click(button) }
+    :turn => for key in ["n", "p"] { tab.press(key) }
+    :hint_elsewhere => {
+      tab.press("h")
+      expect tab.texts(css(".touch[aria-pressed=true] strong")) != ["Ivy"]
+    }
+    :other_tab => tab.store(:local, "tube-worms", "\{}")
+    :other_reef => for target in ["Trench 2", "Tide pool 1"] { tab.click(target) }
+  }
+
+  expect news_in(tab) == ""
 }
 
 test "the keys still work once the button has turned itself off" with test_tabs {

@@ -44,6 +44,11 @@ pub fn Work.with_mark(self, puzzle: Puzzle, touch: Int, worm: Int, mark: Mark?) 
   written
 }
 
+// The worms that have another note in `later`.
+pub fn Work.notes_changed_in(self, later: Work) -> List<Int> {
+  List.filled_by(@notes.size, worm => worm).filter(worm => later.notes[worm] != @notes[worm])
+}
+
 // The clash to show for each touch. One that's in conflict shows only that, and a solved reef none.
 pub fn Work.clashes(self, puzzle: Puzzle) -> List<Conflict?> {
   require @notes.size == puzzle.worms.size, @marks.size == puzzle.touches.size
