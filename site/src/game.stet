@@ -177,13 +177,23 @@ pub fn start_over() {
 pub fn step_back() {
   catch_up()
   var earlier = copy @work
-  if @history.undo(edit earlier) { play_on(earlier) }
+  if @history.undo(edit earlier) { step_to(earlier) }
 }
 
 pub fn step_forward() {
   catch_up()
   var later = copy @work
-  if @history.redo(edit later) { play_on(later) }
+  if @history.redo(edit later) { step_to(later) }
+}
+
+// A mark only shows on its own touch, so from any other the step would seem to do nothing.
+fn step_to(other: Work) {
+  if @work.touch_of_lone_mark_change(other) is some(touch) {
+    turn_to(touch)
+    Window.scroll_into_view("touch-{touch}")
+  }
+
+  play_on(other)
 }
 
 fn write(written: Work) {

@@ -4,7 +4,7 @@ import ./helpers { SmallColony, every_filling, in_a_row }
 import ./level { Level }
 import ./names { name_of }
 import ./note { exactly }
-import ./player { about, marks_in, open_game, worm, write }
+import ./player { about, marks_in, open_game, touch_shown, turn_to, worm, write }
 import ./reef { ReefId }
 import ./scene { touch_scene }
 
@@ -77,11 +77,6 @@ fn notes_in(tab: BrowserTab) -> Text {
       "{name_of(index)} {(try said.cut_text("distance ").1).cut(',').0}"
     })
     .join(", ")
-}
-
-fn turn_to(tab: BrowserTab, name: Str) {
-  index = tab.texts(css(".touch strong")).find(name) else panic("{name} wasn't touched")
-  tab.click(css("#touch-{index}"))
 }
 
 fn open_touch(reef: Str, name: Str) -> BrowserTab {
@@ -217,7 +212,7 @@ test "the caption drops its names once the notes, the marks or the touch change"
     :turn => for key in ["n", "p"] { tab.press(key) }
     :hint_elsewhere => {
       tab.press("h")
-      expect tab.texts(css(".touch[aria-pressed=true] strong")) != ["Ivy"]
+      expect touch_shown(tab) != "Ivy"
     }
     :other_tab => tab.store(:local, "tube-worms", "\{}")
     :other_reef => for target in ["Trench 2", "Tide pool 1"] { tab.click(target) }

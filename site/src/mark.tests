@@ -1,6 +1,8 @@
 import test_tabs { BrowserTab, css, wait }
 import ./layout { Point }
-import ./player { about, colors_near, marks_in, open_bos_touch, open_game, worm, write }
+import ./player {
+  about, colors_near, marks_in, open_bos_touch, open_game, touch_shown, turn_to, worm, write,
+}
 
 with test_tabs
 
@@ -125,6 +127,61 @@ test "marks and notes are undone in one order, saved, shared and cleared togethe
   tab.click("Undo")
   wait(100ms)
   for each_tab in [tab, second] { expect_gus_and_hal(each_tab) }
+}
+
+test "Undo and Redo turn to the touch whose mark they change" {
+  tab = open_bos_touch()
+  write(tab, "Hal", "Ducked")
+  turn_to(tab, "Ada")
+  write(tab, "Eli", "3")
+  tab.click("Undo")
+  expect touch_shown(tab) == "Ada" and about(tab, "Eli").contains("not known")
+  tab.click("Undo")
+  expect touch_shown(tab) == "Bo" and marks_in(tab).is_empty()
+  turn_to(tab, "Fern")
+  tab.click("Redo")
+  expect touch_shown(tab) == "Bo" and marks_in(tab) == ["Hal ducked"]
+}
+
+test "Undo turns to a solved touch without a replay, and ends any other" {
+  set_time_limit(120s)
+  tab = open_bos_touch()
+  for (name, distance) in [
+    ("Ada", "1"), ("Cleo", "2"), ("Dot", "4"), ("Eli", "3"), ("Gus", "1"), ("Hal", "4"),
+  ] {
+    write(tab, name, distance)
+  }
+
+  for name in ["Hal", "Eli"] { write(tab, name, "Ducked") }
+  turn_to(tab, "Hal")
+  expect tab.is_visible("Replay") and about(tab, "Hal").contains("touched, out")
+  tab.click("Undo")
+  expect touch_shown(tab) == "Bo" and tab.is_visible("Replay")
+  for _ in 0..3 {
+    expect marks_in(tab) == ["Hal ducked"]
+    wait(600ms)
+  }
+}
+
+test "Undo stays on its touch when it brings back several marks" {
+  tab = open_bos_touch()
+  for name in ["Hal", "Eli"] { write(tab, name, "Ducked") }
+  turn_to(tab, "Ada")
+  for button in ["Start over", "Undo"] { tab.click(button) }
+  expect touch_shown(tab) == "Ada"
+}
+
+// This reef has nine touches, which is more than the list has room for.
+test "Undo brings the card that it turns to into view" {
+  tab = open_game("/?reef=trench-301")
+  tab.set_frame_rate(1)
+  tab.resize(1100, 600)
+  write(tab, "Ada", "Ducked")
+  list = tab.bounding_box(css("aside"))
+  tab.press("p")
+  expect tab.bounding_box(css("#touch-0")).y < list.y - 0.5
+  tab.press("ctrl+z")
+  expect tab.bounding_box(css("#touch-0[aria-pressed=true]")).y >= list.y - 0.5
 }
 
 test "two tabs share their marks, and neither can undo the other's" {

@@ -21,6 +21,16 @@ pub fn write(tab: BrowserTab, name: Str, button: Str) {
   tab.click(button)
 }
 
+pub fn turn_to(tab: BrowserTab, name: Str) {
+  index = tab.texts(css(".touch strong")).find(name) else panic("{name} wasn't touched")
+  tab.click(css("#touch-{index}"))
+}
+
+// Who was touched, on the card that's chosen.
+pub fn touch_shown(tab: BrowserTab) -> Text {
+  tab.texts(css(".touch[aria-pressed=true] strong")).join("")
+}
+
 // The canvas's color at a point that's measured, in cells, from the middle of a worm's button.
 pub fn color_near(tab: BrowserTab, name: Str, right: F64, down: F64) -> TestColor {
   wait(800ms)

@@ -49,6 +49,21 @@ pub fn Work.notes_changed_in(self, later: Work) -> List<Int> {
   List.filled_by(@notes.size, worm => worm).filter(worm => later.notes[worm] != @notes[worm])
 }
 
+// If `other` differs in one mark and nothing else, this is that mark's touch.
+pub fn Work.touch_of_lone_mark_change(self, other: Work) -> Int? {
+  if other.notes != @notes { return none }
+  var found: Int? = none
+  for touch, row in @marks {
+    for worm, mark in row {
+      if other.marks[touch][worm] == mark { continue }
+      if found is not none { return none }
+      found = touch
+    }
+  }
+
+  found
+}
+
 // The clash to show for each touch. One that's in conflict shows only that, and a solved reef none.
 pub fn Work.clashes(self, puzzle: Puzzle) -> List<Conflict?> {
   require @notes.size == puzzle.worms.size, @marks.size == puzzle.touches.size

@@ -32,6 +32,25 @@ test "a solved reef takes no mark" {
   expect solved.with_mark(puzzle, 3, 7, :ducked) == solved
 }
 
+test "a change has a touch of its own only if it's to one mark and nothing else" {
+  puzzle = lagoon.build().puzzle
+  before = Work.fresh(puzzle).with_mark(puzzle, 3, 7, :ducked)
+  added = before.with_mark(puzzle, 4, 2, :stayed)
+  cases: List<(Work, Int?)> = [
+    (added, some(4)),
+    (before.with_mark(puzzle, 3, 7, :stayed), some(3)),
+    (Work.fresh(puzzle), some(3)),
+    (before, none),
+    (added.with_mark(puzzle, 4, 3, :stayed), none),
+    (added.with_mark(puzzle, 3, 2, :stayed), none),
+    (added.with_note(puzzle, 0, exactly(1)), none),
+  ]
+  for (after, touch) in cases {
+    expect before.touch_of_lone_mark_change(after) == touch
+    expect after.touch_of_lone_mark_change(before) == touch
+  }
+}
+
 test "saved marks are dropped where there's no pale worm for them" {
   puzzle = lagoon.build().puzzle
   too_many = List.filled(9, List.filled(20, some(Mark.stayed)))
