@@ -1,12 +1,35 @@
 // The limits that a touch's result puts on the worms that stayed out. Nothing here is given the
 // marks or the puzzle's answer.
-import ./alarm { Worm }
-import ./note { Note }
-import ./touch { Touch }
+import ./alarm { Reach, Worm }
+import ./note { Note, all_allow, all_within }
+import ./touch { Touch, known_ducked_did_duck, other_ducks_are_in_doubt }
 
 // The notes, once each worm that stayed out is too calm to have heard any that ducked.
 pub fn within_limits(worms: [Worm], notes: [Note], touch: Touch) -> List<Note> {
   require notes.size == worms.size, touch.is_complete(worms)
+  claim all_within(result, notes)
+
+  // A worm that stayed out keeps just the distances that are short enough, if its note has any.
+  claim every worm, note in notes {
+    stayed_out = not touch.known_ducked(worms)[worm] and not touch.leaves_in_doubt(worms, worm)
+    has_any_left = any reach: Reach { note.allows(reach) and is_short(worms, touch, worm, reach) }
+    if stayed_out and has_any_left {
+      every reach: Reach {
+        result[worm].allows(reach) == (note.allows(reach) and is_short(worms, touch, worm, reach))
+      }
+    } else {
+      result[worm] == note
+    }
+  }
+
+  // No way of finishing the notes is lost, if it gives the touch's result.
+  claim every reaches: List<Reach> {
+    if all_allow(notes, reaches) and touch.fits(worms, reaches) { all_allow(result, reaches) }
+  } by {
+    if all_allow(notes, reaches) and touch.fits(worms, reaches) {
+      true_reaches_are_short(worms, reaches, touch)
+    }
+  }
 
   ducked = touch.known_ducked(worms)
   List.filled_by(notes.size, worm => {
@@ -15,8 +38,37 @@ pub fn within_limits(worms: [Worm], notes: [Note], touch: Touch) -> List<Note> {
   })
 }
 
+// The reach is less than the worm's distance from each that's shown to have ducked.
+spec fn is_short(worms: [Worm], touch: Touch, worm: Int, reach: Reach) -> Bool {
+  every other in 0..worms.size {
+    if touch.known_ducked(worms)[other] { reach < worms[other].cell.distance_to(worms[worm].cell) }
+  }
+}
+
+// A worm that had one that ducked within its reach would have ducked too.
+proof fn true_reaches_are_short(worms: [Worm], reaches: [Reach], touch: Touch) {
+  require reaches.size == worms.size, touch.is_complete(worms), touch.fits(worms, reaches)
+  claim every worm in 0..worms.size {
+    if not touch.known_ducked(worms)[worm] and not touch.leaves_in_doubt(worms, worm) {
+      is_short(worms, touch, worm, reaches[worm])
+    }
+  } by {
+    known_ducked_did_duck(worms, reaches, touch)
+    other_ducks_are_in_doubt(worms, reaches, touch, worm)
+  }
+}
+
 // `touched` is one of those that ducked, so there's always a nearest.
 fn distance_to_nearest(worms: [Worm], ducked: [Bool], touched: Int, worm: Int) -> Int {
+  require ducked.size == worms.size, 0 <= touched < worms.size, ducked[touched]
+  claim every other in 0..worms.size {
+    if ducked[other] { result <= worms[other].cell.distance_to(worms[worm].cell) }
+  }
+
+  claim any other in 0..worms.size {
+    ducked[other] and result == worms[other].cell.distance_to(worms[worm].cell)
+  }
+
   cell = worms[worm].cell
   var nearest = worms[touched].cell.distance_to(cell)
   for index, other in worms {

@@ -2,7 +2,7 @@
 import ./clash { clash_of }
 import ./limits { within_limits }
 import ./mark { Mark, Marks, are_for, can_mark, restored_marks }
-import ./note { Note }
+import ./note { Note, all_allow, all_within }
 import ./puzzle { Puzzle }
 import ./verdict { Conflict, judge }
 
@@ -19,7 +19,23 @@ pub fn Work.with_note(self, puzzle: Puzzle, worm: Int, note: Note) -> Work {
 }
 
 pub fn Work.with_limits(self, puzzle: Puzzle, touch: Int) -> Work {
+  claim result.marks == @marks
+  claim result.notes == within_limits(puzzle.worms, @notes, puzzle.touches[touch])
+
+  // It never puts a mistake in the notes, or changes an exact one such as a given.
+  claim if all_allow(@notes, puzzle.answer) { all_allow(result.notes, puzzle.answer) }
+  claim every worm, note in @notes {
+    if note.is_exact() { result.notes[worm] == note }
+  }
+
   Work { ..self, notes: within_limits(puzzle.worms, @notes, puzzle.touches[touch]) }
+}
+
+pub proof fn noting_limits_again_changes_nothing(work: Work, puzzle: Puzzle, touch: Int) {
+  require work.notes.size == puzzle.worms.size, 0 <= touch < puzzle.touches.size
+
+  spec once = work.with_limits(puzzle, touch)
+  claim once.with_limits(puzzle, touch) == once
 }
 
 // Only a pale worm takes a mark, and a solved reef has none that are pale.
@@ -46,22 +62,35 @@ pub fn Work.with_mark(self, puzzle: Puzzle, touch: Int, worm: Int, mark: Mark?) 
 
 // The worms that have another note in `later`.
 pub fn Work.notes_changed_in(self, later: Work) -> List<Int> {
+  claim every worm: Int {
+    result.has(worm) == (0 <= worm < @notes.size and later.notes[worm] != @notes[worm])
+  }
+
   List.filled_by(@notes.size, worm => worm).filter(worm => later.notes[worm] != @notes[worm])
 }
 
 // If `other` differs in one mark and nothing else, this is that mark's touch.
 pub fn Work.touch_of_lone_mark_change(self, other: Work) -> Int? {
-  if other.notes != @notes { return none }
-  var found: Int? = none
-  for touch, row in @marks {
-    for worm, mark in row {
-      if other.marks[touch][worm] == mark { continue }
-      if found is not none { return none }
-      found = touch
-    }
+  require other.marks.size == @marks.size
+  require every touch, row in @marks { other.marks[touch].size == row.size }
+  claim every touch: Int {
+    (result == some(touch))
+      == (other.notes == @notes
+        and 0 <= touch < @marks.size
+        and changes_between(@marks[touch], other.marks[touch]) == 1
+        and every at, row in @marks { at == touch or other.marks[at] == row })
   }
 
-  found
+  if other.notes != @notes { return none }
+  touches = List.filled_by(@marks.size, touch => touch)
+  [touch] = touches.filter(it => other.marks[it] != @marks[it]) else return none
+  if changes_between(@marks[touch], other.marks[touch]) == 1 { touch } else { none }
+}
+
+fn changes_between(before: [Mark?], after: [Mark?]) -> Int {
+  claim result == range_list(0, before.size).count(worm => after[worm] != before[worm])
+
+  List.filled_by(before.size, worm => worm).count(worm => after[worm] != before[worm])
 }
 
 // The clash to show for each touch. One that's in conflict shows only that, and a solved reef none.
