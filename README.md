@@ -61,6 +61,7 @@ Where the ticket was silent:
 - A mark that's made during a replay ends the replay. A replay hides a clash in the picture, and
   leaves it on the card and in the caption.
 - Winning a reef only hides its marks, so Undo brings them back.
+- Undo or Redo brings the card that it turns to into view, as N and P do.
 - A reef with no counted touch has no buttons for marks.
 - A page from before there were marks drops them all if it saves, as from a tab that was left open.
 
@@ -74,7 +75,7 @@ These must always hold:
 
 ## Note limits
 
-- The pad's "Note limits", or L, works on the touch that's shown, with or without a picked worm. Each
+- The pad's "Note limits", or L, works on the touch that's shown, and no worm need be picked. Each
   worm that's shown to have stayed out keeps just those distances in its note that are less than its
   distance from the nearest worm that's shown to have ducked. A note that would have none is left.
 - A pale worm counts as neither, and the notes aren't used to work out who ducked.
@@ -127,6 +128,13 @@ These hold for every colony and all notes, whenever the code returns an answer.
   arrows and winning are never given the marks. (work.stet, mark.stet)
 - **Marks reach the painter only on pale plumes,** so never on a solved reef, and a replay takes
   them off. They change no plume, arrow or sign. (scene.stet)
+- **Noting limits follows the rule above,** so it only narrows notes, and a second press changes
+  nothing. It isn't given the marks, and changes no mark and no given. (limits.stet, work.stet)
+- **Noting limits never adds a mistake.** Every way of finishing the notes that gave the touch's
+  result is still allowed, and right notes stay right. That a press is one step for Undo, when the
+  button is off, and the caption are only tested. (limits.stet, work.stet)
+- **A change is put down to a mark's touch** just when it's to that one mark and nothing else. That
+  Undo and Redo then turn there is only tested. (work.stet)
 - **A reef is won just when every touch is solved,** if the notes keep the givens. (puzzle.stet)
 - **A hint never misleads.** It names a wrong note if there is one, and failing that a wrong mark.
   Otherwise it narrows a note, keeps the true distance in it, and follows from the notes and the
@@ -155,7 +163,7 @@ claims share some short definitions with the code, so read these as part of them
 `Note.is_exact`, `calmest`, `jumpiest`, `ducked_in`, `Touch.known_ducked`, `Touch.is_complete`,
 `Touch.leaves_in_doubt`, `can_mark`, `worms_in`, `worms_out`, `Puzzle.is_given` and `ReefId.slug`.
 The claim about a total assumes that adding the counts returns, and those about which clash or hint
-is shown assume that finding one does.
+is shown assume that finding one does. So do those about a second press and a change to one mark.
 
 ## What's only tested
 
@@ -176,6 +184,7 @@ is shown assume that finding one does.
 - On 20 Trench reefs, fewer than 1 in 500 of the arrows that notes could give has its head on
   another worm or a name.
 - Clashes are compared with a slow model on 30 reefs, which also checks who counts as in or out.
+- Limits are compared with a slow model on 40 reefs, which takes who ducked from the plumes.
 - The picture comes back whole after the browser wipes its canvases (test/lost_canvas.py).
 - The lists and the sentences. That the page's notes keep the givens, and that they and the marks
   are the ones that were saved, is checked after every event in a page test.
@@ -190,7 +199,7 @@ It's all in site/src.
 
 | Files | What they have |
 |-|-|
-| grid, alarm, touch, note, entry, verdict, loose_ends, arrows | The rules |
+| grid, alarm, touch, note, entry, verdict, loose_ends, arrows, limits | The rules |
 | mark, clash, work | Marks, and the notes and marks together |
 | solver, hint, supposition, puzzle | Reasoning, and the type that has one answer |
 | level, rocks, colony, setter, reef | Growing a colony and setting its puzzle |
