@@ -371,12 +371,13 @@ dialog.help { width: min(40rem, 100vw - 1.5rem); max-width: none }
 
   .pad p {
     order: -2;
-    flex: 1 0 calc(100% - 12.5rem);
+    flex: 1 0 calc(100% - 3.5rem);
     min-width: 0;
     font-size: 0.82rem;
     text-align: center;
   }
 
+  .pad:has(.marks) p { flex-basis: calc(100% - 12.5rem) }
   .onward p { flex-basis: 100% }
   .pad div { flex: 1 0 45%; gap: 0.2rem }
   .pad div button, .pad .numbers button { flex: 1; width: 0; height: 2.75rem }
