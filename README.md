@@ -163,7 +163,8 @@ claims share some short definitions with the code, so read these as part of them
 `Note.is_exact`, `calmest`, `jumpiest`, `ducked_in`, `Touch.known_ducked`, `Touch.is_complete`,
 `Touch.leaves_in_doubt`, `can_mark`, `worms_in`, `worms_out`, `Puzzle.is_given` and `ReefId.slug`.
 The claim about a total assumes that adding the counts returns, and those about which clash or hint
-is shown assume that finding one does. So do those about a second press and a change to one mark.
+is shown assume that finding one does. Those about a second press and about a change to one
+mark likewise assume that the code returns.
 
 ## What's only tested
 

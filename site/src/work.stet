@@ -2,7 +2,7 @@
 import ./clash { clash_of }
 import ./limits { within_limits }
 import ./mark { Mark, Marks, are_for, can_mark, restored_marks }
-import ./note { Note, all_allow, all_within }
+import ./note { Note, all_allow }
 import ./puzzle { Puzzle }
 import ./verdict { Conflict, judge }
 
