@@ -96,75 +96,96 @@ These must always hold:
 
 ## What's proved
 
-These hold for every colony and all notes, whenever the code returns an answer.
+These hold for every colony and all notes, whenever the code returns an answer. They're about the
+rules, and not about the page that uses them: see [Where the proofs stop](#where-the-proofs-stop).
+
+### The puzzle
 
 - **A distance is the fewest steps** between two cells, and the same both ways. (grid.stet)
 - **A result is the whole chain reaction.** The touched worm ducks first. Any other worm ducks one
-  beat after a worm within its own distance does, and never without that cause. (alarm.stet)
+  beat after the first worm within its own distance does, and never without that cause. (alarm.stet)
 - **Distances fit a touch** just when their chain reaction has the worms that were seen, or the
   count that was given for each rock. (touch.stet)
-- **A puzzle's touches leave nobody out.** Each has a result for every worm, or a count for every
-  rock that has worms, and its total is the number that ducked. (puzzle.stet)
+- **A touch leaves nobody out.** It has a result for every worm, or a count for every rock that has
+  worms, and its total is the number that ducked. (puzzle.stet)
 - **Every puzzle has exactly one answer** that agrees with its givens and its touches, and it's the
-  colony's own. A puzzle can only be made by a check that solves it, using steps that are proved
-  never to rule out an answer. That check runs each time a reef is set. That the setter always
-  passes it is only tested. (puzzle.stet, solver.stet, setter.stet)
+  colony's own. This is checked each time a reef is set, by a solver that's proved never to rule out
+  an answer. That every reef passes is only tested. (puzzle.stet, solver.stet, setter.stet)
 - **The setter gives just the distances that no touch can reveal,** and says nothing of any other.
   (colony.stet, setter.stet)
+
+### Notes and hints
+
 - **A verdict is never wrong.** A touch is called solved just when every way of finishing the notes
-  gives its result, and if it's called a conflict, none does. Once every note is exact, no touch is
-  left open, but a conflict in unfinished notes may go unnoticed for a while. (verdict.stet)
-- **A conflict names a worm or a rock where the notes go wrong,** with the right numbers. One about
-  too many ducking takes it that the worms which the result shows to have ducked did. If it says
-  that a worm would duck, it names one that was seen to duck and is near enough. (verdict.stet)
-- **A clash is never false.** No way of finishing the notes gives both the touch's counts and its
-  marks. (clash.stet)
-- **A touch clashes just when the rule above says so,** unless it's in conflict or the reef is
-  solved, and so by nothing but the touch, the notes and the marks. The clash points to a worm
-  that's reached or missed, or to a rock if there's none, with the right numbers. Its wording, and
-  how many are left to place, are only tested. (clash.stet, alarm.stet, work.stet)
-- **Making a mark changes no note and no other mark,** and only a worm that's pale on that touch
-  takes one. Writing a note changes no mark. Loading keeps just the marks on pale worms. Verdicts,
-  arrows and winning are never given the marks. (work.stet, mark.stet)
-- **Marks reach the painter only on pale plumes,** so never on a solved reef, and a replay takes
-  them off. They change no plume, arrow or sign. (scene.stet)
-- **Noting limits follows the rule above,** so it only narrows notes, and a second press changes
-  nothing. It isn't given the marks, and changes no mark and no given. (limits.stet, work.stet)
-- **Noting limits never adds a mistake.** Every way of finishing the notes that gave the touch's
-  result is still allowed, and right notes stay right. That a press is one step for Undo, when the
-  button is off, and the caption are only tested. (limits.stet, work.stet)
-- **A change is put down to a mark's touch** just when it's to that one mark and nothing else. That
-  Undo and Redo then turn there is only tested. (work.stet)
+  gives its result, and if it's called a conflict, none does. A touch may still be open when
+  unfinished notes already rule it out, but never once every note is exact. (verdict.stet)
+- **A conflict names a worm or a rock where the notes go wrong,** with the right numbers. When it
+  says that too many would duck, it spreads the alarm from all that are shown to have ducked. A worm
+  that it blames for startling another was seen to duck, and is near enough. (verdict.stet)
 - **A reef is won just when every touch is solved,** if the notes keep the givens. (puzzle.stet)
-- **A hint never misleads.** It names a wrong note if there is one, and failing that a wrong mark.
-  Otherwise it narrows a note, keeps the true distance in it, and follows from the notes and the
-  touch that it names, whatever the marks are. A solved reef has none. Its wording, the reason that
-  it gives, the worms and the chain in that, and taking it are only tested. (hint.stet)
+- **The notes give an arrow** from one worm to another just when the first is within the least
+  distance that the second's note allows. That the picture has those arrows, the right way round, is
+  only tested. (arrows.stet)
+- **A hint's conclusion is right.** It names a wrong note if there is one, and failing that a wrong
+  mark. Otherwise it narrows a note, keeps the true distance in it, and follows from the notes and
+  the touch that it names, whatever the marks are. A solved reef has none. The reason that it gives,
+  the chain that it draws, and what taking it writes are only tested. (hint.stet)
 - **Nobody has to guess.** There's a hint for any notes that keep the givens, until the reef is
   solved. (hint.stet, puzzle.stet)
-- **The list of arrows** has one from a worm to another just when the first is within the least
-  distance that the second's note allows. (arrows.stet)
-- **The counts and plumes that a touch hands to the painter are true.** Each sign has how many
-  ducked on its rock and how many live there. Whatever the notes say, a plume is as it truly was, or
-  else pale, which it never is on a watched touch or a solved reef. At each beat of a replay, the
-  plumes follow its wave. Which plumes a count leaves pale, that a replay's wave is the notes' own,
-  and a replay's signs are only tested. (scene.stet)
-- **Each sign has a cell to itself,** with no worm in it. (reef.stet)
-- **Writing a note changes no other,** and neither that nor loading saved notes changes a given.
-  Loading keeps the player's own notes, if they're for the right number of worms. (puzzle.stet)
-- **The picker's list has every reef that has notes or was solved,** once each and in order. Saving
-  marks saves the notes too, so that covers a reef with only marks. How many others it offers is
-  only tested. (progress.stet)
-- **Saving one reef's notes and marks changes no other's,** and no two reefs have the same address.
-  The way through the browser's storage is only tested. (progress.stet, reef.stet)
+- **Noting limits follows [its rule](#note-limits),** so it only narrows notes, and a second press
+  changes nothing. Marks make no difference to it, and it changes no mark and no given.
+  (limits.stet, work.stet)
+- **Noting limits never adds a mistake.** Every way of finishing the notes that gave the touch's
+  result is still allowed, and right notes stay right. (limits.stet, work.stet)
 
-The proofs stop at plain values, and none covers the painter, the views or the game's handlers. The
-claims share some short definitions with the code, so read these as part of them: `Note.allows`,
-`Note.is_exact`, `calmest`, `jumpiest`, `ducked_in`, `Touch.known_ducked`, `Touch.is_complete`,
-`Touch.leaves_in_doubt`, `can_mark`, `worms_in`, `worms_out`, `Puzzle.is_given` and `ReefId.slug`.
-The claim about a total assumes that adding the counts returns, and those about which clash or hint
-is shown assume that finding one does. Those about a second press and about a change to one
-mark likewise assume that the code returns.
+### Marks and clashes
+
+- **A clash is never false.** When there is one, no way of finishing the notes gives both the
+  touch's counts and its marks. (clash.stet)
+- **A touch clashes just when [the rule](#marks) says so,** unless it's in conflict or the reef is
+  solved. The clash points to a worm that goes wrong, or to a rock if none does, with the right
+  numbers. How many are left to place is only tested. (clash.stet, alarm.stet, work.stet)
+- **Making a mark changes no note and no other mark,** and only a worm that's pale on that touch
+  takes one. Writing a note changes no mark. Verdicts, arrows and winning are worked out without the
+  marks. (work.stet)
+- **Undo and Redo can tell when a step changes one mark and nothing else,** and which touch that
+  mark is on. That they then turn there is only tested. (work.stet)
+
+### What the picture is told to show
+
+- **Signs and plumes are true.** Each sign has how many ducked on its rock and how many live there.
+  Whatever the notes say, a plume is as it truly was, or else pale. None is pale on a watched touch
+  or a solved reef. (scene.stet)
+- **In a replay, each plume goes in on its beat** of the wave. That it's the wave which the notes
+  give, and the signs during it, are only tested. (scene.stet)
+- **Only a pale worm shows a mark,** so none does on a solved reef or in a replay. Marks change no
+  arrow, no count, and not which worms are pale. (scene.stet)
+- **Each sign has a cell to itself,** with no worm in it. (reef.stet)
+
+### Keeping work
+
+- **Writing a note changes no other, and no given.** Which note a button writes, and putting it into
+  the player's work, are only tested. (puzzle.stet)
+- **Saving one reef's notes and marks changes no other's,** and no two reefs have the same address.
+  (progress.stet, reef.stet)
+- **Loading keeps the givens, the player's notes and the marks on pale worms,** and drops any other
+  mark. Notes for the wrong number of worms are dropped too. Finding a reef's own notes and marks
+  among those that were saved is only tested. (puzzle.stet, mark.stet)
+- **The picker lists every reef that has notes or marks, or was solved,** once each and in order.
+  How many others it offers is only tested. (progress.stet)
+
+### Where the proofs stop
+
+- **The page itself is only tested.** That's the painting, every sentence, the buttons and keys,
+  Undo and Redo, and the browser's storage. So it isn't proved that one Undo takes back one press of
+  Note limits, or that a reload brings your work back.
+- **Which worms a count leaves pale is only tested.** It's proved that a worm which is shown as
+  ducked or out truly was, but not that a worm is pale only when it has to be. The rules above for
+  marks, clashes and limits take the pale worms as they find them.
+- **The claims share some short definitions with the code,** so a slip in one could change both:
+  `Note.allows`, `Note.is_exact`, `calmest`, `jumpiest`, `ducked_in`, `Touch.known_ducked`,
+  `Touch.is_complete`, `Touch.leaves_in_doubt`, `can_mark`, `worms_in`, `worms_out`,
+  `Puzzle.is_given` and `ReefId.slug`.
 
 ## What's only tested
 
