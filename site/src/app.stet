@@ -1,3 +1,4 @@
+import widgets/dialog
 import widgets/shortcuts
 import widgets/tooltips
 import ./caption
@@ -11,6 +12,9 @@ import ./toolbar
 import ./touch_list
 
 with Lettering = CanvasLettering {}
+
+// No button or key clears a reef until the player agrees.
+claim before game.start_over() { dialog.confirm returned true }
 
 view Page() {
   var listener = shortcuts.Listener()

@@ -1,7 +1,9 @@
 // What page tests share: ways to act as a player, and to read the reef back.
+import json
 import test_tabs { BrowserTab, TestColor, css, open_blank_tab, wait }
 import ./layout { Point }
 import ./names { name_of }
+import ./progress { Progress }
 
 pub fn open_game(address: Str = "/") -> BrowserTab {
   tab = open_blank_tab()
@@ -24,6 +26,10 @@ pub fn write(tab: BrowserTab, name: Str, button: Str) {
 pub fn turn_to(tab: BrowserTab, name: Str) {
   index = tab.texts(css(".touch strong")).find(name) else panic("{name} wasn't touched")
   tab.click(css("#touch-{index}"))
+}
+
+pub fn saved_in(tab: BrowserTab) -> Progress {
+  json.try_decode<Progress>(tab.stored(:local, "tube-worms") else "") else panic("nothing is saved")
 }
 
 // Who was touched, on the card that's chosen.

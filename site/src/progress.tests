@@ -1,9 +1,9 @@
 import random { Rng }
-import test_tabs { BrowserTab, wait }
+import test_tabs { wait }
 import ./alarm { Reach }
 import ./names { name_of }
 import ./note { exactly }
-import ./player { about, open_game, worm, write }
+import ./player { about, open_game, saved_in, worm, write }
 import ./words { words_for }
 
 with test_tabs
@@ -53,10 +53,6 @@ test "a note that's written before another tab's is heard of keeps both" {
   expect about(tab, "Dot").contains("distance 2") and about(tab, "Bo").contains("distance 1")
   tab.reload()
   expect about(tab, "Dot").contains("distance 2") and about(tab, "Bo").contains("distance 1")
-}
-
-fn saved_in(tab: BrowserTab) -> Progress {
-  json.try_decode<Progress>(tab.stored(:local, "tube-worms") else "") else panic("nothing is saved")
 }
 
 // This tab writes on Dot, and the other on Bo.
