@@ -94,10 +94,21 @@ These must always hold:
 - A press only ever narrows notes, and a second press straight after changes nothing.
 - One Undo takes back all that one press wrote.
 
+## Start over
+
+- Start over asks first, and names the reef. Agreeing clears its notes and marks, and one Undo brings
+  them all back. Declining, Escape, Back or a reload changes nothing.
+- A double tap, or Enter pressed twice, doesn't agree. While it's asking, no key writes on the reef.
+- If another tab writes on the reef meanwhile, agreeing clears that too, and Undo brings it back.
+
+This must always hold:
+
+- Start over clears nothing until the player agrees, and then only the reef that it named.
+
 ## What's proved
 
-These hold for every colony and all notes, whenever the code returns an answer. They're about the
-rules, and not about the page that uses them: see [Where the proofs stop](#where-the-proofs-stop).
+These hold for every colony and all notes, whenever the code returns an answer. All but the one on
+Start over are about the rules, and not about the page that uses them: see [Where the proofs stop](#where-the-proofs-stop).
 
 ### The puzzle
 
@@ -164,6 +175,8 @@ rules, and not about the page that uses them: see [Where the proofs stop](#where
 
 ### Keeping work
 
+- **Start over does nothing until a question has been answered with a yes,** whichever button or key
+  leads to it. That it clears the reef which the question named is only tested. (app.stet)
 - **Writing a note changes no other, and no given.** Which note a button writes, and putting it into
   the player's work, are only tested. (puzzle.stet)
 - **Saving one reef's notes and marks changes no other's,** and no two reefs have the same address.
@@ -176,7 +189,7 @@ rules, and not about the page that uses them: see [Where the proofs stop](#where
 
 ### Where the proofs stop
 
-- **The page itself is only tested.** That's the painting, every sentence, the buttons and keys,
+- **The rest of the page is only tested.** That's the painting, every sentence, the buttons and keys,
   Undo and Redo, and the browser's storage. So it isn't proved that one Undo takes back one press of
   Note limits, or that a reload brings your work back.
 - **Which worms a count leaves pale is only tested.** It's proved that a worm which is shown as

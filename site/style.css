@@ -253,7 +253,13 @@ dialog { border: 1px solid var(--line); background: #072c3a; color: var(--foam) 
 dialog::backdrop { background: rgb(1 14 20 / 0.65) }
 dialog header { display: flex; align-items: center; justify-content: space-between }
 dialog h2, dialog h3 { margin: 0; letter-spacing: 0 }
-.reef-name { border-color: var(--line); background: rgb(170 230 220 / 0.07); white-space: nowrap }
+dialog.confirm h2 { margin-bottom: 1rem; font-size: 1.25rem }
+.reef-name { white-space: nowrap }
+
+.reef-name, .confirm-buttons button:not(.danger) {
+  border-color: var(--line);
+  background: rgb(170 230 220 / 0.07);
+}
 
 /* The picker's levels get darker as they go deeper. */
 

@@ -37,6 +37,7 @@ view Page() {
     </main>
     <touch_list.TouchList/>
     if commands.is_help_open { <help.Help on.close={commands.set_help_open(false)}/> }
+    <dialog.ConfirmDialog/>
     <tooltips.Tooltips/>
   </div>
 }

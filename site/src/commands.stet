@@ -18,7 +18,8 @@ pub type Action =
   | let_go
   | help
 
-pub const commands: List<Command<Action>> = [
+// If this were a constant, the proof of the claim in app.stet couldn't tell that its keys are valid.
+pub live commands: List<Command<Action>> = [
   Command { id: :entry(:exact(1)), label: "Write 1", keys: "1" },
   Command { id: :entry(:exact(2)), label: "Write 2", keys: "2" },
   Command { id: :entry(:exact(3)), label: "Write 3", keys: "3" },

@@ -2,6 +2,7 @@
 import router
 import storage
 import extra/undo
+import widgets/dialog
 import ./hint { Hint, advice_for }
 import ./entry { Entry }
 import ./mark { Mark }
@@ -169,7 +170,22 @@ pub fn note_limits() {
   @limited = changed
 }
 
-pub fn start_over() {
+// A reload empties Undo, so a slip here could lose all of a reef's work.
+pub action ask_to_start_over() {
+  skip if running
+
+  named = @reef.id
+  is_agreed = await dialog.confirm(
+    "Start {named.title()} over?",
+    detail: "This clears all your notes and marks on this reef.",
+    accept: "Clear it",
+    decline: "Keep my work",
+    is_destructive: true,
+  )
+  if is_agreed and @reef.id == named { start_over() }
+}
+
+fn start_over() {
   catch_up()
   write(Work.fresh(@reef.puzzle))
 }

@@ -1,7 +1,8 @@
 import test_tabs { BrowserTab, css, wait }
 import ./layout { Point }
 import ./player {
-  about, colors_near, marks_in, open_bos_touch, open_game, touch_shown, turn_to, worm, write,
+  about, colors_near, marks_in, open_bos_touch, open_game, start_over, touch_shown, turn_to, worm,
+  write,
 }
 
 with test_tabs
@@ -118,7 +119,7 @@ test "marks and notes are undone in one order, saved, shared and cleared togethe
   second = open_bos_touch()
   for each_tab in [tab, second] { expect_gus_and_hal(each_tab) }
 
-  tab.click("Start over")
+  start_over(tab)
   wait(100ms)
   for each_tab in [tab, second] {
     expect marks_in(each_tab).is_empty() and about(each_tab, "Gus").contains("not known")
@@ -167,7 +168,8 @@ test "Undo stays on its touch when it brings back several marks" {
   tab = open_bos_touch()
   for name in ["Hal", "Eli"] { write(tab, name, "Ducked") }
   turn_to(tab, "Ada")
-  for button in ["Start over", "Undo"] { tab.click(button) }
+  start_over(tab)
+  tab.click("Undo")
   expect touch_shown(tab) == "Ada"
 }
 
@@ -214,7 +216,7 @@ test "a reef with only marks counts as played, and can be started over" {
   expect not tab.is_visible("Ducked")
   for target in ["Tide pool 1", "Trench 9454"] { tab.click(target) }
   expect marks_in(tab) == ["Ada stayed out"] and tab.is_visible("Ducked")
-  tab.click("Start over")
+  start_over(tab)
   expect marks_in(tab).is_empty() and tab.is_disabled("Start over")
 }
 

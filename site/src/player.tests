@@ -28,6 +28,10 @@ pub fn turn_to(tab: BrowserTab, name: Str) {
   tab.click(css("#touch-{index}"))
 }
 
+pub fn start_over(tab: BrowserTab) {
+  for button in ["Start over", "Clear it"] { tab.click(button) }
+}
+
 pub fn saved_in(tab: BrowserTab) -> Progress {
   json.try_decode<Progress>(tab.stored(:local, "tube-worms") else "") else panic("nothing is saved")
 }

@@ -3,7 +3,7 @@ import test_tabs { wait }
 import ./alarm { Reach }
 import ./names { name_of }
 import ./note { exactly }
-import ./player { about, open_game, saved_in, worm, write }
+import ./player { about, open_game, saved_in, start_over, worm, write }
 import ./words { words_for }
 
 with test_tabs
@@ -21,7 +21,7 @@ test "Undo takes back a note or a fresh start, and that's saved too" {
   expect tab.is_disabled("Start over")
   write(tab, "Dot", "2")
   write(tab, "Bo", "4")
-  tab.click("Start over")
+  start_over(tab)
   expect about(tab, "Dot").contains("not known") and about(tab, "Ada").contains("distance 3")
   tab.click("Undo")
   tab.click("Undo")
@@ -87,7 +87,7 @@ test "however two tabs take turns, no note is lost from the screen or the storag
         if not is_heard { continue }
       }
       :write(reach) if shown[3] != exactly(reach) => tab.press_in(worm("Dot"), "{reach}")
-      :start_over if shown != reef.puzzle.givens => tab.click("Start over")
+      :start_over if shown != reef.puzzle.givens => start_over(tab)
       :undo if not earlier.is_empty() => tab.click("Undo")
       :redo if not later.is_empty() => tab.click("Redo")
       else => continue

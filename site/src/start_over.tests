@@ -1,8 +1,10 @@
-import test_tabs { BrowserTab, css }
-import ./player { about, marks_in, open_game, saved_in, turn_to, worm, write }
+import test_tabs { BrowserTab, css, open_blank_tab, role, wait }
+import ./player { about, marks_in, open_game, saved_in, start_over, turn_to, worm, write }
 import ./reef { ReefId }
 
 with test_tabs
+
+const question = "Start Lagoon 2 over?"
 
 // Gus is noted as 1, and Hal is marked on Bo's touch.
 fn do_some_work(tab: BrowserTab) {
@@ -20,8 +22,102 @@ test "a tap on Start over and a reload lose nothing" {
   tab = open_game("/?reef=lagoon-2")
   do_some_work(tab)
   tab.click("Start over")
+  expect tab.is_visible(question)
   tab.reload()
   expect_work_kept(tab)
+}
+
+test "declining or Escape changes nothing" {
+  tab = open_game("/?reef=lagoon-2")
+  do_some_work(tab)
+  tab.click("Hint")
+  before = (tab.screen(), saved_in(tab))
+  tab.hover("Start over")
+  wait(2s)
+  tab.click(role(:button, "Start over"))
+  if each(false, true) { tab.press("escape") } else { tab.click("Keep my work") }
+  tab.hover(css(".caption h2"))
+  wait(2s)
+  expect (tab.screen(), saved_in(tab)) == before
+  tab.click("Undo")
+  expect marks_in(tab).is_empty() and about(tab, "Gus").contains("distance 1,")
+}
+
+test "agreeing clears that reef alone, and one Undo brings it all back" {
+  tab = open_game()
+  write(tab, "Bo", "1")
+  for target in ["Tide pool 1", "Lagoon 2"] { tab.click(target) }
+  do_some_work(tab)
+  start_over(tab)
+  expect about(tab, "Gus").contains("not known") and marks_in(tab).is_empty()
+  expect about(tab, "Fern").contains("distance 3, given")
+  tab.press("ctrl+z")
+  expect_work_kept(tab)
+  tab.visit("/?reef=pool-1")
+  expect about(tab, "Bo").contains("distance 1,")
+}
+
+// The second tap lands on whatever has just appeared there.
+test "a double tap on Start over doesn't agree, on a screen of any shape" {
+  set_time_limit(120s)
+  tab = open_blank_tab()
+  tab.add_touch_screen()
+  tab.set_frame_rate(1)
+  tab.visit("/?reef=lagoon-2")
+  do_some_work(tab)
+  for (width, height) in [(320, 553), (540, 360), (800, 360), (1100, 700)] {
+    tab.resize(width, height)
+    button = tab.bounding_box("Start over")
+    tab.double_click("Start over")
+    expect tab.is_visible(question) and not tab.bounding_box(css("dialog")).overlaps(button)
+    tab.tap("Keep my work")
+  }
+
+  expect_work_kept(tab)
+}
+
+test "while it's asking, no key writes on the reef" {
+  set_time_limit(120s)
+  tab = open_game("/?reef=lagoon-2")
+  tab.set_frame_rate(1)
+  do_some_work(tab)
+  before = saved_in(tab)
+
+  // A click beside the question, or Tab, may take the focus off its buttons.
+  if each(false, true) { tab.double_click("Start over") } else { tab.click("Start over") }
+  for _ in 0..3 {
+    for key in ["2", "q", "s", "ctrl+z", "backspace", "tab"] {
+      tab.press(key)
+      expect saved_in(tab) == before
+    }
+  }
+
+  expect tab.is_visible(question)
+}
+
+test "going Back takes the question away, and clears neither reef" {
+  tab = open_game()
+  write(tab, "Bo", "1")
+  for target in ["Tide pool 1", "Lagoon 2"] { tab.click(target) }
+  tab.press("l")
+  tab.click("Start over")
+  expect tab.is_visible(question)
+  tab.back()
+  expect not tab.is_visible(css("dialog")) and about(tab, "Bo").contains("distance 1,")
+  tab.forward()
+  expect not tab.is_visible(css("dialog")) and about(tab, "Gus").contains("distance 1,")
+}
+
+test "if another tab writes while it's asking, Undo brings that back too" {
+  tab = open_game("/?reef=lagoon-2")
+  do_some_work(tab)
+  tab.click("Start over")
+  write(open_game("/?reef=lagoon-2"), "Eli", "3")
+  tab.click("Clear it")
+  expect amount_saved(tab) == 0
+  tab.click("Undo")
+  expect_work_kept(tab)
+  expect about(tab, "Eli").contains("distance 3,")
 }
 
 // How many notes and marks a reload would bring back on Lagoon 2, apart from the given.

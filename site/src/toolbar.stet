@@ -35,7 +35,7 @@ pub view Toolbar() {
       <Tool
         label="Start over"
         disabled={game.work == Work.fresh(game.reef.puzzle)}
-        on.click={game.start_over()}
+        on.click={game.ask_to_start_over()}
       >
         <Icon name={icons.trash_2}/>
       </Tool>
