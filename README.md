@@ -36,6 +36,10 @@ Node 22.15 or later to build.
   played.
 - An arrow stops short of its listener's name, and its head is painted over everything else.
 - On a short, wide screen the touches, the caption and the pad go beside the reef.
+- The touches, the caption, the whole reef and the whole pad are in view together, from 320×553
+  upright and from 540×360 sideways, and a cell is at least 20 pixels wide. On the smallest of those
+  screens the title and a new player's reminder give way. On a desktop, a long list of touches
+  scrolls by itself.
 - A rock's sign stands on that rock, or beside it if its worms leave no room.
 
 ## Marks
@@ -221,6 +225,8 @@ Start over are about the rules, and not about the page that uses them: see [Wher
 - Clashes are compared with a slow model on 30 reefs, which also checks who counts as in or out.
 - Limits are compared with a slow model on 40 reefs, which takes who ducked from the plumes.
 - The picture comes back whole after the browser wipes its canvases (test/lost_canvas.py).
+- The game fits the screen at over 100 sizes, with the fullest captions, the most touches and the
+  longest name (screens.tests). That's in one font, and a wider one could need more room.
 - The lists and the sentences. That the page's notes keep the givens, and that they and the marks
   are the ones that were saved, is checked after every event in a page test.
 - Replays, Undo, saving, two tabs at once, addresses, the keyboard, reduced motion and a phone's

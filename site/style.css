@@ -38,7 +38,15 @@ body { background: var(--deep); color: var(--foam) }
   border-bottom: 1px solid var(--line);
 }
 
-h1 { margin: 0 1rem 0 0; font-size: 1.45rem; font-style: italic; white-space: nowrap }
+h1 {
+  min-width: 0;
+  margin: 0 1rem 0 0;
+  overflow-x: clip;
+  font-size: 1.45rem;
+  font-style: italic;
+  text-overflow: ellipsis;
+  white-space: nowrap;
+}
 
 .tools { display: flex; align-items: center; gap: 0.15rem; margin-inline-start: auto }
 
@@ -322,11 +330,7 @@ dialog.help { width: min(40rem, 100vw - 1.5rem); max-width: none }
 /* On a narrow screen, the touches become a row above the reef. */
 
 @media (max-width: 62rem), (max-height: 32rem) {
-  .game {
-    grid-template: "header" auto "touches" auto "main" minmax(0, 1fr) / minmax(0, 1fr);
-    min-height: 38rem;
-  }
-
+  .game { grid-template: "header" auto "touches" auto "main" minmax(0, 1fr) / minmax(0, 1fr) }
   aside { width: auto; padding: 0.4rem 0.5rem; border: none }
   .primer { display: none }
   .result { position: absolute; width: 1px; height: 1px; overflow: hidden; clip-path: inset(50%) }
@@ -392,11 +396,17 @@ dialog.help { width: min(40rem, 100vw - 1.5rem); max-width: none }
   .pad .limits { order: -1; width: 3rem }
   .pad .marks button, .pad .limits { height: 2.25rem }
   .onward button { height: 2.75rem }
+
+  /* Seven cards or more shrink until they fit in their row. */
+  aside { container-type: inline-size }
+  aside ol:has(li:nth-child(7)) { gap: 0.1rem }
+  ol:has(li:nth-child(7)) .touch { padding-inline: 0; font-size: clamp(0.65rem, 3.5cqw, 0.85rem) }
+  ol:has(li:nth-child(7)) .standing { gap: 0; font-size: clamp(0.6rem, 3.3cqw, 0.8rem) }
 }
 
 /* On a phone that's held sideways, the reef has the whole height, and the rest goes beside it. */
 
-@media (orientation: landscape) and (min-width: 34rem)
+@media (orientation: landscape) and (min-width: 33.75rem)
     and ((max-height: 32rem) or ((max-width: 62rem) and (max-height: 38rem))) {
   .game {
     grid-template:
@@ -427,4 +437,28 @@ dialog.help { width: min(40rem, 100vw - 1.5rem); max-width: none }
   /* A new player's reminder takes a strip from under the reef. */
   .reminder { grid-area: pad / reef; align-self: end; margin: 0 0.25rem; font-size: 0.72rem }
   main:has(.reminder) .seabed-room { margin-bottom: 1.9rem }
+
+  @media (width < 50rem) {
+    main:has(.reminder) .seabed-room { margin-bottom: 2.75rem }
+  }
+}
+
+/* On the smallest phones, the title and the reminder give way, and the writing is smaller. */
+
+@media (orientation: portrait) and ((height < 40rem) or ((width < 22.5rem) and (height < 46rem))),
+    (width < 41rem) and (height <= 38rem) {
+  h1 { position: absolute; width: 1px; overflow: hidden; clip-path: inset(50%) }
+  .game > header { flex-wrap: nowrap; padding: 0.1rem 0.25rem }
+  .tools { min-width: 0 }
+  .tools button { flex-shrink: 1 }
+  aside { padding-block: 0.15rem }
+  aside header { padding-bottom: 0.1rem; line-height: 1.15 }
+  button.touch { padding-block: 0.15rem }
+  .caption { padding-inline: 0.1rem }
+  .caption h2 { font-size: 0.875rem }
+  .caption p { font-size: 0.78rem; line-height: 1.2 }
+  .caption button { height: 1.5rem; padding-block: 0; font-size: inherit }
+  .pad p { font-size: 0.72rem }
+  .reminder { display: none }
+  main:has(.reminder) .seabed-room { margin: 0 }
 }

@@ -18,7 +18,7 @@ pub type Action =
   | let_go
   | help
 
-// If this were a constant, the proof of the claim in app.stet couldn't tell that its keys are valid.
+// The claim in app.stet can't be proved while this is a constant.
 pub live commands: List<Command<Action>> = [
   Command { id: :entry(:exact(1)), label: "Write 1", keys: "1" },
   Command { id: :entry(:exact(2)), label: "Write 2", keys: "2" },

@@ -36,9 +36,9 @@ test "keys go round the touches in both directions" {
   }
 }
 
-// This reef has nine touches, which is more than either list has room for.
+// This reef has nine touches, which is more than either list has room for at these sizes.
 test "N and P bring the touch's card into view" {
-  (width, height) = each((1100, 600), (320, 640))
+  (width, height) = each((1100, 600), (200, 640))
   tab = open_game("/?reef=trench-301")
   tab.resize(width, height)
   last = tab.bounding_box(css("#touch-8"))
