@@ -187,6 +187,26 @@ test "a conflict names a worm that ducked as the one that would startle another"
   expect tab.is_visible("By your notes Dot would startle Cleo, but Cleo stayed out.")
 }
 
+// Bo and Eli ducked, and each is four cells from Ada. Cleo and Dot are nearer, but stayed out.
+test "a watched touch is in conflict if the alarm could only come by a worm that stayed out" {
+  set_time_limit(120s)
+  tab = open_game("/?reef=pool-4")
+  for (name, note) in [("Bo", "2"), ("Bo", "3"), ("Bo", "At most 3"), ("Eli", "3")] {
+    write(tab, name, note)
+    expect tab.texts(css("#touch-0 .verdict")) == ["Conflict"]
+    expect tab.is_visible("By your notes the alarm can't reach {name}, but {name} ducked.")
+    if note == "2" { expect tab.texts(css(".verdict")) == ["Conflict", "Open"] }
+    tab.click("Erase")
+    expect tab.texts(css("#touch-0 .verdict")) == ["Open"]
+  }
+
+  for note in ["4", "At least 2"] {
+    write(tab, "Bo", note)
+    expect tab.texts(css("#touch-0 .verdict")) == ["Open"]
+    tab.click("Erase")
+  }
+}
+
 test "an open touch says what's left to explain" {
   tab = open_game()
   expect tab.is_visible(
