@@ -41,6 +41,11 @@ pub fn judge(worms: [Worm], notes: [Note], touch: Touch) -> Verdict {
     result == :solved
   }
 
+  // A watched touch is in conflict just when no way of finishing the notes gives its result.
+  claim if touch.sighting is :seen(_) and result is not :broken(_) {
+    any reaches: List<Reach> { all_allow(notes, reaches) and touch.fits(worms, reaches) }
+  }
+
   // Once every note is exact, a touch is solved or in conflict.
   claim if notes.all(note => note.is_exact()) { result != :open }
 

@@ -1,5 +1,6 @@
 import ./helpers { SmallColony, every_filling, in_a_row }
 import ./note { exactly }
+import ./reef { ReefId }
 import ./touch { count_touch, watch_touch }
 
 // A touch of the first worm startles the second, and not the third.
@@ -41,7 +42,24 @@ test "a verdict agrees with trying every way to fill the notes" (colony: SmallCo
     match judge(colony.worms(), notes, touch) {
       :solved => expect fitting == fillings.size
       :broken(_) => expect fitting == 0
-      :open => expect fillings.size > 1 and fitting < fillings.size
+      :open => {
+        expect fillings.size > 1 and fitting < fillings.size
+        expect fitting > 0 or touch.is_counted()
+      }
+    }
+  }
+}
+
+test "with any one note on a small reef, a touch is in conflict just when no filling fits it" {
+  puzzle = ReefId { number: each(1..=12) }.build().puzzle
+  for worm in 0..puzzle.worms.size {
+    for note in [exactly(1), exactly(2), Note { most: 3 }, Note { least: 3 }] {
+      notes = puzzle.with_note(puzzle.givens, worm, note)
+      fillings = every_filling(notes)
+      for touch in puzzle.touches {
+        expect (judge(puzzle.worms, notes, touch) is :broken(_))
+          == not fillings.any(reaches => touch.fits(puzzle.worms, reaches))
+      }
     }
   }
 }
