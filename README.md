@@ -29,6 +29,8 @@ Node 22.15 or later to build.
   worm would still end the same way. Those distances are given, and no others.
 - A touch is solved when every way of finishing the notes gives its result. So a worm that stayed
   out needs a note too, if it was within four cells of one that ducked.
+- A watched touch is in conflict just when no way of finishing the notes gives its result. That must
+  always hold. A counted touch can stay open though unfinished notes rule it out.
 - Wrong notes can give the right counts. So a counted touch replays the notes' wave, and says so,
   and then its plumes go pale again until the whole reef is solved.
 - An arrow is drawn once it's certain, so worms that are side by side have arrows from the start.
@@ -132,11 +134,15 @@ Start over are about the rules, and not about the page that uses them: see [Wher
 ### Notes and hints
 
 - **A verdict is never wrong.** A touch is called solved just when every way of finishing the notes
-  gives its result, and if it's called a conflict, none does. A touch may still be open when
-  unfinished notes already rule it out, but never once every note is exact. (verdict.stet)
+  gives its result, and if it's called a conflict, none does. (verdict.stet)
+- **A watched touch is in conflict just when no way of finishing the notes gives its result.** A
+  counted touch may still be open when unfinished notes already rule it out, but never once every
+  note is exact. (verdict.stet)
 - **A conflict names a worm or a rock where the notes go wrong,** with the right numbers. When it
   says that too many would duck, it spreads the alarm from all that are shown to have ducked. A worm
-  that it blames for startling another was seen to duck, and is near enough. (verdict.stet)
+  that it blames for startling another was seen to duck, and is near enough. One that it says
+  the alarm can't reach did duck, and could only be reached by way of a worm that stayed out, if at
+  all. (verdict.stet)
 - **A reef is won just when every touch is solved,** if the notes keep the givens. (puzzle.stet)
 - **The notes give an arrow** from one worm to another just when the first is within the least
   distance that the second's note allows. That the picture has those arrows, the right way round, is

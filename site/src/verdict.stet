@@ -1,8 +1,8 @@
 // Judges notes against one touch. A longer reach never shrinks a wave, so the calmest and the
 // jumpiest colonies that the notes allow bound what all of the others would do.
 import ./alarm {
-  Reach, Worm, ducked_in, goes_on_from_beat_one, has_within_reach, is_among, is_inside,
-  is_no_jumpier, spread, startler_of, wave_from,
+  Reach, Worm, ducked_in, goes_on_from_beat_one, has_within_reach, is_among, is_closed, is_inside,
+  is_no_jumpier, spread, startler_of, stays_among, wave_from,
 }
 import ./note { Note, all_allow, calmest, jumpiest }
 import ./touch { Touch, count_on, ducked_after, jumpier_worms_duck_more, known_ducked_did_duck }
@@ -52,14 +52,51 @@ pub fn judge(worms: [Worm], notes: [Note], touch: Touch) -> Verdict {
   claim if result is :broken(conflict) {
     tells_of_excess(worms, calmest(notes), touch, conflict)
       or tells_of_lack(worms, jumpiest(notes), touch, conflict)
+      or tells_of_one_cut_off(worms, notes, touch, conflict)
   }
 
   least = calmest(notes)
   most = jumpiest(notes)
   if overshoot(worms, least, touch) is some(conflict) { return :broken(conflict) }
   if undershoot(worms, most, touch) is some(conflict) { return :broken(conflict) }
+  if touch.sighting is :seen(seen) {
+    // The jumpiest colony may pass the alarm through a worm that stayed out.
+    proof best_chance_decides(worms, notes, touch, seen)
+    if undershoot(worms, best_chance(notes, seen), touch) is some(conflict) {
+      return :broken(conflict)
+    }
+  }
+
   proof fits_unless_in_conflict(worms, least, touch)
   if touch.fits(worms, least) and touch.fits(worms, most) { :solved } else { :open }
+}
+
+// The worms that ducked are as jumpy as the notes allow, and the rest as calm. If any way of
+// finishing the notes gives what was seen, this one does.
+fn best_chance(notes: [Note], seen: [Bool]) -> List<Reach> {
+  require seen.size == notes.size
+  claim never panics
+
+  List.filled_by(notes.size, worm => if seen[worm] { notes[worm].most } else { notes[worm].least })
+}
+
+// The conflict names a worm that ducked, and that the alarm can't reach unless one that stayed out
+// ducks too.
+spec fn tells_of_one_cut_off(
+  worms: [Worm],
+  notes: [Note],
+  touch: Touch,
+  conflict: Conflict,
+) -> Bool {
+  match (touch.sighting, conflict) {
+    (:seen(seen), :would_stay(worm)) => seen.get(worm) == some(true)
+      and every reaches: List<Reach> {
+        if all_allow(notes, reaches) and is_among(ducked_after(worms, reaches, touch.worm), seen) {
+          not ducked_after(worms, reaches, touch.worm)[worm]
+        }
+      }
+    else => false
+  }
 }
 
 // The worms that duck if those that the result shows do, and the reaches are these.

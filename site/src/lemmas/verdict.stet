@@ -55,3 +55,55 @@ proof fn fits_unless_in_conflict(worms: [Worm], reaches: [Reach], touch: Touch) 
     spread(worms, reaches, touch.known_ducked(worms)),
   )
 }
+
+// The best chance startles no worm that stayed out, and no other such colony startles more.
+proof fn best_chance_decides(worms: [Worm], notes: [Note], touch: Touch, seen: [Bool]) {
+  require notes.size == worms.size, touch.is_complete(worms), touch.sighting == :seen(seen)
+  require is_among(sure_to_duck(worms, calmest(notes), touch), seen)
+
+  spec best = best_chance(notes, seen)
+  claim all_allow(notes, best)
+  claim is_among(ducked_after(worms, best, touch.worm), seen)
+  claim every reaches: List<Reach> {
+    if all_allow(notes, reaches) and is_among(ducked_after(worms, reaches, touch.worm), seen) {
+      is_among(ducked_after(worms, reaches, touch.worm), ducked_after(worms, best, touch.worm))
+    }
+  } by {
+    if all_allow(notes, reaches) and is_among(ducked_after(worms, reaches, touch.worm), seen) {
+      only_ducking_worms_matter(worms, reaches, best, touch.worm)
+    }
+  }
+
+  prove is_closed(worms, best, seen)
+  touch_stays_among(worms, best, touch.worm, seen)
+}
+
+// A wave loses no worm if those that are in it get no calmer, whatever becomes of the others.
+proof fn only_ducking_worms_matter(worms: [Worm], first: [Reach], second: [Reach], touched: Int) {
+  require first.size == worms.size, second.size == worms.size, 0 <= touched < worms.size
+
+  spec before = ducked_after(worms, first, touched)
+  spec after = ducked_after(worms, second, touched)
+
+  require every worm in 0..worms.size {
+    if before[worm] { first[worm] <= second[worm] }
+  }
+
+  claim is_among(before, after)
+
+  spec both = range_list(0, worms.size).map(worm => before[worm] and after[worm])
+  prove is_closed(worms, first, both)
+  touch_stays_among(worms, first, touched, both)
+}
+
+proof fn touch_stays_among(worms: [Worm], reaches: [Reach], touched: Int, group: [Bool]) {
+  require is_closed(worms, reaches, group), 0 <= touched < worms.size, group[touched]
+  claim is_among(ducked_after(worms, reaches, touched), group)
+
+  spec wave = wave_from(worms, reaches, touched)
+  prove every worm in 0..worms.size {
+    if wave[worm] is not none { group[worm] }
+  } by {
+    stays_among(worms, reaches, wave, group, wave[worm] else 0)
+  }
+}
