@@ -1,5 +1,6 @@
 import random
 import test_tabs { BrowserTab, css, role }
+import ./helpers { all_lead_to_all }
 import ./player { about, open_game, worm }
 import ./reef { ReefId }
 
@@ -91,6 +92,29 @@ fn focus_in(tab: BrowserTab) -> Int? {
   focused = css("#seabed button:focus")
   if tab.count(focused) == 0 { return none }
   (try (try tab.attribute(focused, "id")).strip_prefix("worm-")).to_int()
+}
+
+test "the arrow keys lead from each worm to every other" {
+  set_time_limit(120s)
+  tab = open_game("/?reef={each("trench-5", "shelf-49", "lagoon-245")}")
+  tab.set_frame_rate(1)
+  tab.resize(320, 553)
+  moves = List.filled_by(tab.count(css("#seabed button")), from => {
+    ["left", "right", "up", "down"].filter_map(key => {
+      tab.press_in(css("#worm-{from}"), key)
+      focus_in(tab)
+    })
+  })
+
+  expect all_lead_to_all(moves)
+}
+
+test "Right and Left go between two worms in a row" {
+  tab = open_game("/?reef=trench-5")
+  tab.press_in(worm("Eli"), "right")
+  expect tab.is_focused(worm("Fern"))
+  tab.press("left")
+  expect tab.is_focused(worm("Eli"))
 }
 
 table direction_of(key: Str) -> Point? {

@@ -23,6 +23,24 @@ pub fn every_filling(notes: [Note]) -> List<List<Reach>> {
   fillings
 }
 
+// `moves` has, for each worm, those that one move leads to.
+pub fn all_lead_to_all(moves: [List<Int>]) -> Bool {
+  for start in 0..moves.size {
+    var reached = Set.of([start])
+    var waiting: List<Int> = [start]
+    while waiting.pop() is some(from) {
+      for next in moves[from] {
+        if not reached.has(next) { waiting.push(next) }
+        reached.add(next)
+      }
+    }
+
+    if reached.size < moves.size { return false }
+  }
+
+  true
+}
+
 type Spot = Int where 0 <= it <= 5
 
 pub data Sample { q: Spot, r: Spot, is_on_second_rock: Bool, reach: Reach, note: Note }
