@@ -2,15 +2,15 @@
 import browser
 import widgets/shortcuts { Command }
 import ./game
-import ./layout { Point, center_of, next_toward }
 import ./mark { Mark }
 import ./entry { Entry }
+import ./steering { Direction, next_toward }
 
 pub type Action =
   | entry(Entry)
   | mark(Mark)
   | note_limits
-  | move(Point)
+  | move(Direction)
   | turn(by: Int)
   | hint
   | undo
@@ -33,10 +33,10 @@ pub live commands: List<Command<Action>> = [
   Command { id: :mark(:stayed), label: "Mark as stayed out", keys: "s" },
   Command { id: :note_limits, label: "Note limits", keys: "l" },
   Command { id: :let_go, label: "Let go of the worm", keys: "escape" },
-  Command { id: :move(Point { x: -1.0 }), label: "Worm to the left", keys: "left" },
-  Command { id: :move(Point { x: 1.0 }), label: "Worm to the right", keys: "right" },
-  Command { id: :move(Point { y: -1.0 }), label: "Worm above", keys: "up" },
-  Command { id: :move(Point { y: 1.0 }), label: "Worm below", keys: "down" },
+  Command { id: :move(:left), label: "Worm to the left", keys: "left" },
+  Command { id: :move(:right), label: "Worm to the right", keys: "right" },
+  Command { id: :move(:up), label: "Worm above", keys: "up" },
+  Command { id: :move(:down), label: "Worm below", keys: "down" },
   Command { id: :turn(-1), label: "Previous touch", keys: "p" },
   Command { id: :turn(1), label: "Next touch", keys: "n" },
   Command { id: :undo, label: "Undo", keys: "mod+z" },
@@ -67,10 +67,10 @@ pub fn run(chosen: Action, is_repeat: Bool) {
 }
 
 // After Escape, or on a finished reef, a worm may have the focus though none is selected.
-fn move_toward(direction: Point) {
-  places = game.reef.puzzle.worms.map(worm => center_of(worm.cell))
+fn move_toward(direction: Direction) {
+  cells = game.reef.puzzle.worms.map(worm => worm.cell)
   start = if game.selected is none { focused_worm() } else { game.selected }
-  next = if start is some(from) { next_toward(places, from, direction) else from } else { 0 }
+  next = if start is some(from) { next_toward(cells, from, direction) else from } else { 0 }
   game.select(next)
   focus_on(next)
 }

@@ -117,14 +117,6 @@ test "Right and Left go between two worms in a row" {
   expect tab.is_focused(worm("Eli"))
 }
 
-table direction_of(key: Str) -> Point? {
-  "left"  => Point { x: -1.0 }
-  "right" => Point { x: 1.0 }
-  "up"    => Point { y: -1.0 }
-  "down"  => Point { y: 1.0 }
-  else    => none
-}
-
 const wandering_keys: List<Text> = [
   "left", "right", "up", "down", "tab", "shift+tab", "escape", "enter", "h", "h", "n", "2",
   "ctrl+z", "ctrl+shift+z",
@@ -133,7 +125,7 @@ const wandering_keys: List<Text> = [
 test "whatever is pressed, the keys act on the worm that has the focus" {
   set_time_limit(120s)
   var rng = random.new(each(1, 2))
-  places = ReefId {}.build().puzzle.worms.map(it => center_of(it.cell))
+  cells = ReefId {}.build().puzzle.worms.map(it => it.cell)
   tab = open_game()
   tab.set_frame_rate(1)
   for key in if each(false, true) { solving_keys } else { solving_keys[..1] } { tab.press(key) }
@@ -141,8 +133,8 @@ test "whatever is pressed, the keys act on the worm that has the focus" {
     key = wandering_keys[rng.below(wandering_keys.size)]
     from = focus_in(tab)
     tab.press(if from is none { "down" } else { key })
-    if from is some(start) and direction_of(key) is some(direction) {
-      expect focus_in(tab) == some(next_toward(places, start, direction) else start)
+    if from is some(start) and Direction.from_name(key) is some(direction) {
+      expect focus_in(tab) == some(next_toward(cells, start, direction) else start)
     }
 
     // A number goes on the worm that's picked, so that can't be any other.

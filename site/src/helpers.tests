@@ -1,6 +1,7 @@
 import ./alarm { Reach, Worm }
 import ./grid { Cell }
 import ./note { Note }
+import ./steering { Direction, next_toward }
 import ./touch { Touch, count_touch, watch_touch }
 
 // Worms along one row, each given as its column and its rock.
@@ -39,6 +40,12 @@ pub fn all_lead_to_all(moves: [List<Int>]) -> Bool {
   }
 
   true
+}
+
+pub fn arrows_lead_everywhere_on(cells: [Cell]) -> Bool {
+  all_lead_to_all(
+    List.filled_by(cells.size, from => Direction.all.filter_map(it => next_toward(cells, from, it)))
+  )
 }
 
 type Spot = Int where 0 <= it <= 5

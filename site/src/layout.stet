@@ -58,19 +58,3 @@ pub fn Plate.covers(self, point: Point) -> Bool {
 pub fn corner_of(cell: Cell, corner: Int) -> Point {
   center_of(cell) + toward((F64(corner) - 0.5) * tau / 6.0) * corner_radius
 }
-
-// The nearest of the places that lies roughly in a direction from one of them.
-pub fn next_toward(places: [Point], from: Int, direction: Point) -> Int? {
-  var nearest: Int? = none, least_cost = F64.max_value()
-  for index, place in places {
-    offset = place - places[from]
-    ahead = offset.x * direction.x + offset.y * direction.y
-    cost = ahead + 2.0 * (offset - direction * ahead).length()
-    if ahead > 1.0 and cost < least_cost {
-      nearest = index
-      least_cost = cost
-    }
-  }
-
-  nearest
-}
