@@ -42,6 +42,9 @@ Node 22.15 or later to build.
   upright and from 540×360 sideways, and a cell is at least 20 pixels wide. On the smallest of those
   screens the title and a new player's reminder give way. On a desktop, a long list of touches
   scrolls by itself.
+- On every reef, the arrow keys lead from each worm to every other. That must always hold. An arrow
+  picks a worm within 45° of its direction if no third worm is nearer to them both, and otherwise
+  the nearest that lies its way, where going aside counts double.
 - A rock's sign stands on that rock, or beside it if its worms leave no room.
 
 ## Marks
@@ -183,6 +186,14 @@ Start over are about the rules, and not about the page that uses them: see [Wher
   arrow, no count, and not which worms are pale. (scene.stet)
 - **Each sign has a cell to itself,** with no worm in it. (reef.stet)
 
+### The arrow keys
+
+- **The arrows lead from every worm to every other,** wherever the worms are, so long as no two share
+  a cell. That each key is tied to its direction, and that it works out so on all the real reefs, are
+  only tested. (steering.stet)
+- **An arrow picks a worm that lies its way,** whenever there is one. It passes over none within 45°
+  of its direction that's both less far ahead and no further aside. (steering.stet)
+
 ### Keeping work
 
 - **Start over does nothing until a question has been answered with a yes,** whichever button or key
@@ -208,15 +219,16 @@ Start over are about the rules, and not about the page that uses them: see [Wher
 - **The claims share some short definitions with the code,** so a slip in one could change both:
   `Note.allows`, `Note.is_exact`, `calmest`, `jumpiest`, `ducked_in`, `Touch.known_ducked`,
   `Touch.is_complete`, `Touch.leaves_in_doubt`, `can_mark`, `worms_in`, `worms_out`,
-  `Puzzle.is_given` and `ReefId.slug`.
+  `Puzzle.is_given`, `bearing_of` and `ReefId.slug`.
 
 ## What's only tested
 
 - **An address always opens the same reef.** site/src/golden/reefs.txt has fingerprints of every
   reef's rocks, worms, givens, touches and answer. `stet test` checks the first 99 reefs of each
   level, and that a browser sets the last of each as the tests do.
-- **All 39,996 reefs** can be set, match their fingerprints, and have each sign on or beside its
-  rock. `slow/every_reef.sh` checks that in a few minutes, and isn't part of `stet test`. Run it
+- **All 39,996 reefs** can be set, match their fingerprints, have each sign on or beside its rock,
+  and have no worm that the arrow keys miss.
+  `slow/every_reef.sh` checks that in a few minutes, and isn't part of `stet test`. Run it
   after any change to the setter, the solver or how a colony grows, or to Stet's version. If a
   fingerprint changes, so have the reefs that saved notes and shared links refer to.
 - No touch can be dropped without the step-by-step solver getting stuck. Small reefs are also
@@ -253,7 +265,7 @@ It's all in site/src.
 | scene, layout, arc, motion, names, words, hint_words | What to show, as plain values |
 | lemmas/ | The longer proofs |
 | paint/ | The canvas |
-| game, progress, replay, commands, sound | The state, and what changes it |
+| game, progress, replay, commands, steering, sound | The state, and what changes it |
 | app, stage, caption, pad, touch_list, toolbar, picker, help | The views |
 
 Each worm has a real button over it, for the keyboard and for screen readers.

@@ -1,28 +1,94 @@
 // Which worm an arrow key picks.
 import ./grid { Cell }
-import ./layout { center_of }
 
-pub table Direction | x: F64 | y: F64 {
-  left              | -1.0   | 0.0
-  right             | 1.0    | 0.0
-  up                | 0.0    | -1.0
-  down              | 0.0    | 1.0
+part lemmas/steering
+
+pub type Direction = left | right | up | down
+
+// These are in the picture's proportions, and put no two cells at exactly 45 degrees.
+const half_cell = 250
+const row_height = 433
+
+// Where one cell is from another, for someone who faces in a direction.
+data Bearing { ahead: Int, aside: Int }
+
+fn bearing_of(from: Cell, to: Cell, direction: Direction) -> Bearing {
+  across = (2 * (to.q - from.q) + to.r - from.r) * half_cell
+  down = (to.r - from.r) * row_height
+  match direction {
+    :left => Bearing { ahead: -across, aside: down.abs() }
+    :right => Bearing { ahead: across, aside: down.abs() }
+    :up => Bearing { ahead: -down, aside: across.abs() }
+    :down => Bearing { ahead: down, aside: across.abs() }
+  }
 }
 
-// The nearest of the cells that lies roughly in a direction from one of them.
+// The four directions share out the seabed, with 45 degrees on either side of each.
+fn Bearing.is_in_quarter(self) -> Bool { @ahead > @aside }
+
+// The distance across, plus the distance up or down.
+fn gap_between(from: Cell, to: Cell) -> Int {
+  bearing = bearing_of(from, to, :right)
+  bearing.ahead.abs() + bearing.aside
+}
+
+// No third cell is nearer to both than they are to each other.
+fn are_neighbors(cells: [Cell], first: Cell, second: Cell) -> Bool {
+  gap = gap_between(first, second)
+  not cells.any(third => gap_between(first, third) < gap and gap_between(third, second) < gap)
+}
+
+fn is_neighbor_toward(cells: [Cell], from: Cell, to: Cell, direction: Direction) -> Bool {
+  bearing_of(from, to, direction).is_in_quarter() and are_neighbors(cells, from, to)
+}
+
+// Neighbors link all the worms, so an arrow never skips one that's in its quarter. Failing that, it
+// takes the nearest worm that lies its way, where going aside counts double.
+fn rank_of(cells: [Cell], from: Cell, to: Cell, direction: Direction) -> (Int, Int) {
+  Bearing { ahead, aside } = bearing_of(from, to, direction)
+  tier = if is_neighbor_toward(cells, from, to, direction) { 0 } else if ahead > 0 { 1 } else { 2 }
+  (tier, ahead + 2 * aside)
+}
+
 pub fn next_toward(cells: [Cell], from: Int, direction: Direction) -> Int? {
-  var nearest: Int? = none, least_cost = F64.max_value()
-  for index, cell in cells {
-    offset = center_of(cell) - center_of(cells[from])
-    ahead = offset.x * direction.x + offset.y * direction.y
-    cost = ahead + 2.0 * (offset.x * direction.y - offset.y * direction.x).abs()
-    if ahead > 1.0 and cost < least_cost {
-      nearest = index
-      least_cost = cost
+  require 0 <= from < cells.size
+  claim never panics
+  claim terminates
+
+  // It picks a worm that lies its way, whenever there is one.
+  claim match result {
+    some(next) => 0 <= next < cells.size and lies_toward(cells[from], cells[next], direction)
+    none => every cell in cells { not lies_toward(cells[from], cell, direction) }
+  }
+
+  // It passes over no worm in its quarter that's both less far ahead and no further aside.
+  claim if result is some(next) {
+    picked = bearing_of(cells[from], cells[next], direction)
+    every cell in cells {
+      other = bearing_of(cells[from], cell, direction)
+      not (other.is_in_quarter() and other.ahead < picked.ahead and other.aside <= picked.aside)
     }
   }
 
-  nearest
+  // It picks a neighbor in its quarter, whenever there is one.
+  claim every to in 0..cells.size {
+    if is_neighbor_toward(cells, cells[from], cells[to], direction) {
+      result is some(next) and is_neighbor_toward(cells, cells[from], cells[next], direction)
+    }
+  }
+
+  home = cells[from]
+  best = try cells.min_by(cell => rank_of(cells, home, cell, direction))
+  if bearing_of(home, best, direction).ahead > 0 { cells.find(best) } else { none }
+}
+
+spec fn lies_toward(from: Cell, to: Cell, direction: Direction) -> Bool {
+  match direction {
+    :left => 2 * to.q + to.r < 2 * from.q + from.r
+    :right => 2 * to.q + to.r > 2 * from.q + from.r
+    :up => to.r < from.r
+    :down => to.r > from.r
+  }
 }
 
 spec fn are_all_different(cells: [Cell]) -> Bool {
@@ -35,7 +101,7 @@ spec fn are_all_different(cells: [Cell]) -> Bool {
 spec fn has_no_way_out(cells: [Cell], group: [Bool]) -> Bool {
   group.size == cells.size and every from in 0..cells.size {
     every direction: Direction {
-      if group[from] and next_toward(cells, from, direction) is some(next) { group[next] }
+      if group[from] { group[next_toward(cells, from, direction) else from] }
     }
   }
 }
@@ -45,4 +111,6 @@ pub proof fn arrows_lead_everywhere(cells: [Cell], group: [Bool], from: Int, to:
   require are_all_different(cells), has_no_way_out(cells, group)
   require 0 <= from < cells.size, 0 <= to < cells.size, group[from]
   claim group[to]
+
+  arrows_lead_within(cells, group, from, to, gap_between(cells[from], cells[to]))
 }

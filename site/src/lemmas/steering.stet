@@ -1,0 +1,47 @@
+part of steering
+
+// Either a third worm splits the way into two shorter ones, or an arrow shortens it.
+proof fn arrows_lead_within(cells: [Cell], group: [Bool], from: Int, to: Int, limit: Int) {
+  require are_all_different(cells), has_no_way_out(cells, group)
+  require 0 <= from < cells.size, 0 <= to < cells.size, group[from]
+  require gap_between(cells[from], cells[to]) <= limit
+  claim group[to]
+
+  spec gap = gap_between(cells[from], cells[to])
+  if from != to and limit > 0 {
+    if cells.find_where(
+      it => gap_between(cells[from], it) < gap and gap_between(it, cells[to]) < gap
+    ) is some(third) {
+      arrows_lead_within(cells, group, from, third, limit - 1)
+      arrows_lead_within(cells, group, third, to, limit - 1)
+    } else {
+      spec direction = quarter_of(cells[from], cells[to])
+      is_in_its_quarter(cells[from], cells[to])
+      prove is_neighbor_toward(cells, cells[from], cells[to], direction)
+      spec next = next_toward(cells, from, direction) else to
+      prove group[next] and is_neighbor_toward(cells, cells[from], cells[next], direction)
+      quarter_is_narrow(cells[from], cells[next], cells[to], direction)
+      prove gap_between(cells[next], cells[to]) < gap
+      arrows_lead_within(cells, group, next, to, limit - 1)
+    }
+  }
+}
+
+spec fn quarter_of(from: Cell, to: Cell) -> Direction {
+  if bearing_of(from, to, :left).is_in_quarter() { return :left }
+  if bearing_of(from, to, :right).is_in_quarter() { return :right }
+  if bearing_of(from, to, :up).is_in_quarter() { :up } else { :down }
+}
+
+proof fn is_in_its_quarter(from: Cell, to: Cell) {
+  require from != to
+  claim bearing_of(from, to, quarter_of(from, to)).is_in_quarter()
+}
+
+// Two cells in one quarter are nearer to each other than the further one is to its corner.
+proof fn quarter_is_narrow(from: Cell, first: Cell, second: Cell, direction: Direction) {
+  require bearing_of(from, first, direction).is_in_quarter()
+  require bearing_of(from, second, direction).is_in_quarter()
+  claim gap_between(first, second) < max(gap_between(from, first), gap_between(from, second))
+  claim gap_between(first, second) == gap_between(second, first)
+}
