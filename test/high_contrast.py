@@ -1,6 +1,7 @@
 #!/usr/bin/env python3
 """A high-contrast theme replaces the page's colors, but not the canvas's. A page test can't turn
 one on, so this does, and measures what can be read in pictures of the screen."""
+import collections
 import json
 import sys
 
@@ -8,6 +9,33 @@ sys.dont_write_bytecode = True
 from chromium import serve_site
 
 LEAST_CONTRAST = 4.5
+
+# `words` have to be among the writing that's measured, and each pair in `unlike` has to differ.
+Scene = collections.namedtuple("Scene", "reef size presses words unlike", defaults=[[]])
+
+
+def note(worm, distance):
+    return [f"#worm-{worm}", f".numbers [aria-label='{distance}']"]
+
+
+DESKTOP = (1100, 700)
+WIN = note(1, 1) + note(2, 2) + note(3, 2) + note(4, 4)
+CLASH = ["#touch-3", "#worm-6", ".marks button", "#worm-7", ".marks button"]
+SCENES = {
+    "Eli picked": Scene("lagoon-2", DESKTOP, ["#worm-4"], ["Ada", "Open", "Also ducked:", "Hal"],
+                        [("#touch-0", f"#touch-{card}") for card in range(1, 5)]),
+    "a conflict": Scene("pool-4", DESKTOP, note(1, 2), ["Conflict", "2"],
+                        [(".numbers [aria-pressed=true]", ".numbers [aria-label='1']")]),
+    "a clash": Scene("lagoon-2", DESKTOP, CLASH, ["Clash", "Counted:", "Ducked"],
+                     [(".marks [aria-pressed=true]", ".marks [aria-pressed=false]")]),
+    "upright": Scene("trench-2", (360, 640), [".ask"], ["Write it in", "alarm distance"]),
+    "sideways": Scene("trench-2", (800, 360), [".ask"], ["Touches", "alarm distance"]),
+    "the question": Scene("lagoon-2", DESKTOP, [".limits", "[aria-label='Start over']"],
+                          ["Keep my work", "Clear it"]),
+    "the help": Scene("pool-1", DESKTOP, ["[aria-label='How to play']"], ["How to play"]),
+    "the picker": Scene("pool-1", DESKTOP, WIN + [".reef-name"], ["1", "Trench"],
+                        [(".is-solved", "[aria-label='Tide pool 2']")]),
+}
 
 MEASURES = """
 window.pictures = {}
@@ -80,32 +108,41 @@ def take_picture(browser, name, theme=None):
 
 
 def play(browser, site, reef, size, presses):
-    browser.value_of("localStorage.clear()")
-    browser.open(f"{site}/?reef={reef}", MEASURES)
     browser.call("Emulation.setDeviceMetricsOverride",
-                 width=size[0], height=size[1], deviceScaleFactor=3, mobile=False)
-    assert browser.becomes_true('document.querySelector("main > canvas").width > 300'), "no picture"
+                 width=size[0], height=size[1], deviceScaleFactor=2, mobile=False)
+    browser.value_of("window.isOld = true, localStorage.clear()")
+    browser.call("Page.navigate", url=f"{site}/?reef={reef}")
+    is_painted = '!window.isOld && document.querySelector("main > canvas").width > 300'
+    assert browser.becomes_true(is_painted), "no picture"
     for selector in presses:
         press = f"document.querySelector({json.dumps(selector)}).click(), settle().then(() => true)"
         assert browser.value_of(press), f"nothing to press at {selector}"
 
 
-def faults_on_lagoon_2(browser, site):
-    play(browser, site, "lagoon-2", (1100, 700), ["#worm-4"])
-    take_picture(browser, "plain")
-    for theme in ["light", "dark"]:
-        take_picture(browser, "themed", theme)
-        writing = dict(browser.value_of("writingIn('#touch-0')"))
-        for text in ["Ada", "Open", "Also ducked:", "Bo", "Hal"]:
-            if writing[text] < LEAST_CONTRAST:
-                yield f"{theme}: “{text}” has a contrast of {writing[text]:.1f}"
-        for card in range(1, 5):
-            if browser.value_of(f"contrastOf(paperOf('#touch-0'), paperOf('#touch-{card}'))") < 3:
-                yield f"{theme}: the chosen card looks like card {card}"
+def faults_in(browser, scene, theme):
+    take_picture(browser, "themed", theme)
+    writing = browser.value_of("writingIn('body')")
+    for text in scene.words:
+        if text not in dict(writing):
+            yield f"“{text}” doesn't show"
+    for text, contrast in writing:
+        if contrast < LEAST_CONTRAST:
+            yield f"“{text}” has a contrast of {contrast:.1f}"
+    for chosen, other in scene.unlike:
+        papers = ", ".join(f"paperOf({json.dumps(selector)})" for selector in (chosen, other))
+        if browser.value_of(f"contrastOf({papers})") < 3:
+            yield f"{chosen} looks like {other}"
+    if not browser.value_of("!!document.querySelector('dialog')"):
         if (changes := browser.value_of("changesToReef()")) != 0:
-            yield f"{theme}: {changes} of the reef's pixels are changed"
+            yield f"{changes} of the reef's pixels are changed"
 
 
+faults = []
 with serve_site() as (browser, site):
-    browser.open(site, MEASURES)
-    sys.exit("\n".join(faults_on_lagoon_2(browser, site)) or None)
+    browser.open("about:blank", MEASURES)
+    for name, scene in SCENES.items():
+        play(browser, site, scene.reef, scene.size, scene.presses)
+        take_picture(browser, "plain")
+        for theme in ["light", "dark"]:
+            faults += [f"{name}, {theme}: {fault}" for fault in faults_in(browser, scene, theme)]
+sys.exit("\n".join(faults) or None)
