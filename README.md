@@ -14,7 +14,7 @@ There are four levels, of 5 to 16 worms, with 9,999 reefs each. An address such 
 always opens the same reef. Notes and marks are kept in the browser.
 
     stet run --watch       # serves it at http://127.0.0.1:8080
-    stet test --scripts    # the page's tests need Chromium, and the script Python
+    stet test --scripts    # the page's tests need Chromium, and the scripts Python
     stet prove
     stet release           # writes the site to site/dist
 
@@ -45,6 +45,8 @@ Node 22.15 or later to build.
 - On every reef, the arrow keys lead from each worm to every other. That must always hold. An arrow
   picks a worm within 45° of its direction if no third worm is nearer to them both, and otherwise
   the nearest that lies its way, where going aside counts double.
+- In a high-contrast theme the reef and its water keep their own colors. All else takes the theme's,
+  and the chosen card, a pad button that's on and a solved reef in the picker take its highlight.
 - A rock's sign stands on that rock, or beside it if its worms leave no room.
 
 ## Marks
@@ -245,6 +247,9 @@ Start over are about the rules, and not about the page that uses them: see [Wher
 - The picture comes back whole after the browser wipes its canvases (test/lost_canvas.py).
 - The game fits the screen at over 100 sizes, with the fullest captions, the most touches and the
   longest name (screens.tests). That's in one font, and a wider one could need more room.
+- In Chromium's light and dark high-contrast themes, the writing on eight screens has a contrast of
+  at least 4.5 to 1, what's chosen stands out, and the reef's picture is the same as without a theme
+  (test/high_contrast.py).
 - The lists and the sentences. That the page's notes keep the givens, and that they and the marks
   are the ones that were saved, is checked after every event in a page test.
 - Replays, Undo, saving, two tabs at once, addresses, the keyboard, reduced motion and a phone's

@@ -58,11 +58,17 @@ h1 {
   display: flex;
   flex-direction: column;
   padding: 0.75rem 1rem;
-  background: radial-gradient(130% 110% at 55% -10%, #126579, #0a4257 45%, #05283a 90%);
 }
 
 .game > main > * { position: relative }
-.game > main > canvas { position: absolute; inset: 0; width: 100%; height: 100% }
+
+.game > main > canvas {
+  position: absolute;
+  inset: 0;
+  width: 100%;
+  height: 100%;
+  background: radial-gradient(130% 110% at 55% -10%, #126579, #0a4257 45%, #05283a 90%);
+}
 
 /* The seabed is as large as fits in the room that's left. */
 
@@ -461,4 +467,24 @@ dialog.help { width: min(40rem, 100vw - 1.5rem); max-width: none }
   .pad p { font-size: 0.72rem }
   .reminder { display: none }
   main:has(.reminder) .seabed-room { margin: 0 }
+}
+
+/* A high-contrast theme can't recolor the picture, so that keeps its own water and its unseen
+   buttons. All else is in the theme's colors. */
+
+@media (forced-colors: active) {
+  .game > main > canvas, #seabed button { forced-color-adjust: none }
+  #seabed button { border: none }
+  aside, .caption, .reminder, .pad { background: Canvas }
+  .caption { border-radius: var(--radius) }
+
+  .game :is(button.touch, .pad div button)[aria-pressed="true"], .game .reefs button.is-solved {
+    forced-color-adjust: none;
+    border-color: CanvasText;
+    outline-color: CanvasText;
+    background: Highlight;
+    color: HighlightText;
+  }
+
+  .game .touch[aria-pressed="true"] * { background: none; color: inherit }
 }

@@ -90,9 +90,11 @@ window.writingIn = selector => {
   return found
 }
 
-// How many of the reef's pixels the theme has changed.
+// How many of the reef's pixels the theme has changed. Its outermost row may be a neighbor's too.
 window.changesToReef = () => {
-  const [plain, themed] = ["plain", "themed"].map(name => pixelsIn(name, boxOf("#seabed")))
+  const { x, y, width, height } = boxOf("#seabed")
+  const inside = { x, y: y + 1, width, height: height - 2 }
+  const [plain, themed] = ["plain", "themed"].map(name => pixelsIn(name, inside))
   return plain.filter((color, at) =>
     partsOf(color).some((part, which) => Math.abs(part - partsOf(themed[at])[which]) > 16)).length
 }
