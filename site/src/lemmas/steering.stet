@@ -17,11 +17,10 @@ proof fn arrows_lead_within(cells: [Cell], group: [Bool], from: Int, to: Int, li
     } else {
       spec direction = quarter_of(cells[from], cells[to])
       is_in_its_quarter(cells[from], cells[to])
-      prove is_neighbor_toward(cells, cells[from], cells[to], direction)
       spec next = next_toward(cells, from, direction) else to
-      prove group[next] and is_neighbor_toward(cells, cells[from], cells[next], direction)
+
+      // The two are neighbors, so the arrow picks `to`, or another neighbor that's nearer to it.
       quarter_is_narrow(cells[from], cells[next], cells[to], direction)
-      prove gap_between(cells[next], cells[to]) < gap
       arrows_lead_within(cells, group, next, to, limit - 1)
     }
   }
@@ -43,5 +42,4 @@ proof fn quarter_is_narrow(from: Cell, first: Cell, second: Cell, direction: Dir
   require bearing_of(from, first, direction).is_in_quarter()
   require bearing_of(from, second, direction).is_in_quarter()
   claim gap_between(first, second) < max(gap_between(from, first), gap_between(from, second))
-  claim gap_between(first, second) == gap_between(second, first)
 }

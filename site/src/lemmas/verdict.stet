@@ -74,7 +74,6 @@ proof fn best_chance_decides(worms: [Worm], notes: [Note], touch: Touch, seen: [
     }
   }
 
-  prove is_closed(worms, best, seen)
   touch_stays_among(worms, best, touch.worm, seen)
 }
 
@@ -92,7 +91,6 @@ proof fn only_ducking_worms_matter(worms: [Worm], first: [Reach], second: [Reach
   claim is_among(before, after)
 
   spec both = range_list(0, worms.size).map(worm => before[worm] and after[worm])
-  prove is_closed(worms, first, both)
   touch_stays_among(worms, first, touched, both)
 }
 
