@@ -43,8 +43,8 @@ Node 22.15 or later to build.
   screens the title and a new player's reminder give way. On a desktop, a long list of touches
   scrolls by itself.
 - On every reef, the arrow keys lead from each worm to every other. That must always hold. An arrow
-  picks a worm within 45° of its direction if no third worm is nearer to them both, and otherwise
-  the nearest that lies its way, where going aside counts double.
+  first picks a worm that's within 45° of its direction and has no third worm between them. Failing
+  that, it picks the nearest that lies its way, where going aside counts double.
 - In a high-contrast theme the reef and its water keep their own colors. All else takes the theme's,
   and the chosen card, a pad button that's on and a solved reef in the picker take its highlight.
 - A rock's sign stands on that rock, or beside it if its worms leave no room.
@@ -107,8 +107,8 @@ These must always hold:
 
 ## Start over
 
-- Start over asks first, and names the reef. Agreeing clears its notes and marks, and one Undo brings
-  them all back. Declining, Escape, Back or a reload changes nothing.
+- Start over asks first, and names the reef. Agreeing clears its notes and marks, and one Undo
+  brings them all back. Declining, Escape, Back or a reload changes nothing.
 - A double tap, or Enter pressed twice, doesn't agree. While it's asking, no key writes on the reef.
 - If another tab writes on the reef meanwhile, agreeing clears that too, and Undo brings it back.
 
@@ -119,7 +119,8 @@ This must always hold:
 ## What's proved
 
 These hold for every colony and all notes, whenever the code returns an answer. All but the one on
-Start over are about the rules, and not about the page that uses them: see [Where the proofs stop](#where-the-proofs-stop).
+Start over are about the rules, and not about the page that uses them: see [Where the proofs
+stop](#where-the-proofs-stop).
 
 ### The puzzle
 
@@ -145,9 +146,9 @@ Start over are about the rules, and not about the page that uses them: see [Wher
   note is exact. (verdict.stet)
 - **A conflict names a worm or a rock where the notes go wrong,** with the right numbers. When it
   says that too many would duck, it spreads the alarm from all that are shown to have ducked. A worm
-  that it blames for startling another was seen to duck, and is near enough. One that it says
-  the alarm can't reach did duck, and could only be reached by way of a worm that stayed out, if at
-  all. (verdict.stet)
+  that it blames for startling another was seen to duck, and is near enough. One that it says the
+  alarm can't reach did duck, and no way of finishing the notes makes it duck while keeping out all
+  that stayed out. (verdict.stet)
 - **A reef is won just when every touch is solved,** if the notes keep the givens. (puzzle.stet)
 - **The notes give an arrow** from one worm to another just when the first is within the least
   distance that the second's note allows. That the picture has those arrows, the right way round, is
@@ -190,9 +191,9 @@ Start over are about the rules, and not about the page that uses them: see [Wher
 
 ### The arrow keys
 
-- **The arrows lead from every worm to every other,** wherever the worms are, so long as no two share
-  a cell. That each key is tied to its direction, and that it works out so on all the real reefs, are
-  only tested. (steering.stet)
+- **The arrows lead from every worm to every other,** wherever the worms are, so long as no two
+  share a cell. That no reef's worms do, and that each key is tied to its direction, are only
+  tested. (steering.stet)
 - **An arrow picks a worm that lies its way,** whenever there is one. It passes over none within 45°
   of its direction that's both less far ahead and no further aside. (steering.stet)
 
@@ -212,9 +213,9 @@ Start over are about the rules, and not about the page that uses them: see [Wher
 
 ### Where the proofs stop
 
-- **The rest of the page is only tested.** That's the painting, every sentence, the buttons and keys,
-  Undo and Redo, and the browser's storage. So it isn't proved that one Undo takes back one press of
-  Note limits, or that a reload brings your work back.
+- **The rest of the page is only tested.** That's the painting, every sentence, the buttons and
+  keys, Undo and Redo, and the browser's storage. So it isn't proved that one Undo takes back one
+  press of Note limits, or that a reload brings your work back.
 - **Which worms a count leaves pale is only tested.** It's proved that a worm which is shown as
   ducked or out truly was, but not that a worm is pale only when it has to be. The rules above for
   marks, clashes and limits take the pale worms as they find them.
@@ -229,10 +230,10 @@ Start over are about the rules, and not about the page that uses them: see [Wher
   reef's rocks, worms, givens, touches and answer. `stet test` checks the first 99 reefs of each
   level, and that a browser sets the last of each as the tests do.
 - **All 39,996 reefs** can be set, match their fingerprints, have each sign on or beside its rock,
-  and have no worm that the arrow keys miss.
-  `slow/every_reef.sh` checks that in a few minutes, and isn't part of `stet test`. Run it
-  after any change to the setter, the solver or how a colony grows, or to Stet's version. If a
-  fingerprint changes, so have the reefs that saved notes and shared links refer to.
+  and have no worm that the arrow keys miss. `slow/every_reef.sh` checks that in a few minutes, and
+  isn't part of `stet test`. Run it after any change to the setter, the solver or how a colony
+  grows, or to Stet's version. If a fingerprint changes, so have the reefs that saved notes and
+  shared links refer to.
 - No touch can be dropped without the step-by-step solver getting stuck. Small reefs are also
   checked by trying every answer.
 - **What's written on the canvas.** Page tests read every sign, ruler number, name, "↔" distance and

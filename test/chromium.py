@@ -47,7 +47,8 @@ class Chromium:
         self.call("Page.navigate", url=address)
 
     def value_of(self, code):
-        reply = self.call("Runtime.evaluate", expression=code, awaitPromise=True, returnByValue=True)
+        reply = self.call("Runtime.evaluate", expression=code,
+                          awaitPromise=True, returnByValue=True)
         return None if "exceptionDetails" in reply else reply["result"].get("value")
 
     def becomes_true(self, code):
