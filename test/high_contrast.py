@@ -31,7 +31,7 @@ SCENES = {
     "upright": Scene("trench-2", (360, 640), [".ask"], ["Write it in", "alarm distance"]),
     "sideways": Scene("trench-2", (800, 360), [".ask"], ["Touches", "alarm distance"]),
     "the question": Scene("lagoon-2", DESKTOP, [".limits", "[aria-label='Start over']"],
-                          ["Keep my work", "Clear it"]),
+                          ["Keep it", "Clear it"]),
     "the help": Scene("pool-1", DESKTOP, ["[aria-label='How to play']"], ["How to play"]),
     "the picker": Scene("pool-1", DESKTOP, WIN + [".reef-name"], ["1", "Trench"],
                         [(".is-solved", "[aria-label='Tide pool 2']")]),

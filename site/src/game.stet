@@ -179,7 +179,7 @@ pub action ask_to_start_over() {
     "Start {named.title()} over?",
     detail: "This clears all your notes and marks on this reef.",
     accept: "Clear it",
-    decline: "Keep my work",
+    decline: "Keep it",
     is_destructive: true,
   )
   if is_agreed and @reef.id == named { start_over() }

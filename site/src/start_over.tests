@@ -35,7 +35,7 @@ test "declining or Escape changes nothing" {
   tab.hover("Start over")
   wait(2s)
   tab.click(role(:button, "Start over"))
-  if each(false, true) { tab.press("escape") } else { tab.click("Keep my work") }
+  if each(false, true) { tab.press("escape") } else { tab.click("Keep it") }
   tab.hover(css(".caption h2"))
   wait(2s)
   expect (tab.screen(), saved_in(tab)) == before
@@ -70,7 +70,7 @@ test "a double tap on Start over doesn't agree, on a screen of any shape" {
     button = tab.bounding_box("Start over")
     tab.double_click("Start over")
     expect tab.is_visible(question) and not tab.bounding_box(css("dialog")).overlaps(button)
-    tab.tap("Keep my work")
+    tab.tap("Keep it")
   }
 
   expect_work_kept(tab)
