@@ -11,7 +11,11 @@ import test_tabs { BrowserTab, TestColor, css, open_blank_tab, wait }
 import ./arc { arc_between }
 import ./layout { Point, center_of }
 import ./names { Rock, name_of, rock_of }
-import ./player { about, brightness, color_near, colors_near, open_game, worm, write }
+import ./pixels { brightness, color_near, colors_near }
+import ./player {
+  about, card, card_of, hint_in, news_in, open_game, pressed_in, touches_in, turn_to, verdicts_in,
+  worm, write, write_all,
+}
 import ./reef { ReefId }
 
 with test_tabs
@@ -33,7 +37,7 @@ test "a note goes on the selected worm alone" {
   expect about(tab, "Eli").contains("distance 3")
   expect about(tab, "Bo").contains("distance not known")
   expect about(tab, "Cleo").contains("distance 2 or 3")
-  expect tab.texts(css(".pad [aria-pressed=true]")) == ["≤3", "≥2"]
+  expect pressed_in(tab) == ["≤3", "≥2"]
   tab.click("Erase")
   expect about(tab, "Cleo").contains("distance not known")
 }
@@ -139,7 +143,7 @@ test "a replay's spark sets out from the worm that ducked" {
   write(tab, "Cleo", "2")
   write(tab, "Dot", "At most 2")
   tab.press("escape")
-  tab.click(css("#touch-1"))
+  turn_to(tab, "Bo")
   tab.set_frame_rate(20)
   wait(1150ms)
   thicknesses = thickness_along(tab, "Bo", Point { x: -1.0, y: 1.732 })
@@ -153,15 +157,15 @@ fn is_plume_painted(tab: BrowserTab, name: Str) -> Bool {
 
 test "the list gives each touch's result, and the reef shows the one that's chosen" {
   tab = open_game()
-  expect tab.texts(css(".touch strong")) == ["Ada", "Bo", "Cleo"]
-  expect tab.texts(css("#touch-0 .tag")) == ["Dot", "Eli"]
-  expect tab.texts(css("#touch-1 .tag")) == ["Cleo"]
-  expect tab.texts(css("#touch-2 .result")) == ["Nobody else ducked"]
+  expect touches_in(tab) == ["Ada", "Bo", "Cleo"]
+  expect tab.texts(card(tab, "Ada", part: ".tag")) == ["Dot", "Eli"]
+  expect tab.texts(card(tab, "Bo", part: ".tag")) == ["Cleo"]
+  expect tab.texts(card(tab, "Cleo", part: ".result")) == ["Nobody else ducked"]
   expect tab.is_visible("Ada was touched, and 2 other worms ducked.")
   expect about(tab, "Dot").ends_with(", ducked") and about(tab, "Cleo").ends_with(", out")
   expect is_plume_painted(tab, "Cleo") and not is_plume_painted(tab, "Dot")
 
-  tab.click(css("#touch-1"))
+  turn_to(tab, "Bo")
   expect tab.is_visible("Bo was touched, and 1 other worm ducked.")
   expect about(tab, "Bo").ends_with("touched, ducked")
   expect not is_plume_painted(tab, "Cleo") and is_plume_painted(tab, "Dot")
@@ -169,13 +173,13 @@ test "the list gives each touch's result, and the reef shows the one that's chos
 
 test "every touch is judged as the notes change, and a conflict says what's wrong" {
   tab = open_game()
-  expect tab.texts(css(".verdict")) == ["Open", "Open", "Open"]
+  expect verdicts_in(tab) == ["Open", "Open", "Open"]
   write(tab, "Cleo", "3")
-  expect tab.texts(css(".verdict")) == ["Conflict", "Open", "Open"]
+  expect verdicts_in(tab) == ["Conflict", "Open", "Open"]
   expect tab.is_visible("By your notes Dot would startle Cleo, but Cleo stayed out.")
   tab.click("2")
   write(tab, "Dot", "1")
-  expect tab.texts(css(".verdict")) == ["Conflict", "Solved", "Open"]
+  expect verdicts_in(tab) == ["Conflict", "Solved", "Open"]
   expect tab.is_visible("By your notes the alarm can't reach Dot, but Dot ducked.")
   expect tab.is_visible("1 of 3 solved")
 }
@@ -183,7 +187,7 @@ test "every touch is judged as the notes change, and a conflict says what's wron
 // Bo is nearer to Cleo, but stayed out. Dot was seen to duck, though these notes never reach her.
 test "a conflict names a worm that ducked as the one that would startle another" {
   tab = open_game()
-  for (name, distance) in [("Cleo", "3"), ("Dot", "1"), ("Eli", "1")] { write(tab, name, distance) }
+  write_all(tab, [("Cleo", "3"), ("Dot", "1"), ("Eli", "1")])
   expect tab.is_visible("By your notes Dot would startle Cleo, but Cleo stayed out.")
 }
 
@@ -193,16 +197,16 @@ test "a watched touch is in conflict if the alarm could only come by a worm that
   tab = open_game("/?reef=pool-4")
   for (name, note) in [("Bo", "2"), ("Bo", "3"), ("Bo", "At most 3"), ("Eli", "3")] {
     write(tab, name, note)
-    expect tab.texts(css("#touch-0 .verdict")) == ["Conflict"]
+    expect card_of(tab, "Ada") == "Conflict"
     expect tab.is_visible("By your notes the alarm can't reach {name}, but {name} ducked.")
-    if note == "2" { expect tab.texts(css(".verdict")) == ["Conflict", "Open"] }
+    if note == "2" { expect verdicts_in(tab) == ["Conflict", "Open"] }
     tab.click("Erase")
-    expect tab.texts(css("#touch-0 .verdict")) == ["Open"]
+    expect card_of(tab, "Ada") == "Open"
   }
 
   for note in ["4", "At least 2"] {
     write(tab, "Bo", note)
-    expect tab.texts(css("#touch-0 .verdict")) == ["Open"]
+    expect card_of(tab, "Ada") == "Open"
     tab.click("Erase")
   }
 }
@@ -219,8 +223,8 @@ test "an open touch says what's left to explain" {
 
 test "a counted touch shows its counts, and only the plumes that they settle" {
   tab = open_game("/?reef=trench-1")
-  tab.click(css("#touch-2"))
-  expect tab.texts(css("#touch-2 .tag")) == ["Coral 2", "Violet 2", "Moss 2", "Azure 1"]
+  turn_to(tab, "Dot")
+  expect tab.texts(card(tab, "Dot", part: ".tag")) == ["Coral 2", "Violet 2", "Moss 2", "Azure 1"]
   expect tab.is_visible("Dot was touched, and 6 other worms ducked.")
   expect about(tab, "Dot").contains("touched, ducked")
   expect about(tab, "Ada").contains("may have ducked")
@@ -237,7 +241,7 @@ test "the largest reef fits a phone, and can be played with a finger" {
   tab.visit("/?reef=trench-1")
   tab.tap(worm("Pip"))
   tab.tap("At least 3")
-  tab.tap(css("#touch-6"))
+  tab.tap(card(tab, "Pip"))
   expect about(tab, "Pip").contains("distance at least 3, touched")
   expect not tab.overflows_horizontally(css("html"))
   pad = tab.bounding_box(css(".pad"))
@@ -270,9 +274,9 @@ test "on a phone, upright or sideways, the reef and the pad are in view together
   }
 
   tab.press("h")
-  expect tab.texts(css(".hint span"))[0].size > 130
+  expect hint_in(tab).size > 130
   expect_all_in_view(tab, width, height)
-  tab.click(css("#touch-2"))
+  turn_to(tab, "Dot")
   write(tab, "Ada", "Ducked")
   expect about(tab, "Ada").contains("marked as ducked")
 }
@@ -284,8 +288,9 @@ test "the reef and the pad stay in view when the caption names the limits too" {
   tab = open_game("/?reef=trench-276")
   tab.set_frame_rate(1)
   tab.resize(width, height)
-  for target in [css("#touch-2"), "Note limits", "Hint"] { tab.click(target) }
-  expect tab.texts(css(".hint span"))[0].size > 130 and tab.texts(css(".limited"))[0].size > 45
+  turn_to(tab, "Hal")
+  for target in ["Note limits", "Hint"] { tab.click(target) }
+  expect hint_in(tab).size > 130 and news_in(tab).size > 45
   expect_all_in_view(tab, width, height)
 }
 
@@ -310,7 +315,7 @@ fn across(right: F64, down: F64) -> List<Point> {
 // stage.tests reads what these say, and this checks that they reach the canvas uncovered.
 test "a sign's count, the ruler's numbers and a name can all be seen" {
   tab = open_game("/?reef=lagoon-2")
-  tab.click(css("#touch-4"))
+  turn_to(tab, "Gus")
   tab.click(worm("Dot"))
   wait(800ms)
   expect colors_near(tab, "Gus", across(1.0, 0.1)).any(color => color.g > 220)
@@ -322,7 +327,7 @@ test "a sign's count, the ruler's numbers and a name can all be seen" {
 test "a rock's sign is painted for a counted touch, and turns red in a conflict" {
   tab = open_game("/?reef=lagoon-2")
   on_rock = color_near(tab, "Gus", 1.36, -0.16)
-  tab.click(css("#touch-4"))
+  turn_to(tab, "Gus")
   expect brightness(on_rock) > 70 and brightness(color_near(tab, "Gus", 1.36, -0.16)) < 60
   write(tab, "Hal", "1")
   expect tab.is_visible("By your notes at most 1 could duck on Violet rock, but 2 did.")
@@ -387,7 +392,7 @@ test "with reduced motion nothing sways, and a touch's result shows at once" {
 
 test "the glove is on the touched worm, and only a worm that's in doubt is pale" {
   tab = open_game("/?reef=lagoon-2")
-  tab.click(css("#touch-4"))
+  turn_to(tab, "Gus")
   expect color_near(tab, "Gus", 0.33, -0.52).r > 240
   expect color_near(tab, "Hal", 0.33, -0.52).b < 150
   in_doubt = color_near(tab, "Dot", 0.0, -0.31)
@@ -408,7 +413,7 @@ test "leaving a large reef in the middle of a hint opens a small one cleanly" {
   tab.click("Hint")
   tab.click("Trench 1")
   tab.click("Trench 4")
-  tab.click(css("#touch-6"))
+  turn_to(tab, "Otto")
   tab.click(worm("Pip"))
   tab.click("Trench 4")
   tab.click("Tide pool 1")

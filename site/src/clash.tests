@@ -1,10 +1,11 @@
 import random
-import test_tabs { BrowserTab, css, wait }
+import test_tabs { BrowserTab, wait }
 import ./helpers { SmallColony, every_filling }
 import ./level { Level }
 import ./mark { can_mark }
 import ./note { exactly }
-import ./player { about, color_near, marks_in, open_bos_touch, write }
+import ./pixels { color_near }
+import ./player { about, caption_of, card_of, marks_in, open_bos_touch, turn_to, write, write_all }
 import ./reef { ReefId }
 import ./verdict { judge }
 
@@ -132,12 +133,10 @@ test "when there's a clash, no way to fill the notes gives the counts and the ma
   }
 }
 
-fn caption_of(tab: BrowserTab) -> Text { tab.texts(css(".caption p")).join("") }
-
 // What Bo's card says. No other card may show a clash.
-fn card_of(tab: BrowserTab) -> Text {
-  expect tab.count(css(".touch:not(#touch-3) .clash")) == 0
-  tab.texts(css("#touch-3 .standing > span")).join(", ")
+fn bos_card(tab: BrowserTab) -> Text {
+  for name in ["Ada", "Fern", "Hal", "Gus"] { expect not card_of(tab, name).contains("Clash") }
+  card_of(tab, "Bo")
 }
 
 // This looks to the right of the tube, since Hal's arrow to Gus has its head on the left.
@@ -153,7 +152,7 @@ test "with marks and no clash, the caption says how many are left to place" with
     == "Ducked worms left to place: 3 on Coral rock, 1 on Violet rock and none elsewhere."
   write(tab, "Hal", "Ducked")
   expect caption_of(tab) == "Ducked worms left to place: 3 on Coral rock and none elsewhere."
-  expect card_of(tab) == "Open"
+  expect bos_card(tab) == "Open"
   for name in ["Cleo", "Dot", "Eli"] { write(tab, name, "Ducked") }
   expect caption_of(tab) == "No ducked worms are left to place on any rock."
 }
@@ -162,11 +161,11 @@ test "too many marks on a rock clash, and a false mark alone says nothing" with 
   tab = open_bos_touch()
   write(tab, "Gus", "Ducked")
   write(tab, "Hal", "Ducked")
-  expect card_of(tab) == "Open, Clash"
+  expect bos_card(tab) == "Open, Clash"
   expect caption_of(tab)
     == "Clash: by your notes and marks at least 2 would duck on Violet rock, but only 1 did."
   tab.press("d")
-  expect marks_in(tab) == ["Gus ducked"] and card_of(tab) == "Open"
+  expect marks_in(tab) == ["Gus ducked"] and bos_card(tab) == "Open"
   expect caption_of(tab) == "Ducked worms left to place: 3 on Coral rock and none elsewhere."
 }
 
@@ -174,13 +173,13 @@ test "a note can bring on a clash, and erasing it leaves the mark" with test_tab
   tab = open_bos_touch()
   write(tab, "Eli", "Ducked")
   write(tab, "Gus", "Stayed out")
-  expect card_of(tab) == "Open" and not is_glowing(tab, "Gus")
+  expect bos_card(tab) == "Open" and not is_glowing(tab, "Gus")
   tab.click("At least 2")
-  expect card_of(tab) == "Open, Clash" and is_glowing(tab, "Gus") and not is_glowing(tab, "Eli")
+  expect bos_card(tab) == "Open, Clash" and is_glowing(tab, "Gus") and not is_glowing(tab, "Eli")
   expect caption_of(tab)
     == "Clash: by your notes and marks Eli would startle Gus, who is marked as stayed out."
   tab.click("Erase")
-  expect card_of(tab) == "Open" and about(tab, "Gus").contains("not known")
+  expect bos_card(tab) == "Open" and about(tab, "Gus").contains("not known")
   expect marks_in(tab) == ["Eli ducked", "Gus stayed out"]
 }
 
@@ -191,13 +190,13 @@ test "a clash names a worm that's cut off, until a conflict takes its place" wit
   expect caption_of(tab)
     == "Clash: by your notes and marks the alarm can't reach Hal, who is marked as ducked."
   write(tab, "Ada", "2")
-  expect card_of(tab) == "Conflict" and not is_glowing(tab, "Hal")
+  expect bos_card(tab) == "Conflict" and not is_glowing(tab, "Hal")
   expect caption_of(tab) == "By your notes at least 2 would duck on Amber rock, but only 1 did."
 }
 
 test "a clash can name a worm that's shown as out, and not marked" with test_tabs {
   tab = open_bos_touch()
-  tab.click(css("#touch-4"))
+  turn_to(tab, "Gus")
   write(tab, "Bo", "2")
   write(tab, "Cleo", "Ducked")
   expect caption_of(tab)
@@ -209,14 +208,11 @@ test "a solved touch can clash, and a false mark doesn't keep the reef from bein
   set_time_limit(120s)
   tab = open_bos_touch()
   write(tab, "Hal", "Ducked")
-  for (name, distance) in [
+  write_all(tab, [
     ("Ada", "1"), ("Bo", "2"), ("Cleo", "2"), ("Dot", "4"), ("Eli", "3"), ("Gus", "2"),
     ("Hal", "1"),
-  ] {
-    write(tab, name, distance)
-  }
-
-  expect card_of(tab) == "Solved, Clash"
+  ])
+  expect bos_card(tab) == "Solved, Clash"
   expect caption_of(tab).starts_with(
     "Solved, with a clash: by your notes and marks the alarm can't reach Hal, who is marked as ducked."
   )
@@ -225,10 +221,10 @@ test "a solved touch can clash, and a false mark doesn't keep the reef from bein
   write(tab, "Gus", "1")
   write(tab, "Hal", "4")
   expect tab.is_visible("Lagoon 2 is solved.")
-  tab.click(css("#touch-3"))
+  turn_to(tab, "Bo")
   tab.set_frame_rate(1)
   wait(6s)
-  expect card_of(tab) == "Solved" and not caption_of(tab).contains("clash")
+  expect bos_card(tab) == "Solved" and not caption_of(tab).contains("clash")
   expect about(tab, "Fern").contains(", out") and not about(tab, "Fern").contains("marked")
 
   // They were only hidden.

@@ -1,7 +1,7 @@
 import random
 import test_tabs { BrowserTab, css, role }
 import ./helpers { all_lead_to_all }
-import ./player { about, open_game, worm }
+import ./player { about, card, open_game, touch_shown, worm, worm_count }
 import ./reef { ReefId }
 
 with test_tabs
@@ -33,7 +33,7 @@ test "keys go round the touches in both directions" {
   tab = open_game()
   for (key, name) in [("p", "Cleo"), ("n", "Ada"), ("n", "Bo")] {
     tab.press(key)
-    expect tab.texts(css(".touch[aria-pressed=true] strong")) == [name]
+    expect touch_shown(tab) == name
   }
 }
 
@@ -42,7 +42,7 @@ test "N and P bring the touch's card into view" {
   (width, height) = each((1100, 600), (200, 640))
   tab = open_game("/?reef=trench-301")
   tab.resize(width, height)
-  last = tab.bounding_box(css("#touch-8"))
+  last = tab.bounding_box(card(tab, "Pip"))
   expect last.x + last.width > F64(width) or last.y > F64(height)
   for key in ["p", "n"] {
     tab.press(key)
@@ -99,7 +99,7 @@ test "the arrow keys lead from each worm to every other" {
   tab = open_game("/?reef={each("trench-5", "shelf-49", "lagoon-245")}")
   tab.set_frame_rate(1)
   tab.resize(320, 553)
-  moves = List.filled_by(tab.count(css("#seabed button")), from => {
+  moves = List.filled_by(worm_count(tab), from => {
     ["left", "right", "up", "down"].filter_map(key => {
       tab.press_in(css("#worm-{from}"), key)
       focus_in(tab)

@@ -1,5 +1,5 @@
 import test_tabs { BrowserTab, css, wait }
-import ./player { about, open_game, worm, write }
+import ./player { about, open_game, verdicts_in, worm, write, write_all }
 
 with test_tabs
 
@@ -37,12 +37,9 @@ test "going back to a finished reef finds it finished" {
 
 test "a full reef with one wrong distance isn't finished" {
   tab = open_game()
-  for (name, distance) in [("Bo", "2"), ("Cleo", "2"), ("Dot", "2"), ("Eli", "4")] {
-    write(tab, name, distance)
-  }
-
+  write_all(tab, [("Bo", "2"), ("Cleo", "2"), ("Dot", "2"), ("Eli", "4")])
   expect not tab.is_visible(praise) and not tab.is_visible("Next reef")
-  expect tab.texts(css(".verdict")) == ["Solved", "Solved", "Conflict"]
+  expect verdicts_in(tab) == ["Solved", "Solved", "Conflict"]
 }
 
 test "on a finished reef any worm can be touched, and the plumes come back" {

@@ -1,4 +1,4 @@
-import test_tabs { css }
+import test_tabs
 import ./alarm { Reach, wave_from }
 import ./helpers { in_a_row }
 import ./hint_words { explain }
@@ -6,7 +6,10 @@ import ./level { Level }
 import ./mark { restored_marks }
 import ./names { name_of }
 import ./note { exactly }
-import ./player { about, marks_in, open_bos_touch, open_game, worm, write }
+import ./player {
+  about, card, hint_in, marks_in, open_bos_touch, open_game, solve_bos_touch, touch_shown, turn_to,
+  worm, write,
+}
 import ./reef { ReefId }
 import ./touch { count_touch }
 
@@ -97,7 +100,7 @@ test "the page's hints talk a player through the first reef" with test_tabs {
   var reasons = List<Text>()
   while tab.is_enabled("Hint") {
     tab.click("Hint")
-    reasons.extend(tab.texts(css(".hint span")))
+    reasons.push(hint_in(tab))
     tab.click("Write it in")
   }
 
@@ -130,13 +133,13 @@ test "a hint names a wrong note first, and then a wrong mark on any touch" with 
   write(tab, "Eli", "Ducked")
   write(tab, "Gus", "Ducked")
   write(tab, "Ada", "2")
-  tab.click(css("#touch-0"))
+  turn_to(tab, "Ada")
   tab.click("Hint")
   expect tab.is_visible("Your note on Ada is wrong.")
   tab.click("Erase it")
   tab.click("Hint")
   expect tab.is_visible("Your mark on Gus is wrong for this touch.")
-  expect tab.texts(css(".touch[aria-pressed=true] strong")) == ["Bo"]
+  expect touch_shown(tab) == "Bo"
   tab.click(worm("Eli"))
   tab.click("Erase it")
   expect marks_in(tab) == ["Eli ducked"]
@@ -148,12 +151,7 @@ test "a wrong mark on a solved touch isn't hidden by a replay, and a won reef ha
     with test_tabs {
   tab = open_bos_touch()
   write(tab, "Fern", "Ducked")
-  for (name, distance) in [
-    ("Ada", "1"), ("Cleo", "2"), ("Dot", "4"), ("Eli", "3"), ("Gus", "1"), ("Hal", "4"),
-  ] {
-    write(tab, name, distance)
-  }
-
+  solve_bos_touch(tab)
   tab.click("Hint")
   expect tab.is_visible("Your mark on Fern is wrong for this touch.")
   expect marks_in(tab) == ["Fern ducked"]
@@ -166,7 +164,7 @@ test "a hint goes when the notes, the touch or the reef change" with test_tabs {
   tab = open_game()
   for steps in [
     ["At most 3", "Undo"],
-    [css("#touch-1"), css("#touch-0")],
+    [card(tab, "Bo"), card(tab, "Ada")],
     ["Tide pool 1", "Lagoon 1"],
   ] {
     tab.click("Hint")

@@ -1,10 +1,12 @@
 import random
-import test_tabs { BrowserTab, css, wait }
+import test_tabs { css, wait }
 import ./helpers { SmallColony, every_filling, in_a_row }
 import ./level { Level }
-import ./names { name_of }
 import ./note { exactly }
-import ./player { about, marks_in, open_game, touch_shown, turn_to, worm, write }
+import ./player {
+  about, marks_in, news_in, notes_in, open_game, open_touch, touch_shown, turn_to, verdict_in, worm,
+  write, write_all,
+}
 import ./reef { ReefId }
 import ./scene { touch_scene }
 
@@ -66,32 +68,6 @@ test "on real reefs, the limits are those that a player would measure in the pic
     }
   }
 }
-
-// The player's own notes, as a screen reader is told of them, such as "Bo at most 2, Cleo 1".
-fn notes_in(tab: BrowserTab) -> Text {
-  List
-    .filled_by(tab.count(css("#seabed button")), index => index)
-    .filter_map(index => {
-      said = tab.name_of(css("#worm-{index}"))
-      if said.contains("not known") or said.contains("given") { return none }
-      "{name_of(index)} {(try said.cut_text("distance ").1).cut(',').0}"
-    })
-    .join(", ")
-}
-
-fn open_touch(reef: Str, name: Str) -> BrowserTab {
-  tab = open_game("/?reef={reef}")
-  tab.set_frame_rate(1)
-  turn_to(tab, name)
-  tab
-}
-
-fn verdict_in(tab: BrowserTab) -> Text {
-  tab.texts(css(".touch[aria-pressed=true] .verdict")).join("")
-}
-
-// What the caption says of the limits that were just noted.
-fn news_in(tab: BrowserTab) -> Text { tab.texts(css(".caption .limited")).join("") }
 
 const adas_news = "Noted limits for Bo, Cleo, Dot, Eli and Gus."
 const adas_limits = "Bo at most 2, Cleo 1, Dot 1, Eli at most 3, Gus at most 2"
@@ -156,7 +132,7 @@ test "a touch with no limits to note leaves nothing to undo" with test_tabs {
 
 test "limits can win the reef" with test_tabs {
   tab = open_game()
-  for (name, distance) in [("Cleo", "2"), ("Dot", "2"), ("Eli", "4")] { write(tab, name, distance) }
+  write_all(tab, [("Cleo", "2"), ("Dot", "2"), ("Eli", "4")])
   turn_to(tab, "Cleo")
   tab.press("l")
   expect notes_in(tab) == "Bo 1, Cleo 2, Dot 2, Eli 4" and tab.is_visible("Tide pool 1 is solved.")

@@ -1,8 +1,9 @@
 import test_tabs { BrowserTab, css, wait }
 import ./layout { Point }
+import ./pixels { colors_near }
 import ./player {
-  about, colors_near, marks_in, open_bos_touch, open_game, start_over, touch_shown, turn_to, worm,
-  write,
+  about, card, marks_in, open_bos_touch, open_game, pressed_in, solve_bos_touch, start_over,
+  touch_shown, turn_to, worm, write,
 }
 
 with test_tabs
@@ -21,15 +22,15 @@ test "a mark belongs to one pale worm on one counted touch" {
   write(tab, "Fern", "Stayed out")
   write(tab, "Hal", "Ducked")
   expect marks_in(tab) == ["Fern stayed out", "Hal ducked"]
-  expect tab.texts(css(".pad [aria-pressed=true]")) == ["Ducked"]
+  expect pressed_in(tab) == ["Ducked"]
   for name in ["Ada", "Bo"] { expect_no_mark_on(tab, name) }
 
-  tab.click(css("#touch-4"))
+  turn_to(tab, "Gus")
   expect marks_in(tab).is_empty() and about(tab, "Fern").contains("may have ducked")
   expect_no_mark_on(tab, "Hal")
-  tab.click(css("#touch-0"))
+  turn_to(tab, "Ada")
   for name in ["Fern", "Hal"] { expect_no_mark_on(tab, name) }
-  tab.click(css("#touch-3"))
+  turn_to(tab, "Bo")
   expect marks_in(tab) == ["Fern stayed out", "Hal ducked"]
 }
 
@@ -84,12 +85,7 @@ test "a replay shows no marks, and a mark that's made during one ends it" {
   set_time_limit(120s)
   tab = open_bos_touch()
   write(tab, "Hal", "Ducked")
-  for (name, distance) in [
-    ("Ada", "1"), ("Cleo", "2"), ("Dot", "4"), ("Eli", "3"), ("Gus", "1"), ("Hal", "4"),
-  ] {
-    write(tab, name, distance)
-  }
-
+  solve_bos_touch(tab)
   expect about(tab, "Hal").contains(", out") and not about(tab, "Hal").contains("marked")
   wait(6s)
   expect marks_in(tab) == ["Hal ducked"]
@@ -115,7 +111,7 @@ test "marks and notes are undone in one order, saved, shared and cleared togethe
   tab.click("Redo")
   expect_gus_and_hal(tab)
   tab.reload()
-  tab.click(css("#touch-3"))
+  turn_to(tab, "Bo")
   second = open_bos_touch()
   for each_tab in [tab, second] { expect_gus_and_hal(each_tab) }
 
@@ -147,12 +143,7 @@ test "Undo and Redo turn to the touch whose mark they change" {
 test "Undo turns to a solved touch without a replay, and ends any other" {
   set_time_limit(120s)
   tab = open_bos_touch()
-  for (name, distance) in [
-    ("Ada", "1"), ("Cleo", "2"), ("Dot", "4"), ("Eli", "3"), ("Gus", "1"), ("Hal", "4"),
-  ] {
-    write(tab, name, distance)
-  }
-
+  solve_bos_touch(tab)
   for name in ["Hal", "Eli"] { write(tab, name, "Ducked") }
   turn_to(tab, "Hal")
   expect tab.is_visible("Replay") and about(tab, "Hal").contains("touched, out")
@@ -181,9 +172,9 @@ test "Undo brings the card that it turns to into view" {
   write(tab, "Ada", "Ducked")
   list = tab.bounding_box(css("aside"))
   tab.press("p")
-  expect tab.bounding_box(css("#touch-0")).y < list.y - 0.5
+  expect tab.bounding_box(card(tab, "Bo")).y < list.y - 0.5
   tab.press("ctrl+z")
-  expect tab.bounding_box(css("#touch-0[aria-pressed=true]")).y >= list.y - 0.5
+  expect touch_shown(tab) == "Bo" and tab.bounding_box(card(tab, "Bo")).y >= list.y - 0.5
 }
 
 test "two tabs share their marks, and neither can undo the other's" {
@@ -205,7 +196,7 @@ test "what's written before another tab's mark is heard of keeps both" {
   (button, written) = each(("Ducked", "marked as ducked"), ("4", "distance 4"))
   write(tab, "Hal", button)
   tab.reload()
-  tab.click(css("#touch-3"))
+  turn_to(tab, "Bo")
   expect marks_in(tab).has("Cleo ducked") and about(tab, "Hal").contains(written)
 }
 
@@ -232,8 +223,8 @@ test "progress that was saved before there were marks opens whole" {
   tab.store(:local, "tube-worms", old_progress)
   tab.visit("/")
   expect about(tab, "Gus").contains("distance 1") and about(tab, "Eli").contains("at least 2")
-  for touch in 0..5 {
-    tab.click(css("#touch-{touch}"))
+  for name in ["Ada", "Fern", "Hal", "Bo", "Gus"] {
+    turn_to(tab, name)
     expect marks_in(tab).is_empty()
   }
 

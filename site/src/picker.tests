@@ -1,7 +1,7 @@
 import test_tabs { css }
 import ./level { Level }
 import ./names { name_of }
-import ./player { about, open_game, write }
+import ./player { about, open_game, touches_in, turn_to, worm_count, write }
 import ./reef { ReefId }
 
 with test_tabs
@@ -10,15 +10,15 @@ test "each reef has its own address and notes, and Back returns to the last" {
   tab = open_game()
   expect tab.address().ends_with("?reef=pool-1")
   write(tab, "Dot", "2")
-  tab.click(css("#touch-2"))
+  turn_to(tab, "Cleo")
   tab.click("Tide pool 1")
   tab.click("Trench 2")
   expect tab.address().ends_with("?reef=trench-2")
-  expect tab.count(css("#seabed button")) == 16
+  expect worm_count(tab) == 16
   expect tab.is_disabled("Undo") and tab.is_disabled("Start over")
   write(tab, "Pip", "At least 2")
   tab.back()
-  expect tab.count(css("#seabed button")) == 5 and tab.is_disabled("1")
+  expect worm_count(tab) == 5 and tab.is_disabled("1")
   expect about(tab, "Dot").contains("distance 2")
 }
 
@@ -28,7 +28,7 @@ test "an address opens the same reef in a browser as the one that's pinned" {
   puzzle = id.build().puzzle
   tab = open_game("/?reef={id.slug()}")
   tab.set_frame_rate(1)
-  expect tab.texts(css(".touch strong")) == puzzle.touches.map(touch => name_of(touch.worm))
+  expect touches_in(tab) == puzzle.touches.map(touch => name_of(touch.worm))
   for worm, reach in puzzle.answer {
     if puzzle.is_given(worm) {
       expect about(tab, name_of(worm)).contains("distance {reach}, given")

@@ -1,5 +1,5 @@
 import test_tabs { BrowserTab, css, wait }
-import ./player { about, open_game, write }
+import ./player { about, card_of, open_game, turn_to, write, write_all }
 
 with test_tabs
 
@@ -12,7 +12,7 @@ fn open_solved_touch() -> BrowserTab {
   tab = open_game()
   write(tab, "Cleo", "2")
   write(tab, "Dot", "At most 2")
-  tab.click(css("#touch-1"))
+  turn_to(tab, "Bo")
   expect ducked(tab).is_empty()
   tab
 }
@@ -40,12 +40,9 @@ test "a touch replays a beat at a time as soon as it's solved" {
 
 test "a counted touch replays from its own worm, and then goes back to its counts" {
   tab = open_game("/?reef=lagoon-2")
-  for (name, distance) in [("Ada", "1"), ("Bo", "2"), ("Cleo", "2"), ("Dot", "4"), ("Eli", "3")] {
-    write(tab, name, distance)
-  }
-
+  write_all(tab, [("Ada", "1"), ("Bo", "2"), ("Cleo", "2"), ("Dot", "4"), ("Eli", "3")])
   write(tab, "Hal", "At least 2")
-  tab.click(css("#touch-4"))
+  turn_to(tab, "Gus")
   wait(1200ms)
   expect ducked(tab).is_empty() and about(tab, "Gus").contains("touched, ducked")
   wait(1s)
@@ -57,15 +54,12 @@ test "a counted touch replays from its own worm, and then goes back to its count
 // Bo's touch is counted, with one on Violet rock. That was Hal, but these notes make it Gus.
 test "wrong notes that give the right counts don't show as what was seen" {
   tab = open_game("/?reef=lagoon-2")
-  for (name, distance) in [
+  write_all(tab, [
     ("Ada", "1"), ("Cleo", "2"), ("Dot", "4"), ("Eli", "3"), ("Gus", "2"), ("Hal", "1"),
-  ] {
-    write(tab, name, distance)
-  }
-
-  tab.click(css("#touch-3"))
+  ])
+  turn_to(tab, "Bo")
   wait(6s)
-  expect tab.texts(css("#touch-3 .verdict")) == ["Solved"]
+  expect card_of(tab, "Bo") == "Solved"
   expect tab.has_text(css(".caption"), "The replay follows your notes.")
   expect about(tab, "Gus").contains("may have ducked")
   expect about(tab, "Hal").contains("may have ducked")
@@ -73,7 +67,7 @@ test "wrong notes that give the right counts don't show as what was seen" {
 
 test "a replay gives way to another touch" {
   tab = open_solved_touch()
-  tab.click(css("#touch-0"))
+  turn_to(tab, "Ada")
   for _ in 0..4 {
     expect ducked(tab) == ["Ada", "Dot", "Eli"]
     wait(600ms)

@@ -1,7 +1,7 @@
 // Whether the game fits the screen.
 import random
 import test_tabs { BrowserTab, css, open_blank_tab }
-import ./player { open_game }
+import ./player { open_game, turn_to }
 
 with test_tabs
 
@@ -53,7 +53,10 @@ fn crowd(tab: BrowserTab, crowding: Crowding) {
     :long_hint => for _ in 0..4 {
       for target in ["Hint", "Write it in"] { tab.click(target) }
     }
-    :hint_and_limits => for target in [css("#touch-2"), "Note limits"] { tab.click(target) }
+    :hint_and_limits => {
+      turn_to(tab, "Hal")
+      tab.click("Note limits")
+    }
     :ten_touches | :long_name => {}
   }
 

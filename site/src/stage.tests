@@ -1,10 +1,10 @@
 // Reads back all that's written on the canvas, cell by cell.
-import test_tabs { css, wait }
+import test_tabs { wait }
 import ./grid { Cell }
 import ./level { Level }
 import ./names { name_of, rock_of }
 import ./paint/shapes { Lettering, Pen }
-import ./player { open_game, worm, write }
+import ./player { open_game, turn_to, worm, write }
 import ./reef { ReefId }
 import ./touch { ducked_after }
 
@@ -80,7 +80,7 @@ test "the ruler and the names give distances from the selected worm, up to four 
 
 test "a sign gives how many ducked on its rock, out of how many live there" {
   tab = open_game("/?reef=lagoon-2")
-  tab.click(css("#touch-4"))
+  turn_to(tab, "Gus")
   expect read_reef(:lagoon) == """
     [? Ada] . [? Bo] . [? Cleo] . . [? Dot]
      [Amber 0/2] . . . . . .
@@ -98,7 +98,7 @@ fn read_signs(level: Level) -> List<Text> {
 
 test "a clash on a rock hangs its numbers from that rock's sign" {
   tab = open_game("/?reef=lagoon-2")
-  tab.click(css("#touch-3"))
+  turn_to(tab, "Bo")
   for name in ["Gus", "Hal"] { write(tab, name, "Ducked") }
   tab.press("escape")
   expect read_signs(:lagoon) == ["Coral 3/4", "Amber 1/2", "Violet 1/2 2 > 1"]
@@ -114,7 +114,7 @@ test "signs count up as a replay's worms duck" {
   // These solve the last touch: 1, 2, 2, 4 and 3 for Ada to Eli, and at least 2 for Hal.
   exact = [1, 2, 2, 4, 3].map(it => "\{\"least\":{it},\"most\":{it}}").join(",")
   tab.store(:local, "tube-worms", `{"notes":{"lagoon-2":[` + exact + `,{},{},{"least":2}]}}`)
-  tab.click(css("#touch-4"))
+  turn_to(tab, "Gus")
   expect read_signs(:lagoon) == ["Coral 0/4", "Amber 0/2", "Violet 0/2"]
   wait(1300ms)
   expect read_signs(:lagoon) == ["Coral 0/4", "Amber 0/2", "Violet 1/2"]
@@ -128,7 +128,7 @@ test "on a large reef, each counted touch has a true sign for every rock" {
   puzzle = ReefId { level: :trench, number: 9454 }.build().puzzle
   tab = open_game("/?reef=trench-9454")
   expect puzzle.touches.count(touch => touch.is_counted()) >= 3
-  for index, touch in puzzle.touches {
+  for touch in puzzle.touches {
     if not touch.is_counted() { continue }
     var ducked = [0; 5], living = [0; 5]
     for number, has_ducked in ducked_after(puzzle.worms, puzzle.answer, touch.worm) {
@@ -136,7 +136,7 @@ test "on a large reef, each counted touch has a true sign for every rock" {
       ducked[puzzle.worms[number].rock] += Int(has_ducked)
     }
 
-    tab.click(css("#touch-{index}"))
+    turn_to(tab, name_of(touch.worm))
     expect read_signs(:trench)
       == List.filled_by(5, rock => "{rock_of(rock).title} {ducked[rock]}/{living[rock]}")
   }

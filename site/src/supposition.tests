@@ -2,7 +2,8 @@ import test_tabs { BrowserTab, css, wait }
 import ./hint { hint_for }
 import ./layout { Point }
 import ./level { Level }
-import ./player { about, colors_near, open_game }
+import ./pixels { colors_near }
+import ./player { about, hint_in, open_game }
 import ./reef { ReefId }
 
 test "the worms that a hint names would do as it says in the real colony" (level: Level, seed: u8) {
@@ -62,9 +63,8 @@ test "a hint about too many names them, and draws the chain to them" with test_t
   tab = open_game("/?reef=trench-7")
   tab.click("Hint")
   tab.press("escape")
-  expect tab.texts(css(".hint span")) == [
-    "If Dot were 4, at least 3 would duck on Coral rock (Bo, Dot and Fern), but only 2 did. So Dot is at most 3.",
-  ]
+  expect hint_in(tab)
+    == "If Dot were 4, at least 3 would duck on Coral rock (Bo, Dot and Fern), but only 2 did. So Dot is at most 3."
   expect tab.count(css("#seabed button[aria-label*='supposes']")) == 2
   expect about(tab, "Dot").ends_with("the hint supposes Bo would startle it")
   expect about(tab, "Fern").ends_with("the hint supposes Dot would startle it")
