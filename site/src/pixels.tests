@@ -30,3 +30,7 @@ pub fn colors_near(tab: BrowserTab, name: Str, points: [Point]) -> List<TestColo
 }
 
 pub fn brightness(color: TestColor) -> Int { max(color.r, max(color.g, color.b)) }
+
+pub fn is_plume_painted(tab: BrowserTab, name: Str) -> Bool {
+  brightness(color_near(tab, name, 0.0, -0.38)) > 190
+}

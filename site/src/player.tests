@@ -4,6 +4,14 @@ import test_tabs { BrowserTab, css, open_blank_tab }
 import ./names { name_of }
 import ./progress { Progress }
 
+// With no address this opens Tide pool 1, which is laid out like this. Ada is given as 3, and the
+// rest are Bo 1, Cleo 2, Dot 2 and Eli 4.
+//
+//     A . . . . B
+//      . . . . .
+//     . . . . C .
+//      . D . . .
+//     E . . . . .
 pub fn open_game(address: Str = "/") -> BrowserTab {
   tab = open_blank_tab()
   tab.resize(1100, 700)
