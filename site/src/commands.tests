@@ -1,7 +1,7 @@
 import random
 import test_tabs { BrowserTab, css, role }
 import ./helpers { all_lead_to_all }
-import ./player { about, card, open_game, touch_shown, worm, worm_count }
+import ./player { about, open_game, touch_shown, worm, worm_count }
 import ./reef { ReefId }
 
 with test_tabs
@@ -34,22 +34,6 @@ test "keys go round the touches in both directions" {
   for (key, name) in [("p", "Cleo"), ("n", "Ada"), ("n", "Bo")] {
     tab.press(key)
     expect touch_shown(tab) == name
-  }
-}
-
-// This reef has nine touches, which is more than either list has room for at these sizes.
-test "N and P bring the touch's card into view" {
-  (width, height) = each((1100, 600), (200, 640))
-  tab = open_game("/?reef=trench-301")
-  tab.resize(width, height)
-  last = tab.bounding_box(card(tab, "Pip"))
-  expect last.x + last.width > F64(width) or last.y > F64(height)
-  for key in ["p", "n"] {
-    tab.press(key)
-    card = tab.bounding_box(css(".touch[aria-pressed=true]"))
-    list = tab.bounding_box(css("aside"))
-    expect card.x >= list.x and (card.x + card.width).floor() <= list.x + list.width
-    expect card.y >= list.y - 0.5 and (card.y + card.height).floor() <= list.y + list.height
   }
 }
 

@@ -206,17 +206,6 @@ test "the keys still work once the button has turned itself off" with test_tabs 
   expect notes_in(tab) == ""
 }
 
-test "on a phone the button sits by the prompt, above one row of distances" with test_tabs {
-  tab = open_touch(each("pool-1", "lagoon-2"), "Ada")
-  for (width, height) in [(320, 640), (360, 640), (568, 320), (800, 360)] {
-    tab.resize(width, height)
-    (prompt, button) = (tab.bounding_box(css(".pad p")), tab.bounding_box("Note limits"))
-    (numbers, bounds) = (tab.bounding_box(css(".numbers")), tab.bounding_box(css(".bounds")))
-    expect button.x >= prompt.x + prompt.width and button.y + button.height <= numbers.y
-    expect numbers.y == bounds.y
-  }
-}
-
 test "the help explains the button, and lists its key" with test_tabs {
   tab = open_game()
   tab.click("How to play")

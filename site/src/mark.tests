@@ -2,8 +2,8 @@ import test_tabs { BrowserTab, css, wait }
 import ./layout { Point }
 import ./pixels { colors_near }
 import ./player {
-  about, card, marks_in, open_bos_touch, open_game, pressed_in, solve_bos_touch, start_over,
-  touch_shown, turn_to, worm, write,
+  about, marks_in, open_bos_touch, open_game, pressed_in, solve_bos_touch, start_over, touch_shown,
+  turn_to, worm, write,
 }
 
 with test_tabs
@@ -51,17 +51,6 @@ test "on a phone, each mark looks unlike the other, and unlike any plume" {
   wait(2s)
   expect look_of(tab, "Fern") == "paper" and look_of(tab, "Hal") == "pencil"
   for name in ["Ada", "Bo", "Gus"] { expect look_of(tab, name) == "neither" }
-}
-
-test "the pad's buttons stay apart however narrow it is" {
-  tab = open_bos_touch()
-  for width in [1090, 1000, 802, 740, 320] {
-    tab.resize(width, 700)
-    boxes = tab.bounding_boxes(css(".pad button"))
-    for index, box in boxes {
-      expect box.width >= 24.0 and not boxes[..index].any(other => other.overlaps(box))
-    }
-  }
 }
 
 test "D and S make a mark, the same again rubs it out, and Erase leaves it" {
@@ -162,19 +151,6 @@ test "Undo stays on its touch when it brings back several marks" {
   start_over(tab)
   tab.click("Undo")
   expect touch_shown(tab) == "Ada"
-}
-
-// This reef has nine touches, which is more than the list has room for.
-test "Undo brings the card that it turns to into view" {
-  tab = open_game("/?reef=trench-301")
-  tab.set_frame_rate(1)
-  tab.resize(1100, 600)
-  write(tab, "Ada", "Ducked")
-  list = tab.bounding_box(css("aside"))
-  tab.press("p")
-  expect tab.bounding_box(card(tab, "Bo")).y < list.y - 0.5
-  tab.press("ctrl+z")
-  expect touch_shown(tab) == "Bo" and tab.bounding_box(card(tab, "Bo")).y >= list.y - 0.5
 }
 
 test "two tabs share their marks, and neither can undo the other's" {

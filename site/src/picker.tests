@@ -65,14 +65,6 @@ test "the picker marks solved reefs, and offers more as they're used up" {
     == ["8", "10", "11", "12", "13", "14", "15", "16"]
 }
 
-test "on a phone, the picker has room for a reef's number of four digits" {
-  tab = open_game()
-  tab.resize(360, 700)
-  tab.store(:local, "tube-worms", `{"solved":["pool-8888"]}`)
-  tab.click("Tide pool 1")
-  expect not tab.overflows_horizontally("Tide pool 8888, solved")
-}
-
 test "notes on a reef that's beyond the picker's rows can be found again" {
   tab = open_game("/?reef=pool-9")
   write(tab, "Bo", "At most 3")

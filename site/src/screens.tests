@@ -1,25 +1,32 @@
-// Whether the game fits the screen.
+// The layout: whether the game fits the screen, and where its parts go.
 import random
 import test_tabs { BrowserTab, css, open_blank_tab }
-import ./player { open_game, turn_to }
+import ./player {
+  about, card, hint_in, news_in, open_bos_touch, open_game, open_touch, touch_shown, turn_to, worm,
+  write,
+}
 
 with test_tabs
 
-// Each part is in the window, clear of the others, and so is all that's in it.
-fn expect_fit(tab: BrowserTab, width: Int, height: Int) {
+// Each part is in the window, clear of the others, and so is all that's in it. A screen that's
+// roomy also has to show a new player's reminder, and larger cells.
+fn expect_fit(tab: BrowserTab, width: Int, height: Int, is_roomy: Bool = false) {
   parts = tab.bounding_boxes(css(".game > header, aside, .caption, #seabed, .reminder, .pad"))
-  expect parts.size >= 5
-  for index, part in parts { expect not parts[..index].any(other => other.overlaps(part)) }
+  expect parts.size >= if is_roomy { 6 } else { 5 }
+  for index, part in parts {
+    expect part.x >= 0.0 and part.x + part.width <= F64(width)
+    expect part.y >= 0.0 and part.y + part.height <= F64(height)
+    expect not parts[..index].any(other => other.overlaps(part))
+  }
 
-  contents = tab.bounding_boxes(css(".game, .caption *, header button, main button"))
-  for box in parts + contents {
+  for box in tab.bounding_boxes(css(".game, .caption *, header button, main button")) {
     expect box.x >= 0.0 and (box.x + box.width).floor() <= F64(width)
     expect box.y >= 0.0 and (box.y + box.height).floor() <= F64(height)
   }
 
-  expect tab.bounding_box(css("#worm-0")).width >= 20.0
+  expect tab.bounding_box(worm("Ada")).width >= if is_roomy { 24.0 } else { 20.0 }
 
-  // Only a wide screen's tall cards are in a list that scrolls.
+  // Only a desktop's tall cards are in a list that scrolls.
   if not tab.is_visible(css(".primer")) {
     expect tab.bounding_boxes(css(".touch")).all(it => (it.x + it.width).floor() <= F64(width))
   }
@@ -85,4 +92,112 @@ test "the game fits every screen from 320 by 553 upright, and from 540 by 360 si
     tab.resize(width, height)
     expect_fit(tab, width, height)
   }
+}
+
+test "on a phone, upright or sideways, the reef and the pad are in view together" {
+  set_time_limit(120s)
+  (width, height) = each((360, 640), (800, 360))
+  tab = open_game("/?reef=trench-1")
+  tab.set_frame_rate(1)
+  tab.resize(width, height)
+
+  // The last of these hints is among the longest that there are.
+  for _ in 0..14 {
+    tab.press("h")
+    tab.click("Write it in")
+  }
+
+  tab.press("h")
+  expect hint_in(tab).size > 130
+  expect_fit(tab, width, height, is_roomy: true)
+  turn_to(tab, "Dot")
+  write(tab, "Ada", "Ducked")
+  expect about(tab, "Ada").contains("marked as ducked")
+}
+
+// This touch's limits, with the hint that follows them, make one of the fullest captions.
+test "the reef and the pad stay in view when the caption names the limits too" {
+  set_time_limit(120s)
+  (width, height) = each((360, 640), (800, 360))
+  tab = open_game("/?reef=trench-276")
+  tab.set_frame_rate(1)
+  tab.resize(width, height)
+  turn_to(tab, "Hal")
+  for target in ["Note limits", "Hint"] { tab.click(target) }
+  expect hint_in(tab).size > 130 and news_in(tab).size > 45
+  expect_fit(tab, width, height, is_roomy: true)
+}
+
+test "the largest reef fits a phone, and can be played with a finger" {
+  tab = open_blank_tab()
+  tab.add_touch_screen()
+  tab.resize(360, 700)
+  tab.set_frame_rate(5)
+  tab.visit("/?reef=trench-1")
+  tab.tap(worm("Pip"))
+  tab.tap("At least 3")
+  tab.tap(card(tab, "Pip"))
+  expect about(tab, "Pip").contains("distance at least 3, touched")
+  expect not tab.overflows_horizontally(css("html"))
+  pad = tab.bounding_box(css(".pad"))
+  expect pad.y + pad.height <= 700.0 and tab.bounding_box(worm("Pip")).width >= 30.0
+}
+
+test "the pad's buttons stay apart however narrow it is" {
+  tab = open_bos_touch()
+  for width in [1090, 1000, 802, 740, 320] {
+    tab.resize(width, 700)
+    boxes = tab.bounding_boxes(css(".pad button"))
+    for index, box in boxes {
+      expect box.width >= 24.0 and not boxes[..index].any(other => other.overlaps(box))
+    }
+  }
+}
+
+test "on a phone Note limits sits by the prompt, above one row of distances" {
+  tab = open_touch(each("pool-1", "lagoon-2"), "Ada")
+  for (width, height) in [(320, 640), (360, 640), (568, 320), (800, 360)] {
+    tab.resize(width, height)
+    (prompt, button) = (tab.bounding_box(css(".pad p")), tab.bounding_box("Note limits"))
+    (numbers, bounds) = (tab.bounding_box(css(".numbers")), tab.bounding_box(css(".bounds")))
+    expect button.x >= prompt.x + prompt.width and button.y + button.height <= numbers.y
+    expect numbers.y == bounds.y
+  }
+}
+
+test "on a phone, the picker has room for a reef's number of four digits" {
+  tab = open_game()
+  tab.resize(360, 700)
+  tab.store(:local, "tube-worms", `{"solved":["pool-8888"]}`)
+  tab.click("Tide pool 1")
+  expect not tab.overflows_horizontally("Tide pool 8888, solved")
+}
+
+// This reef has nine touches, which is more than either list has room for at these sizes.
+test "N and P bring the touch's card into view" {
+  (width, height) = each((1100, 600), (200, 640))
+  tab = open_game("/?reef=trench-301")
+  tab.resize(width, height)
+  last = tab.bounding_box(card(tab, "Pip"))
+  expect last.x + last.width > F64(width) or last.y > F64(height)
+  for key in ["p", "n"] {
+    tab.press(key)
+    chosen = tab.bounding_box(css(".touch[aria-pressed=true]"))
+    list = tab.bounding_box(css("aside"))
+    expect chosen.x >= list.x and (chosen.x + chosen.width).floor() <= list.x + list.width
+    expect chosen.y >= list.y - 0.5 and (chosen.y + chosen.height).floor() <= list.y + list.height
+  }
+}
+
+// This reef has nine touches, which is more than the list has room for.
+test "Undo brings the card that it turns to into view" {
+  tab = open_game("/?reef=trench-301")
+  tab.set_frame_rate(1)
+  tab.resize(1100, 600)
+  write(tab, "Ada", "Ducked")
+  list = tab.bounding_box(css("aside"))
+  tab.press("p")
+  expect tab.bounding_box(card(tab, "Bo")).y < list.y - 0.5
+  tab.press("ctrl+z")
+  expect touch_shown(tab) == "Bo" and tab.bounding_box(card(tab, "Bo")).y >= list.y - 0.5
 }
