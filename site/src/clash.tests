@@ -169,6 +169,14 @@ test "too many marks on a rock clash, and a false mark alone says nothing" with 
   expect caption_of(tab) == "Ducked worms left to place: 3 on Coral rock and none elsewhere."
 }
 
+test "too many marks that stayed out clash with a rock's count" with test_tabs {
+  tab = open_bos_touch()
+  for name in ["Gus", "Hal"] { write(tab, name, "Stayed out") }
+  expect bos_card(tab) == "Open, Clash"
+  expect caption_of(tab)
+    == "Clash: by your notes and marks none could duck on Violet rock, but 1 did."
+}
+
 test "a note can bring on a clash, and erasing it leaves the mark" with test_tabs {
   tab = open_bos_touch()
   write(tab, "Eli", "Ducked")

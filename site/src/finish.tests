@@ -1,5 +1,7 @@
 import test_tabs { BrowserTab, css, wait }
-import ./player { about, open_game, verdicts_in, worm, write, write_all }
+import ./player {
+  about, caption_of, open_game, start_over, touch_shown, verdicts_in, worm, write, write_all,
+}
 
 with test_tabs
 
@@ -68,4 +70,44 @@ test "going deeper opens the next level's first unsolved reef" {
   tab.store(:local, "tube-worms", saved.replace(`"solved":[`, `"solved":["lagoon-1",`))
   tab.click("Go deeper")
   expect tab.is_visible("Lagoon 2")
+}
+
+test "a reef that's started over is open again, and stays solved in the picker" {
+  tab = solved_game()
+  start_over(tab)
+  for _ in 0..2 {
+    expect touch_shown(tab) == "Ada" and verdicts_in(tab) == ["Open", "Open", "Open"]
+    tab.click("Tide pool 1")
+    expect tab.is_visible("Tide pool 1, solved")
+    tab.reload()
+  }
+}
+
+test "a win replays the widest touch, with no card chosen" {
+  tab = open_game("/?reef=pool-4")
+  expect touch_shown(tab) == "Ada"
+  write_all(tab, [("Bo", "4"), ("Cleo", "1"), ("Dot", "2"), ("Eli", "4")])
+  expect touch_shown(tab) == "" and caption_of(tab) == "Cleo was touched, and 3 other worms ducked."
+  wait(5s)
+  expect caption_of(tab) == "Touch any of them, and watch the alarm spread."
+}
+
+fn solve_by_hints(tab: BrowserTab, reef: Str) {
+  tab.visit("/?reef={reef}")
+  while tab.is_enabled("Hint") {
+    tab.press("h")
+    tab.click("Write it in")
+  }
+}
+
+test "Next reef goes round to the first unsolved one, and nothing is deeper than the trench" {
+  set_time_limit(120s)
+  tab = solved_game()
+  tab.set_frame_rate(1)
+  solve_by_hints(tab, "pool-9999")
+  expect tab.is_visible("Go deeper")
+  tab.click("Next reef")
+  expect tab.is_visible("Tide pool 2")
+  solve_by_hints(tab, "trench-1")
+  expect tab.is_visible("Next reef") and not tab.is_visible("Go deeper")
 }

@@ -1,6 +1,6 @@
 // Writing notes from the pad.
-import test_tabs
-import ./player { about, open_game, pressed_in, worm, write }
+import test_tabs { css }
+import ./player { about, notes_in, open_game, pressed_in, worm, write }
 
 with test_tabs
 
@@ -23,4 +23,19 @@ test "a given can't be changed" {
   tab.click(worm("Ada"))
   expect tab.is_disabled("1") and tab.is_disabled("Erase")
   expect about(tab, "Ada").contains("distance 3, given")
+}
+
+test "the pad says who is picked, and a click on an empty cell lets go" {
+  tab = open_game()
+  prompt = css(".pad p")
+  tab.click(worm("Bo"))
+  expect tab.texts(prompt) == ["Bo ducks for any worm within"]
+
+  // The middle of this reef has no worm.
+  tab.click(css("#seabed"))
+  expect tab.texts(prompt) == ["Pick a worm to note its alarm distance"]
+  tab.press("2")
+  expect notes_in(tab) == ""
+  tab.click(worm("Ada"))
+  expect tab.texts(prompt) == ["Ada is given, as no touch could reveal it"]
 }

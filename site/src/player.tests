@@ -50,6 +50,10 @@ pub fn write_all(tab: BrowserTab, entries: [(Str, Str)]) {
   for (name, button) in entries { write(tab, name, button) }
 }
 
+pub fn solve_first_reef(tab: BrowserTab) {
+  write_all(tab, [("Bo", "1"), ("Cleo", "2"), ("Dot", "2"), ("Eli", "4")])
+}
+
 // These notes on Lagoon 2 are all true, and leave only Bo's to write.
 pub fn solve_bos_touch(tab: BrowserTab) {
   write_all(tab, [

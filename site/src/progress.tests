@@ -3,7 +3,7 @@ import test_tabs { wait }
 import ./alarm { Reach }
 import ./names { name_of }
 import ./note { exactly }
-import ./player { about, open_game, saved_in, start_over, worm, write }
+import ./player { about, notes_in, open_game, saved_in, start_over, worm, write, write_all }
 import ./words { words_for }
 
 with test_tabs
@@ -29,6 +29,17 @@ test "Undo takes back a note or a fresh start, and that's saved too" {
   tab.click("Redo")
   tab.reload()
   expect about(tab, "Bo").contains("distance 4")
+}
+
+test "Redo outlasts a key that writes nothing, but not a new note" {
+  tab = open_game()
+  write_all(tab, [("Bo", "1"), ("Cleo", "2")])
+  tab.click("Undo")
+  tab.click(worm("Ada"))
+  tab.press("2")
+  expect notes_in(tab) == "Bo 1" and tab.is_enabled("Redo")
+  write(tab, "Dot", "2")
+  expect notes_in(tab) == "Bo 1, Dot 2" and tab.is_disabled("Redo")
 }
 
 test "two tabs on one reef share their notes, and neither can undo the other's" {

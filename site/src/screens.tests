@@ -2,8 +2,8 @@
 import random
 import test_tabs { BrowserTab, css, open_blank_tab }
 import ./player {
-  about, card, hint_in, news_in, open_bos_touch, open_game, open_touch, touch_shown, turn_to, worm,
-  write,
+  about, card, hint_in, news_in, open_bos_touch, open_game, open_touch, solve_first_reef,
+  touch_shown, turn_to, worm, write,
 }
 
 with test_tabs
@@ -126,6 +126,16 @@ test "the reef and the pad stay in view when the caption names the limits too" {
   for target in ["Note limits", "Hint"] { tab.click(target) }
   expect hint_in(tab).size > 130 and news_in(tab).size > 45
   expect_fit(tab, width, height, is_roomy: true)
+}
+
+test "on a phone, the reminder stays until a reef has been solved" {
+  tab = open_game()
+  tab.resize(360, 640)
+  expect tab.is_visible(css(".reminder"))
+  solve_first_reef(tab)
+  expect not tab.is_visible(css(".reminder"))
+  tab.click("Next reef")
+  expect tab.is_visible("Tide pool 2") and not tab.is_visible(css(".reminder"))
 }
 
 test "the largest reef fits a phone, and can be played with a finger" {
