@@ -6,7 +6,7 @@ import ./alarm {
 }
 import ./mark { Mark, all_true, has_any }
 import ./note { Note, all_allow, calmest, jumpiest }
-import ./touch { Touch, count_on, ducked_after, known_ducked_did_duck, other_ducks_are_in_doubt }
+import ./touch { Touch, count_on, ducked_after, plumes_are_true }
 import ./verdict { Conflict }
 
 part lemmas/clash
@@ -16,8 +16,8 @@ pub fn worms_in(worms: [Worm], touch: Touch, marks: [Mark?]) -> List<Bool> {
   require marks.size == worms.size, touch.is_complete(worms)
   claim never panics
 
-  known = touch.known_ducked(worms)
-  List.filled_by(worms.size, worm => known[worm] or marks[worm] == some(:ducked))
+  plumes = touch.plumes(worms)
+  List.filled_by(worms.size, worm => plumes[worm] == :ducked or marks[worm] == some(:ducked))
 }
 
 // The worms that are shown or marked as out.
@@ -25,12 +25,12 @@ pub fn worms_out(worms: [Worm], touch: Touch, marks: [Mark?]) -> List<Bool> {
   require marks.size == worms.size, touch.is_complete(worms)
   claim never panics
 
-  is_in = worms_in(worms, touch, marks)
-  List.filled_by(
-    worms.size,
-    worm => not is_in[worm]
-      and (marks[worm] == some(:stayed) or not touch.leaves_in_doubt(worms, worm)),
-  )
+  plumes = touch.plumes(worms)
+  List.filled_by(worms.size, worm => match plumes[worm] {
+    :ducked => false
+    :out => marks[worm] != some(:ducked)
+    :pale => marks[worm] == some(:stayed)
+  })
 }
 
 // A clash goes wrong in one of the same four ways as a conflict does.

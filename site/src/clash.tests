@@ -2,7 +2,6 @@ import random
 import test_tabs { BrowserTab, wait }
 import ./helpers { SmallColony, every_filling }
 import ./level { Level }
-import ./mark { can_mark }
 import ./note { exactly }
 import ./pixels { color_near }
 import ./player { about, caption_of, card_of, marks_in, open_bos_touch, turn_to, write, write_all }
@@ -96,8 +95,9 @@ test "on real reefs, a clash is one that the rule gives, and true marks have non
   number = each(1..=10)
   puzzle = ReefId { level: each(Level.lagoon, Level.shelf, Level.trench), number }.build().puzzle
   var rng = random.new(number)
-  for index, touch in puzzle.touches {
+  for touch in puzzle.touches {
     truth = ducked_after(puzzle.worms, puzzle.answer, touch.worm)
+    plumes = touch.plumes(puzzle.worms)
     for round in 0..30 {
       // A third of the rounds have no mistakes.
       slips = F64(round % 3) * 0.15
@@ -107,7 +107,7 @@ test "on real reefs, a clash is one that the rule gives, and true marks have non
       })
 
       marks: List<Mark?> = List.filled_by(truth.size, worm => {
-        if not can_mark(puzzle, index, worm) or rng.chance(0.5) { return none }
+        if plumes[worm] != :pale or rng.chance(0.5) { return none }
         some(if truth[worm] != rng.chance(slips) { Mark.ducked } else { Mark.stayed })
       })
 

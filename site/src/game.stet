@@ -41,7 +41,8 @@ pub live clashes = @work.clashes(@reef.puzzle)
 pub live can_write = @selected is some(worm) and not @reef.puzzle.is_given(worm)
 pub live is_finished = @reef.puzzle.is_solved_by(@notes)
 
-pub live can_mark = @selected is some(worm) and @still.worms[worm].plume == :unknown
+pub live can_mark_selected = (@shown_touch, @selected) is (some(touch), some(worm))
+  and @work.can_mark(@reef.puzzle, touch, worm)
 
 pub live can_note_limits =
   @shown_touch is some(touch) and @work.with_limits(@reef.puzzle, touch) != @work

@@ -2,7 +2,7 @@
 // marks or the puzzle's answer.
 import ./alarm { Reach, Worm }
 import ./note { Note, all_allow, all_within }
-import ./touch { Touch, known_ducked_did_duck, other_ducks_are_in_doubt }
+import ./touch { Plume, Touch, plumes_are_true }
 
 // The notes, once each worm that stayed out is too calm to have heard any that ducked.
 pub fn within_limits(worms: [Worm], notes: [Note], touch: Touch) -> List<Note> {
@@ -11,7 +11,7 @@ pub fn within_limits(worms: [Worm], notes: [Note], touch: Touch) -> List<Note> {
 
   // A worm that stayed out keeps just the distances that are short enough, if its note has any.
   claim every worm, note in notes {
-    stayed_out = not touch.known_ducked(worms)[worm] and not touch.leaves_in_doubt(worms, worm)
+    stayed_out = touch.plumes(worms)[worm] == :out
     has_any_left = any reach: Reach { note.allows(reach) and is_short(worms, touch, worm, reach) }
     if stayed_out and has_any_left {
       every reach: Reach {
@@ -31,17 +31,19 @@ pub fn within_limits(worms: [Worm], notes: [Note], touch: Touch) -> List<Note> {
     }
   }
 
-  ducked = touch.known_ducked(worms)
+  plumes = touch.plumes(worms)
   List.filled_by(notes.size, worm => {
-    if ducked[worm] or touch.leaves_in_doubt(worms, worm) { return notes[worm] }
-    below(notes[worm], distance_to_nearest(worms, ducked, touch.worm, worm))
+    if plumes[worm] != :out { return notes[worm] }
+    below(notes[worm], distance_to_nearest(worms, plumes, touch.worm, worm))
   })
 }
 
 // The reach is less than the worm's distance from each that's shown to have ducked.
 spec fn is_short(worms: [Worm], touch: Touch, worm: Int, reach: Reach) -> Bool {
   every other in 0..worms.size {
-    if touch.known_ducked(worms)[other] { reach < worms[other].cell.distance_to(worms[worm].cell) }
+    if touch.plumes(worms)[other] == :ducked {
+      reach < worms[other].cell.distance_to(worms[worm].cell)
+    }
   }
 }
 
@@ -49,30 +51,27 @@ spec fn is_short(worms: [Worm], touch: Touch, worm: Int, reach: Reach) -> Bool {
 proof fn true_reaches_are_short(worms: [Worm], reaches: [Reach], touch: Touch) {
   require reaches.size == worms.size, touch.is_complete(worms), touch.fits(worms, reaches)
   claim every worm in 0..worms.size {
-    if not touch.known_ducked(worms)[worm] and not touch.leaves_in_doubt(worms, worm) {
-      is_short(worms, touch, worm, reaches[worm])
-    }
-  } by {
-    known_ducked_did_duck(worms, reaches, touch)
-    other_ducks_are_in_doubt(worms, reaches, touch, worm)
+    if touch.plumes(worms)[worm] == :out { is_short(worms, touch, worm, reaches[worm]) }
   }
+
+  plumes_are_true(worms, reaches, touch)
 }
 
 // `touched` is one of those that ducked, so there's always a nearest.
-fn distance_to_nearest(worms: [Worm], ducked: [Bool], touched: Int, worm: Int) -> Int {
-  require ducked.size == worms.size, 0 <= touched < worms.size, ducked[touched]
+fn distance_to_nearest(worms: [Worm], plumes: [Plume], touched: Int, worm: Int) -> Int {
+  require plumes.size == worms.size, 0 <= touched < worms.size, plumes[touched] == :ducked
   claim every other in 0..worms.size {
-    if ducked[other] { result <= worms[other].cell.distance_to(worms[worm].cell) }
+    if plumes[other] == :ducked { result <= worms[other].cell.distance_to(worms[worm].cell) }
   }
 
   claim any other in 0..worms.size {
-    ducked[other] and result == worms[other].cell.distance_to(worms[worm].cell)
+    plumes[other] == :ducked and result == worms[other].cell.distance_to(worms[worm].cell)
   }
 
   cell = worms[worm].cell
   var nearest = worms[touched].cell.distance_to(cell)
   for index, other in worms {
-    if ducked[index] { nearest = min(nearest, other.cell.distance_to(cell)) }
+    if plumes[index] == :ducked { nearest = min(nearest, other.cell.distance_to(cell)) }
   }
 
   nearest

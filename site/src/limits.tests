@@ -29,7 +29,7 @@ test "a note keeps its least distance, and is left if it's narrow enough or woul
 }
 
 // The second worm's note makes it sure to duck, and it's two cells from the last.
-test "a worm in doubt neither sets a limit nor gets one, whatever its note says" {
+test "a pale worm neither sets a limit nor gets one, whatever its note says" {
   worms = in_a_row([(0, 0), (2, 1), (-3, 1), (4, 2)])
   notes: List<Note> = [Note {}, Note { least: 2 }, Note {}, Note {}]
   touch = Touch { worm: 0, sighting: :counted([1, 1, 0]) }

@@ -25,10 +25,6 @@ pub spec fn all_true(marks: [Mark?], ducked: [Bool]) -> Bool {
 
 pub fn has_any(marks: [Mark?]) -> Bool { marks.any(mark => mark is not none) }
 
-pub fn can_mark(puzzle: Puzzle, touch: Int, worm: Int) -> Bool {
-  puzzle.touches[touch].leaves_in_doubt(puzzle.worms, worm)
-}
-
 // There's a place for each worm on each touch.
 pub spec fn are_for(puzzle: Puzzle, marks: [List<Mark?>]) -> Bool {
   marks.size == puzzle.touches.size and every row in marks { row.size == puzzle.worms.size }
@@ -40,11 +36,15 @@ pub fn restored_marks(puzzle: Puzzle, saved: [List<Mark?>]) -> Marks {
   claim every touch, row in result {
     every worm, mark in row {
       is_saved = touch < saved.size and worm < saved[touch].size
-      mark == if is_saved and can_mark(puzzle, touch, worm) { saved[touch][worm] } else { none }
+      is_pale = puzzle.plumes_on(touch)[worm] == :pale
+      mark == if is_saved and is_pale { saved[touch][worm] } else { none }
     }
   }
 
-  List.filled_by(puzzle.touches.size, touch => List.filled_by(puzzle.worms.size, worm => {
-    if can_mark(puzzle, touch, worm) { try (try saved.get(touch)).get(worm) } else { none }
-  }))
+  List.filled_by(puzzle.touches.size, touch => {
+    plumes = puzzle.plumes_on(touch)
+    List.filled_by(puzzle.worms.size, worm => {
+      if plumes[worm] == :pale { try (try saved.get(touch)).get(worm) } else { none }
+    })
+  })
 }

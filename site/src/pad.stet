@@ -52,7 +52,7 @@ view MarkButtons() {
     for mark in Mark.all {
       <button
         aria-pressed={game.selected_mark == some(mark)}
-        disabled={not game.can_mark}
+        disabled={not game.can_mark_selected}
         on.click={game.make_mark(mark)}
       >
         <Icon name={if mark == :ducked { icons.chevron_down } else { icons.sprout }}/>

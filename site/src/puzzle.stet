@@ -2,7 +2,7 @@
 import ./alarm { Reach, Worm }
 import ./note { Note, all_allow, all_within, calmest, jumpiest }
 import ./solver
-import ./touch { Touch, all_fit, counts_add_up, ducked_after }
+import ./touch { Plume, Touch, all_fit, counts_add_up, ducked_after }
 import ./verdict { Verdict, judge }
 
 // `givens` are the notes that the player starts with: a few exact ones, and the rest blank.
@@ -52,6 +52,13 @@ pub fn Puzzle.checked(worms: [Worm], touches: [Touch], givens: [Note]) -> Puzzle
 }
 
 pub fn Puzzle.is_given(self, worm: Int) -> Bool { @givens[worm].is_exact() }
+
+pub fn Puzzle.plumes_on(self, touch: Int) -> List<Plume> {
+  require 0 <= touch < @touches.size
+  claim never panics
+
+  @touches[touch].plumes(@worms)
+}
 
 // The notes after the player writes one. A given stays as it is.
 pub fn Puzzle.with_note(self, notes: [Note], worm: Int, note: Note) -> List<Note> {

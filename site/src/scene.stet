@@ -1,19 +1,14 @@
 // Everything that the picture shows, worked out apart from how it's painted. The puzzle's answer is
 // only read to tell whether the reef is finished, so the picture can't give it away.
-import ./alarm { Wave, Worm, ducked_in, is_among, spread }
+import ./alarm { Wave, Worm, ducked_in, spread }
 import ./arc { Arc, arc_between }
 import ./arrows { Arrow, arrows_under }
 import ./grid { Cell }
 import ./mark { Mark }
 import ./note { Note, calmest }
 import ./puzzle { Puzzle }
-import ./touch { Touch, count_on, ducked_after, known_ducked_did_duck, population_of }
+import ./touch { Plume, Touch, count_on, ducked_after, plumes_are_true, population_of, watch_touch }
 import ./verdict { Conflict, Verdict, judge }
-
-part lemmas/scene
-
-// A plume is unknown when a touch's counts don't say whether that worm ducked.
-pub type Plume = out | ducked | unknown
 
 // `passes_alarm` is true if the worm is known to have ducked, or the notes say that it must have.
 pub data WormLook {
@@ -93,21 +88,19 @@ pub fn touch_scene(puzzle: Puzzle, notes: [Note], selected: Int?, shown: Int) ->
     every worm in puzzle.worms { worm.rock < result.tallies.size }
   }
 
-  // Whatever the notes say, a plume is as it truly was, or unknown.
+  // Whatever the notes say, a plume is as it truly was, or pale.
   claim result.worms.size == puzzle.worms.size
   claim every worm, look in result.worms {
     look.plume != if truth[worm] { :out } else { :ducked }
   }
 
   claim if is_watched or puzzle.is_solved_by(notes) {
-    every look in result.worms { look.plume != :unknown }
+    every look in result.worms { look.plume != :pale }
   }
 
-  // Until then, the pale worms are just those that can be marked.
+  // Until then, each is as the touch shows it, so the pale worms are those that can be marked.
   claim if not puzzle.is_solved_by(notes) {
-    every worm, look in result.worms {
-      (look.plume == :unknown) == puzzle.touches[shown].leaves_in_doubt(puzzle.worms, worm)
-    }
+    every worm, look in result.worms { look.plume == puzzle.plumes_on(shown)[worm] }
   }
 
   touch = puzzle.touches[shown]
@@ -115,19 +108,20 @@ pub fn touch_scene(puzzle: Puzzle, notes: [Note], selected: Int?, shown: Int) ->
   scene.touched = touch.worm
   scene.tallies = tallies_of(puzzle.worms, touch)
   scene.verdict = judge(puzzle.worms, notes, touch)
-  is_finished = puzzle.is_solved_by(notes)
-  ducked = if is_finished {
-    ducked_after(puzzle.worms, calmest(notes), touch.worm)
+
+  // On a solved reef, every touch is shown as if it had been watched.
+  known = if puzzle.is_solved_by(notes) {
+    watch_touch(puzzle.worms, calmest(notes), touch.worm)
   } else {
-    touch.known_ducked(puzzle.worms)
+    touch
   }
 
-  proof shown_ducks_did_duck(puzzle, shown, ducked)
-  must_duck = ducked_in(spread(puzzle.worms, calmest(notes), ducked))
+  proof plumes_are_true(puzzle.worms, puzzle.answer, known)
+  plumes = known.plumes(puzzle.worms)
+  must_duck = ducked_in(spread(puzzle.worms, calmest(notes), plumes.map(it => it == :ducked)))
   for index in 0..puzzle.worms.size {
-    is_pale = not is_finished and touch.leaves_in_doubt(puzzle.worms, index)
     edit look = scene.worms[index]
-    look.plume = if ducked[index] { :ducked } else if is_pale { :unknown } else { :out }
+    look.plume = plumes[index]
     look.passes_alarm = must_duck[index] and look.plume != :out
   }
 
@@ -141,13 +135,13 @@ pub fn Scene.with_marks(self, marks: [Mark?], clash: Conflict?) -> Scene {
     and result.worms.size == @worms.size
   claim every worm, look in @worms {
     result.worms[worm]
-      == WormLook { ..look, mark: if look.plume == :unknown { marks[worm] } else { none } }
+      == WormLook { ..look, mark: if look.plume == :pale { marks[worm] } else { none } }
   }
 
   var scene = Scene { ..self, clash }
   for index, mark in marks {
     edit look = scene.worms[index]
-    look.mark = if look.plume == :unknown { mark } else { none }
+    look.mark = if look.plume == :pale { mark } else { none }
   }
 
   scene

@@ -4,7 +4,7 @@ import ./level { Level }
 import ./note { exactly }
 import ./reef { ReefId }
 
-test "a plume is drawn out or ducked only if it truly was, and a solved reef leaves none unknown" {
+test "a plume is drawn out or ducked only if it truly was, and a solved reef leaves none pale" {
   for level in Level.all {
     for number in 1..=4 {
       puzzle = ReefId { level, number }.build().puzzle
@@ -14,7 +14,7 @@ test "a plume is drawn out or ducked only if it truly was, and a solved reef lea
           .map(has_ducked => if has_ducked { :ducked } else { :out })
         expect touch_scene(puzzle, finished, none, shown).worms.map(worm => worm.plume) == truth
         for index, worm in touch_scene(puzzle, puzzle.givens, none, shown).worms {
-          expect worm.plume == truth[index] or (worm.plume == :unknown and touch.is_counted())
+          expect worm.plume == truth[index] or (worm.plume == :pale and touch.is_counted())
         }
       }
     }

@@ -11,6 +11,9 @@ pub type Sighting = seen(ducked: List<Bool>) | counted(counts: List<Int>)
 
 pub data Touch { worm: Int, sighting: Sighting }
 
+// What a touch shows of one worm. It's pale if the counts don't say whether it ducked.
+pub type Plume = out | ducked | pale
+
 // For each worm, whether it ducks after a touch of `touched`.
 pub fn ducked_after(worms: [Worm], reaches: [Reach], touched: Int) -> List<Bool> {
   require reaches.size == worms.size
@@ -102,7 +105,8 @@ pub spec fn all_fit(touches: [Touch], worms: [Worm], reaches: [Reach]) -> Bool {
   reaches.size == worms.size and every touch in touches { touch.fits(worms, reaches) }
 }
 
-// The worms that the result itself shows to have ducked, whatever anyone's reach is.
+// The worms that the result itself shows to have ducked, whatever anyone's reach is. The waves that
+// test a player's notes start from these.
 pub fn Touch.known_ducked(self, worms: [Worm]) -> List<Bool> {
   match @sighting {
     :seen(ducked) => ducked
@@ -117,15 +121,21 @@ fn is_emptied(worms: [Worm], counts: [Int], rock: Size) -> Bool {
   counts.get(rock) == some(population_of(worms, rock))
 }
 
-// Whether the result leaves it open if this worm ducked, which is when its plume is drawn pale.
-pub fn Touch.leaves_in_doubt(self, worms: [Worm], worm: Int) -> Bool {
-  require @is_complete(worms), 0 <= worm < worms.size
+// What the result shows of each worm.
+pub fn Touch.plumes(self, worms: [Worm]) -> List<Plume> {
+  require @is_complete(worms)
   claim never panics
+  claim result.size == worms.size
+  claim every worm, plume in result { (plume == :ducked) == @known_ducked(worms)[worm] }
+  claim if @sighting is :seen(_) { not result.has(:pale) }
 
-  :counted(counts) = @sighting else return false
   known = @known_ducked(worms)
-  rock = worms[worm].rock
-  not known[worm] and count_on(worms, known, rock) < counts[rock]
+  List.filled_by(worms.size, worm => {
+    if known[worm] { return :ducked }
+    :counted(counts) = @sighting else return :out
+    rock = worms[worm].rock
+    if count_on(worms, known, rock) < counts[rock] { :pale } else { :out }
+  })
 }
 
 // How many worms ducked in all.

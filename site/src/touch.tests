@@ -27,3 +27,9 @@ test "counts show who ducked only where they empty a rock" {
   expect count_touch(worms, reaches, 0, 2).known_ducked(worms) == [true, true, false, false, false]
   expect count_touch(worms, reaches, 1, 2).known_ducked(worms) == [false, true, false, false, false]
 }
+
+test "a worm is pale if its rock has a count to spare, and never on a watched touch" {
+  expect count_touch(worms, reaches, 1, 2).plumes(worms) == [:out, :ducked, :pale, :pale, :pale]
+  expect count_touch(worms, reaches, 4, 2).plumes(worms) == [:out, :out, :out, :out, :ducked]
+  expect watch_touch(worms, reaches, 1).plumes(worms) == [:out, :ducked, :ducked, :ducked, :out]
+}

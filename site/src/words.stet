@@ -36,7 +36,7 @@ pub fn describe_worm(scene: Scene, index: Int) -> Text {
   parts.push(match worm.plume {
     :out => "out"
     :ducked => "ducked"
-    :unknown => "may have ducked"
+    :pale => "may have ducked"
   })
 
   if worm.mark is some(mark) { parts.push("marked as {mark.words} (your guess)") }

@@ -1,7 +1,7 @@
 // All that the player has written on one reef. It's saved, and undone, as a whole.
 import ./clash { clash_of }
 import ./limits { within_limits }
-import ./mark { Mark, Marks, are_for, can_mark, restored_marks }
+import ./mark { Mark, Marks, are_for, restored_marks }
 import ./note { Note, all_allow }
 import ./puzzle { Puzzle }
 import ./verdict { Conflict, judge }
@@ -39,8 +39,12 @@ pub proof fn noting_limits_again_changes_nothing(work: Work, puzzle: Puzzle, tou
 }
 
 // Only a pale worm takes a mark, and a solved reef has none that are pale.
+pub fn Work.can_mark(self, puzzle: Puzzle, touch: Int, worm: Int) -> Bool {
+  puzzle.plumes_on(touch)[worm] == :pale and not puzzle.is_solved_by(@notes)
+}
+
 pub fn Work.with_mark(self, puzzle: Puzzle, touch: Int, worm: Int, mark: Mark?) -> Work {
-  spec is_pale = can_mark(puzzle, touch, worm) and not puzzle.is_solved_by(@notes)
+  spec is_pale = puzzle.plumes_on(touch)[worm] == :pale and not puzzle.is_solved_by(@notes)
 
   // Verdicts, arrows and winning are worked out from the notes alone, so a mark changes none.
   claim result.notes == @notes
@@ -53,10 +57,7 @@ pub fn Work.with_mark(self, puzzle: Puzzle, touch: Int, worm: Int, mark: Mark?) 
   }
 
   var written = self
-  if can_mark(puzzle, touch, worm) and not puzzle.is_solved_by(@notes) {
-    written.marks[touch][worm] = mark
-  }
-
+  if @can_mark(puzzle, touch, worm) { written.marks[touch][worm] = mark }
   written
 }
 

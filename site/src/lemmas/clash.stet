@@ -23,12 +23,7 @@ proof fn truth_is_within_bounds(
   }
 
   if is_possible {
-    prove every worm in 0..worms.size {
-      if bounds.is_out[worm] { not truth[worm] }
-    } by {
-      other_ducks_are_in_doubt(worms, reaches, touch, worm)
-    }
-
+    plumes_are_true(worms, reaches, touch)
     is_inside(
       worms,
       calmest(notes),

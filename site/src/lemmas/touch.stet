@@ -32,20 +32,18 @@ proof fn first_counts_add_up(worms: [Worm], ducked: [Bool], counts: [Int], rocks
   if rocks > 0 { first_counts_add_up(worms, ducked, counts, rocks - 1) }
 }
 
-// A worm that ducked, and that the result doesn't show, leaves its rock a count to spare.
-pub proof fn other_ducks_are_in_doubt(worms: [Worm], reaches: [Reach], touch: Touch, worm: Int) {
-  require reaches.size == worms.size, 0 <= worm < worms.size
-  require touch.is_complete(worms), touch.fits(worms, reaches)
-  claim if ducked_after(worms, reaches, touch.worm)[worm] and not touch.known_ducked(worms)[worm] {
-    touch.leaves_in_doubt(worms, worm)
-  }
+// A worm that's shown as ducked or out truly was. One that ducked unseen leaves its rock a count to
+// spare, so it's pale.
+pub proof fn plumes_are_true(worms: [Worm], reaches: [Reach], touch: Touch) {
+  require reaches.size == worms.size, touch.is_complete(worms), touch.fits(worms, reaches)
 
-  one_more_counts_more(
-    worms,
-    touch.known_ducked(worms),
-    ducked_after(worms, reaches, touch.worm),
-    worm,
-  )
+  spec truth = ducked_after(worms, reaches, touch.worm)
+  claim every worm in 0..worms.size {
+    touch.plumes(worms)[worm] != if truth[worm] { :out } else { :ducked }
+  } by {
+    known_ducked_did_duck(worms, reaches, touch)
+    one_more_counts_more(worms, touch.known_ducked(worms), truth, worm)
+  }
 }
 
 proof fn one_more_counts_more(worms: [Worm], fewer: [Bool], more: [Bool], worm: Int) {

@@ -81,7 +81,7 @@ fn paint_worms(pen: Pen, scene: Scene, motions: [Motion], seconds: F64) {
       worm: index,
       hue: rock_of(worm.rock).hue,
       openness: if worm.mark == some(:ducked) { 0.0 } else { motions[index].extent() },
-      is_pale: worm.plume == :unknown,
+      is_pale: worm.plume == :pale,
       mark: worm.mark,
       seconds,
     })
