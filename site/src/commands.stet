@@ -57,7 +57,7 @@ pub fn run(chosen: Action, is_repeat: Bool) {
     :mark(made) => game.make_mark(made)
     :note_limits => game.note_limits()
     :move(direction) => move_toward(direction)
-    :turn(by) => turn_touches(by)
+    :turn(by) => game.turn_touches(by)
     :hint => ask_for_hint()
     :undo => game.step_back()
     :redo => game.step_forward()
@@ -86,15 +86,4 @@ fn focus_on(worm: Int) { Window.focus("worm-{worm}") }
 
 fn focused_worm() -> Int? {
   (try (try document.active_element).id.strip_prefix("worm-")).to_int()
-}
-
-fn turn_touches(by: Int) {
-  next = if game.shown_touch is some(shown) {
-    (shown + by).floor_mod(game.verdicts.size)
-  } else {
-    0
-  }
-
-  game.show_touch(next)
-  Window.scroll_into_view("touch-{next}")
 }

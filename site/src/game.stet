@@ -6,7 +6,7 @@ import widgets/dialog
 import ./hint { Hint, advice_for }
 import ./entry { Entry }
 import ./mark { Mark }
-import ./note { calmest }
+import ./note { Note, calmest }
 import ./progress { Progress }
 import ./reef { ReefId }
 import ./replay
@@ -86,9 +86,7 @@ fn open(id: ReefId) {
   @work = @saved.value.work_for(@reef)
   @history.clear()
   @selected = none
-  @limited.clear()
-  clear_stage()
-  @shown_touch = if @is_finished { none } else { 0 }
+  set_stage(if @is_finished { none } else { 0 })
 }
 
 pub fn go_to(id: ReefId) {
@@ -102,32 +100,45 @@ pub fn select(worm: Int?) {
 pub fn press_worm(worm: Int) {
   select(worm)
   if @is_finished {
-    @shown_touch = none
-    @limited.clear()
-    replay.play(@reef.puzzle.worms, calmest(@notes), worm)
+    set_stage(none)
+    replay_from(worm)
   }
 }
 
 // A touch that's solved is replayed, and any other is shown as it ended.
 pub fn show_touch(index: Int) {
   turn_to(index)
-  if @verdicts[index] == :solved {
-    replay.play(@reef.puzzle.worms, calmest(@notes), @reef.puzzle.touches[index].worm)
-  }
+  replay_if_solved(index)
+}
+
+// Shows the next or the previous touch, going round at the ends.
+pub fn turn_touches(by: Int) {
+  next = if @shown_touch is some(shown) { (shown + by).floor_mod(@verdicts.size) } else { 0 }
+  show_touch(next)
+  scroll_to_card(next)
 }
 
 // Shows a touch as it ended, even if it's solved.
 fn turn_to(index: Int) {
-  if @shown_touch != some(index) { @limited.clear() }
-  @shown_touch = index
-  clear_stage()
+  set_stage(index, limited: if @shown_touch == some(index) { @limited } else { [] })
 }
 
-// A replay or a hint is about one touch and what was written, so it ends when either changes.
-fn clear_stage() {
+// A replay, a hint and the names of the worms that were limited are each about one touch and what
+// was written. So this ends them, and is called whenever either changes.
+fn set_stage(touch: Int?, take limited: List<Int> = []) {
   replay.stop()
   @advice = none
+  @limited = limited
+  @shown_touch = touch
 }
+
+fn replay_if_solved(index: Int) {
+  if @verdicts[index] == :solved { replay_from(@reef.puzzle.touches[index].worm) }
+}
+
+fn replay_from(worm: Int) { replay.play(@reef.puzzle.worms, calmest(@notes), worm) }
+
+fn scroll_to_card(touch: Int) { Window.scroll_into_view("touch-{touch}") }
 
 pub fn ask_for_hint() {
   found = advice_for(@reef.puzzle, @work, @shown_touch else 0) else return
@@ -143,33 +154,25 @@ pub fn ask_for_hint() {
 pub fn take_hint() {
   taken = @advice else return
   select(taken.worm())
-  catch_up()
-  write(taken.taken_on(@reef.puzzle, @work))
+  change_work(:hint(taken))
 }
 
 pub fn make_entry(entry: Entry) {
   worm = @selected else return
-  note = entry.made_on(@notes[worm])
-  catch_up()
-  write(@work.with_note(@reef.puzzle, worm, note))
+  change_work(:note(worm, entry.made_on(@notes[worm])))
 }
 
 pub fn make_mark(mark: Mark) {
   (some(touch), some(worm)) = (@shown_touch, @selected) else return
-  made = mark.made_on(@selected_mark)
-  catch_up()
-  write(@work.with_mark(@reef.puzzle, touch, worm, made))
+  change_work(:mark(touch, worm, mark.made_on(@selected_mark)))
 }
 
 pub fn note_limits() {
-  touch = @shown_touch else return
-  catch_up()
-  written = @work.with_limits(@reef.puzzle, touch)
-  changed = @work.notes_changed_in(written)
-  if changed.is_empty() { return }
-  write(written)
-  @limited = changed
+  if @shown_touch is some(touch) { change_work(:limits(touch)) }
 }
+
+pub fn step_back() { change_work(:undo) }
+pub fn step_forward() { change_work(:redo) }
 
 // A reload empties Undo, so a slip here could lose all of a reef's work.
 pub action ask_to_start_over() {
@@ -183,65 +186,79 @@ pub action ask_to_start_over() {
     decline: "Keep it",
     is_destructive: true,
   )
-  if is_agreed and @reef.id == named { start_over() }
+  if is_agreed and @reef.id == named { change_work(:start_over) }
 }
 
-fn start_over() {
-  catch_up()
-  write(Work.fresh(@reef.puzzle))
-}
+type Change =
+  | note(worm: Int, note: Note)
+  | mark(touch: Int, worm: Int, mark: Mark?)
+  | limits(touch: Int)
+  | hint(Hint)
+  | start_over
+  | undo
+  | redo
 
-pub fn step_back() {
-  catch_up()
-  var earlier = copy @work
-  if @history.undo(edit earlier) { step_to(earlier) }
-}
+// Makes any of the player's changes to the notes or the marks, and records, shows and saves it.
+fn change_work(change: Change) {
+  // A reef's work is saved whole, so a change has to start from the newest, even if this tab has
+  // yet to hear of it.
+  @saved.read_again()
 
-pub fn step_forward() {
-  catch_up()
-  var later = copy @work
-  if @history.redo(edit later) { step_to(later) }
-}
-
-// A mark only shows on its own touch, so from any other the step would seem to do nothing.
-fn step_to(other: Work) {
-  if @work.touch_of_lone_mark_change(other) is some(touch) {
-    turn_to(touch)
-    Window.scroll_into_view("touch-{touch}")
+  var changed = copy @work
+  match change {
+    :note(worm, note) => changed = @work.with_note(@reef.puzzle, worm, note)
+    :mark(touch, worm, mark) => changed = @work.with_mark(@reef.puzzle, touch, worm, mark)
+    :limits(touch) => changed = @work.with_limits(@reef.puzzle, touch)
+    :hint(taken) => changed = taken.taken_on(@reef.puzzle, @work)
+    :start_over => start_over(edit changed)
+    :undo => @history.undo(edit changed)
+    :redo => @history.redo(edit changed)
   }
 
-  play_on(other)
+  if changed == @work { return }
+  if change is :undo | :redo { turn_to_lone_mark(changed) } else { @history.record(@work) }
+  show_work(
+    changed,
+    limited: if change is :limits(_) { @work.notes_changed_in(changed) } else { [] },
+  )
+  save_work(changed)
 }
 
-fn write(written: Work) {
-  if written == @work { return }
-  @history.record(@work)
-  play_on(written)
+// The claim in app.stet says when this may be called.
+fn start_over(edit cleared: Work) { cleared = Work.fresh(@reef.puzzle) }
+
+// A mark only shows on its own touch, so from any other, Undo would seem to do nothing.
+fn turn_to_lone_mark(changed: Work) {
+  touch = @work.touch_of_lone_mark_change(changed) else return
+  turn_to(touch)
+  scroll_to_card(touch)
 }
 
-// Every change that the player makes to the notes or the marks ends here.
-fn play_on(written: Work) {
-  show_work(written)
-  played = @reef
-  @saved.change(it => it.keep(played, written))
-}
-
-fn show_work(written: Work) {
+// Puts this work in play, and replays what it has just solved.
+fn show_work(changed: Work, take limited: List<Int> = []) {
   was_solved = @shown_touch is some(shown) and @verdicts[shown] == :solved
-  @work = written
-  @limited.clear()
-  clear_stage()
-  if @is_finished { celebrate() } else if not was_solved { show_touch(@shown_touch else 0) }
+  @work = changed
+  if @is_finished {
+    @selected = none
+    set_stage(none, limited: limited)
+    replay_widest_touch()
+  } else {
+    touch = @shown_touch else 0
+    set_stage(touch, limited: limited)
+    if not was_solved { replay_if_solved(touch) }
+  }
 }
 
-// Plays the widest wave that the player was shown.
-fn celebrate() {
-  if @reef.puzzle.touches.max_by(touch => touch.total()) is some(widest) { press_worm(widest.worm) }
+fn replay_widest_touch() {
+  if @reef.puzzle.touches.max_by(touch => touch.total()) is some(widest) {
+    replay_from(widest.worm)
+  }
 }
 
-// A reef's work is saved whole, so a change has to start from the newest, even if this tab has
-// yet to hear of them.
-fn catch_up() { @saved.read_again() }
+fn save_work(changed: Work) {
+  played = @reef
+  @saved.change(it => it.keep(played, changed))
+}
 
 // Undo is cleared, or it could erase what was written there.
 fn take_other_tabs_work() {
