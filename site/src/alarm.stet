@@ -49,6 +49,22 @@ pub fn spread(worms: [Worm], reaches: [Reach], first: [Bool]) -> Wave {
   claim every worm in 0..worms.size { is_heard(worms, reaches, result, worm) }
   claim every worm in 0..worms.size { has_cause(worms, reaches, result, worm) }
 
+  spread_around(worms, reaches, first, [])
+}
+
+// The same, but the worms that are marked in `barred` are never startled. It's empty if none are.
+fn spread_around(worms: [Worm], reaches: [Reach], first: [Bool], barred: [Bool]) -> Wave {
+  require reaches.size == worms.size and first.size == worms.size
+  claim never panics
+  claim result.size == worms.size
+  claim every worm in 0..worms.size { (result[worm] == some(0)) == first[worm] }
+  claim every worm in 0..worms.size {
+    if barred.get(worm) == some(true) and not first[worm] { result[worm] is none }
+  }
+
+  claim every worm in 0..worms.size { is_heard_around(worms, reaches, result, barred, worm) }
+  claim every worm in 0..worms.size { has_cause(worms, reaches, result, worm) }
+
   var wave: Wave = first.map(is_first => if is_first { some(0) } else { none })
   var beat = 0
   while wave.has(some(beat)) {
@@ -58,10 +74,12 @@ pub fn spread(worms: [Worm], reaches: [Reach], first: [Bool]) -> Wave {
     }
 
     invariant every source in 0..worms.size {
-      if wave[source] is some(at) and at < beat { is_heard(worms, reaches, wave, source) }
+      if wave[source] is some(at) and at < beat {
+        is_heard_around(worms, reaches, wave, barred, source)
+      }
     }
 
-    wave = passed_on(worms, reaches, wave, beat)
+    wave = passed_on(worms, reaches, wave, barred, beat)
     beat += 1
   }
 
@@ -69,17 +87,21 @@ pub fn spread(worms: [Worm], reaches: [Reach], first: [Bool]) -> Wave {
 }
 
 // The wave one beat on, once those that duck on `beat` have startled any that are still out.
-fn passed_on(worms: [Worm], reaches: [Reach], wave: [Int?], beat: Int) -> Wave {
+fn passed_on(worms: [Worm], reaches: [Reach], wave: [Int?], barred: [Bool], beat: Int) -> Wave {
   require reaches.size == worms.size, wave.size == worms.size, 0 <= beat <= worms.size
 
   List.filled_by(worms.size, listener => {
-    if wave[listener] is none and is_startled(worms, reaches, wave, beat, listener) {
+    if wave[listener] is none
+        and is_startled(worms, reaches, wave, beat, listener)
+        and not is_barred(barred, listener) {
       some(beat + 1)
     } else {
       wave[listener]
     }
   })
 }
+
+fn is_barred(barred: [Bool], worm: Int) -> Bool { worm < barred.size and barred[worm] }
 
 fn is_startled(worms: [Worm], reaches: [Reach], wave: [Int?], beat: Int, listener: Int) -> Bool {
   for source in 0..worms.size {
@@ -111,29 +133,10 @@ pub fn wave_around(worms: [Worm], reaches: [Reach], touched: Int, barred: [Bool]
   claim every worm in 0..worms.size { is_heard_around(worms, reaches, result, barred, worm) }
   claim every worm in 0..worms.size { has_cause(worms, reaches, result, worm) }
 
-  var wave: Wave = List.filled_by(worms.size, worm => if worm == touched { some(0) } else { none })
-  var beat = 0
-  while wave.has(some(beat)) {
-    invariant wave.size == worms.size and 0 <= beat <= ducked_before(wave, beat) <= wave.size
-    invariant every worm in 0..worms.size {
-      if wave[worm] is some(at) { at <= beat }
-    }
-
-    invariant every source in 0..worms.size {
-      if wave[source] is some(at) and at < beat {
-        is_heard_around(worms, reaches, wave, barred, source)
-      }
-    }
-
-    next = passed_on(worms, reaches, wave, beat)
-    wave = List.filled_by(worms.size, worm => if barred[worm] { wave[worm] } else { next[worm] })
-    beat += 1
-  }
-
-  wave
+  spread_around(worms, reaches, List.filled_by(worms.size, worm => worm == touched), barred)
 }
 
-// If `source` ducks, so does every worm that has it within reach, unless that one is barred.
+// If `source` ducks, every worm that has it within reach ducks by the next beat, or is barred.
 spec fn is_heard_around(
   worms: [Worm],
   reaches: [Reach],
@@ -142,8 +145,8 @@ spec fn is_heard_around(
   source: Int,
 ) -> Bool {
   every listener in 0..worms.size {
-    if wave[source] is not none and has_within_reach(worms, reaches, listener, source) {
-      barred[listener] or wave[listener] is not none
+    if wave[source] is some(beat) and has_within_reach(worms, reaches, listener, source) {
+      barred.get(listener) == some(true) or (wave[listener] is some(next) and next <= beat + 1)
     }
   }
 }

@@ -2,7 +2,7 @@
 // so this moves and changes them one at a time, and keeps each change that's no worse.
 import random { Rng }
 import ./alarm {
-  Reach, Worm, is_among, is_closed, is_inside, is_no_jumpier, stays_among, wave_from,
+  Reach, Worm, is_among, is_closed, is_inside, is_no_jumpier, touch_stays_among, wave_from,
 }
 import ./grid { Cell }
 import ./level { Level }

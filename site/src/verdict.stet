@@ -2,7 +2,7 @@
 // jumpiest colonies that the notes allow bound what all of the others would do.
 import ./alarm {
   Reach, Worm, ducked_in, goes_on_from_beat_one, has_within_reach, is_among, is_closed, is_inside,
-  is_no_jumpier, spread, startler_of, stays_among, wave_from,
+  is_no_jumpier, spread, startler_of, touch_stays_among, wave_from,
 }
 import ./note { Note, all_allow, calmest, jumpiest }
 import ./touch { Touch, count_on, ducked_after, jumpier_worms_duck_more, known_ducked_did_duck }

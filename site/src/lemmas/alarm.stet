@@ -46,7 +46,7 @@ pub spec fn is_closed(worms: [Worm], reaches: [Reach], group: [Bool]) -> Bool {
 }
 
 // A wave that starts in a closed group never gets out of it.
-pub proof fn stays_among(worms: [Worm], reaches: [Reach], wave: [Int?], group: [Bool], beat: Int) {
+proof fn stays_among(worms: [Worm], reaches: [Reach], wave: [Int?], group: [Bool], beat: Int) {
   require is_wave(worms, reaches, wave), is_closed(worms, reaches, group)
   require every worm in 0..worms.size {
     if wave[worm] == some(0) { group[worm] }
@@ -57,6 +57,20 @@ pub proof fn stays_among(worms: [Worm], reaches: [Reach], wave: [Int?], group: [
   }
 
   if beat > 0 { stays_among(worms, reaches, wave, group, beat - 1) }
+}
+
+// So a touch of a worm in a closed group startles none outside it.
+pub proof fn touch_stays_among(worms: [Worm], reaches: [Reach], touched: Int, group: [Bool]) {
+  require is_closed(worms, reaches, group), if 0 <= touched < worms.size { group[touched] }
+
+  spec wave = wave_from(worms, reaches, touched)
+  claim is_among(ducked_in(wave), group)
+
+  prove every worm in 0..worms.size {
+    if wave[worm] is not none { group[worm] }
+  } by {
+    stays_among(worms, reaches, wave, group, wave[worm] else 0)
+  }
 }
 
 // Barring worms that stay out anyway keeps the alarm from none that duck.
@@ -81,12 +95,7 @@ pub proof fn going_around_misses_nobody(
   // The worms that are in both waves pass the alarm to no others, so the first stays among them.
   spec both =
     range_list(0, worms.size).map(worm => wave[worm] is not none and around[worm] is not none)
-  prove is_closed(worms, calm, both)
-  prove every worm in 0..worms.size {
-    if wave[worm] is not none { both[worm] }
-  } by {
-    stays_among(worms, calm, wave, both, wave[worm] else 0)
-  }
+  touch_stays_among(worms, calm, touched, both)
 }
 
 // A wave that startles nobody on its first beat goes no further.

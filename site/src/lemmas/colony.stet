@@ -89,11 +89,5 @@ proof fn step_adds_nobody(worms: [Worm], calm: [Reach], jumpy: [Reach], worm: In
   }
 
   // So the step startles nobody new.
-  prove is_closed(worms, jumpy, group)
-  spec wave = wave_from(worms, jumpy, touched)
-  prove every other in 0..worms.size {
-    if wave[other] is not none { group[other] }
-  } by {
-    stays_among(worms, jumpy, wave, group, wave[other] else 0)
-  }
+  touch_stays_among(worms, jumpy, touched, group)
 }

@@ -93,15 +93,3 @@ proof fn only_ducking_worms_matter(worms: [Worm], first: [Reach], second: [Reach
   spec both = range_list(0, worms.size).map(worm => before[worm] and after[worm])
   touch_stays_among(worms, first, touched, both)
 }
-
-proof fn touch_stays_among(worms: [Worm], reaches: [Reach], touched: Int, group: [Bool]) {
-  require is_closed(worms, reaches, group), 0 <= touched < worms.size, group[touched]
-  claim is_among(ducked_after(worms, reaches, touched), group)
-
-  spec wave = wave_from(worms, reaches, touched)
-  prove every worm in 0..worms.size {
-    if wave[worm] is not none { group[worm] }
-  } by {
-    stays_among(worms, reaches, wave, group, wave[worm] else 0)
-  }
-}
