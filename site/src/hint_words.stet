@@ -28,11 +28,11 @@ fn reason_for(puzzle: Puzzle, notes: [Note], touch: Touch, step: Step) -> Text {
     :would_stay(_) =>
       "{name} ducked, and no worm nearer than {step.note.least} cells could have ducked first."
     :too_many(rock, at_least, counted) => {
-      supposed: Text = if step.note.most == 3 { "4" } else { "{step.note.most + 1} or more" }
+      supposed: Text = if step.ruled_out == 4 { "4" } else { "{step.ruled_out} or more" }
       "If {name} were {supposed}, {describe_excess(rock, at_least, counted, named: named)}."
     }
     :too_few(_, _, _) => {
-      supposed: Text = if step.note.least == 2 { "1" } else { "{step.note.least - 1} or less" }
+      supposed: Text = if step.ruled_out == 1 { "1" } else { "{step.ruled_out} or less" }
       cut_off = "the alarm couldn't reach {any_of(named)}"
       "If {name} were {supposed}, {cut_off}. Then {describe_conflict(step.conflict)}."
     }

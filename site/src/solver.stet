@@ -8,8 +8,9 @@ import ./verdict {
 
 part lemmas/solver
 
-// `note` is narrower than the worm's note was, since what it drops would lead to `conflict`.
-pub data Step { worm: Int, note: Note, conflict: Conflict }
+// `note` is narrower than the worm's note was, since a reach of `ruled_out` would lead to
+// `conflict`. That's the reach just past the note's new end, and any beyond it is ruled out too.
+pub data Step { worm: Int, note: Note, ruled_out: Reach, conflict: Conflict }
 
 // The step only narrows that worm's note, and keeps its reach in every answer that fits the touch.
 pub spec fn is_sound(worms: [Worm], notes: [Note], touch: Touch, worm: Int, step: Step) -> Bool {
@@ -80,8 +81,9 @@ fn lower_ceiling(worms: [Worm], notes: [Note], touch: Touch, worm: Int) -> Step?
   for most in reverse note.least..note.most {
     invariant (step is none) == (most == note.most)
 
-    conflict = overshoot(worms, supposing(calmest(notes), worm, most + 1), touch) else break
-    step = Step { worm, note: Note { least: note.least, most }, conflict }
+    ruled_out = most + 1
+    conflict = overshoot(worms, supposing(calmest(notes), worm, ruled_out), touch) else break
+    step = Step { worm, note: Note { least: note.least, most }, ruled_out, conflict }
   }
 
   step
@@ -100,9 +102,9 @@ fn raise_floor(worms: [Worm], notes: [Note], touch: Touch, worm: Int) -> Step? {
 
   note = notes[worm]
   var step: Step? = none
-  for reach in note.least..note.most {
-    conflict = undershoot(worms, supposing(jumpiest(notes), worm, reach), touch) else break
-    step = Step { worm, note: Note { least: reach + 1, most: note.most }, conflict }
+  for ruled_out in note.least..note.most {
+    conflict = undershoot(worms, supposing(jumpiest(notes), worm, ruled_out), touch) else break
+    step = Step { worm, note: Note { least: ruled_out + 1, most: note.most }, ruled_out, conflict }
   }
 
   step

@@ -9,7 +9,7 @@ test "a worm that stays is calmer than its distance to any that ducked" {
   worms = in_a_row([(0, 0), (1, 0), (4, 0)])
   touch = watch_touch(worms, [1, 1, 1], 0)
   expect step_for(worms, [blank; 3], touch, 2)
-    == Step { worm: 2, note: Note { most: 2 }, conflict: :would_duck(2, 1) }
+    == Step { worm: 2, note: Note { most: 2 }, ruled_out: 3, conflict: :would_duck(2, 1) }
 }
 
 test "a worm that ducks has to hear someone who ducked before it" {

@@ -13,13 +13,13 @@ pub fn supposition_of(worms: [Worm], notes: [Note], touch: Touch, step: Step) ->
   everyone = List.filled_by(worms.size, worm => worm)
   match step.conflict {
     :too_many(rock, _, _) => {
-      least = supposing(calmest(notes), step.worm, step.note.most + 1)
+      least = supposing(calmest(notes), step.worm, step.ruled_out)
       wave = spread(worms, least, touch.known_ducked(worms))
       named = everyone.filter(worm => worms[worm].rock == rock and wave[worm] is not none)
       Supposition { named, chain: chain_to(worms, least, wave, named) }
     }
     :too_few(rock, _, _) => {
-      most = supposing(jumpiest(notes), step.worm, step.note.least - 1)
+      most = supposing(jumpiest(notes), step.worm, step.ruled_out)
       reached = ducked_after(worms, most, touch.worm)
       Supposition { named: everyone.filter(worm => worms[worm].rock == rock and not reached[worm]) }
     }
