@@ -4,6 +4,7 @@ import ./alarm {
   Reach, Worm, ducked_in, going_around_misses_nobody, has_within_reach, is_inside, spread,
   startler_of, wave_around, wave_from,
 }
+import ./indexes { indexes_of }
 import ./mark { Mark, all_true, has_any }
 import ./note { Note, all_allow, calmest, jumpiest }
 import ./touch { Touch, count_on, ducked_after, plumes_are_true }
@@ -67,7 +68,7 @@ pub fn clash_of(worms: [Worm], notes: [Note], touch: Touch, marks: [Mark?]) -> C
   reached = ducked_in(wave_around(worms, jumpiest(notes), touch.worm, is_out))
 
   // Any others that are out may only be following the first.
-  everyone = List.filled_by(worms.size, worm => worm)
+  everyone = indexes_of(worms)
   if everyone.filter(worm => is_out[worm] and sure[worm]).min_by(worm => wave[worm] else 0)
       is some(worm) {
     return :would_duck(worm, startler_of(worms, least, wave, worm))

@@ -5,6 +5,7 @@ import ./alarm {
   Reach, Worm, is_among, is_closed, is_inside, is_no_jumpier, touch_stays_among, wave_from,
 }
 import ./grid { Cell }
+import ./indexes { indexes_of }
 import ./level { Level }
 import ./rocks
 import ./touch { ducked_after, jumpier_worms_duck_more }
@@ -53,9 +54,7 @@ fn Colony.changed(self, homes: [Worm], edit rng: Rng) -> Colony {
 
 // Worms are named in alphabetical order, so this makes a name easy to find.
 fn Colony.in_reading_order(self) -> Colony {
-  order = List
-    .filled_by(@worms.size, worm => worm)
-    .sorted_by(worm => (@worms[worm].cell.r, @worms[worm].cell.q))
+  order = indexes_of(@worms).sorted_by(worm => (@worms[worm].cell.r, @worms[worm].cell.q))
   Colony {
     worms: order.map(worm => @worms[worm]),
     reaches: order.map(worm => @reaches[worm]),
@@ -140,7 +139,5 @@ fn at_distance(worms: [Worm], worm: Int, distance: Int) -> List<Int> {
       == (0 <= other < worms.size and worms[other].cell.distance_to(worms[worm].cell) == distance)
   }
 
-  List
-    .filled_by(worms.size, other => other)
-    .filter(other => worms[other].cell.distance_to(worms[worm].cell) == distance)
+  indexes_of(worms).filter(other => worms[other].cell.distance_to(worms[worm].cell) == distance)
 }

@@ -6,12 +6,10 @@ fn is_hidden(colony: Colony, worm: Int) -> Bool {
     if other == colony.reaches[worm] { continue }
     var changed = colony.reaches
     changed[worm] = other
-    is_the_same = List
-      .filled_by(colony.worms.size, touched => touched)
-      .all(
-        touched => ducked_after(colony.worms, changed, touched)
-          == ducked_after(colony.worms, colony.reaches, touched)
-      )
+    is_the_same = indexes_of(colony.worms).all(
+      touched => ducked_after(colony.worms, changed, touched)
+        == ducked_after(colony.worms, colony.reaches, touched)
+    )
     if is_the_same { return true }
   }
 

@@ -2,6 +2,7 @@ import test_tabs
 import ./alarm { Reach, wave_from }
 import ./helpers { in_a_row }
 import ./hint_words { explain }
+import ./indexes { indexes_of }
 import ./level { Level }
 import ./mark { restored_marks }
 import ./names { name_of }
@@ -48,7 +49,7 @@ test "what a hint says of a watched touch is true of the real colony" (level: Le
     name = name_of(step.worm)
     wave = wave_from(puzzle.worms, puzzle.answer, puzzle.touches[touch].worm)
     away = puzzle.worms.map(other => other.cell.distance_to(puzzle.worms[step.worm].cell))
-    ducked = List.filled_by(wave.size, other => other).filter(other => wave[other] is not none)
+    ducked = indexes_of(wave).filter(other => wave[other] is not none)
     if wave[step.worm] is some(beat) {
       expect said.starts_with("{name} ducked, and no worm nearer than {step.note.least} cells ")
       expect ducked.all(

@@ -1,6 +1,7 @@
 // The worms behind a step that's about a rock's count, under the distance that the step rules out.
 import ./alarm { Reach, Worm, is_wave, spread, startler_of }
 import ./arrows { Arrow }
+import ./indexes { indexes_of }
 import ./note { Note, calmest, jumpiest }
 import ./solver { Step, supposing }
 import ./touch { Touch, ducked_after }
@@ -10,7 +11,7 @@ import ./touch { Touch, ducked_after }
 pub data Supposition { named: List<Int> = [], chain: List<Arrow> = [] }
 
 pub fn supposition_of(worms: [Worm], notes: [Note], touch: Touch, step: Step) -> Supposition {
-  everyone = List.filled_by(worms.size, worm => worm)
+  everyone = indexes_of(worms)
   match step.conflict {
     :too_many(rock, _, _) => {
       least = supposing(calmest(notes), step.worm, step.ruled_out)

@@ -4,6 +4,7 @@ import ./alarm {
   Reach, Worm, ducked_in, goes_on_from_beat_one, has_within_reach, is_among, is_closed, is_inside,
   is_no_jumpier, spread, startler_of, touch_stays_among, wave_from,
 }
+import ./indexes { indexes_of }
 import ./note { Note, all_allow, calmest, jumpiest }
 import ./touch { Touch, count_on, ducked_after, jumpier_worms_duck_more, known_ducked_did_duck }
 
@@ -180,8 +181,7 @@ pub fn overshoot(worms: [Worm], least: [Reach], touch: Touch) -> Conflict? {
       ducked = ducked_in(wave)
 
       // The smallest count is the plainest to explain.
-      rock = try List
-        .filled_by(counts.size, it => it)
+      rock = try indexes_of(counts)
         .filter(it => count_on(worms, ducked, it) > counts[it])
         .min_by(it => counts[it])
       :too_many(rock, count_on(worms, ducked, rock), counts[rock])

@@ -1,5 +1,6 @@
 // The game's sentences and labels.
 import ./alarm { Worm }
+import ./indexes { indexes_of }
 import ./loose_ends { LooseEnds, loose_ends_of }
 import ./mark { Mark }
 import ./names { name_of, rock_of }
@@ -65,7 +66,7 @@ fn joined(items: [Text], conjunction: Str) -> Text {
 // The worms that were seen to duck, apart from the one that was touched.
 pub fn followers_of(touch: Touch) -> List<Int> {
   :seen(ducked) = touch.sighting else return []
-  List.filled_by(ducked.size, worm => worm).filter(worm => ducked[worm] and worm != touch.worm)
+  indexes_of(ducked).filter(worm => ducked[worm] and worm != touch.worm)
 }
 
 pub fn describe_touch(touch: Touch) -> Text { describe_wave(touch.worm, touch.total()) }

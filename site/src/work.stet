@@ -1,5 +1,6 @@
 // All that the player has written on one reef. It's saved, and undone, as a whole.
 import ./clash { clash_of }
+import ./indexes { indexes_of }
 import ./limits { within_limits }
 import ./mark { Mark, Marks, are_for, restored_marks }
 import ./note { Note, all_allow }
@@ -67,7 +68,7 @@ pub fn Work.notes_changed_in(self, later: Work) -> List<Int> {
     result.has(worm) == (0 <= worm < @notes.size and later.notes[worm] != @notes[worm])
   }
 
-  List.filled_by(@notes.size, worm => worm).filter(worm => later.notes[worm] != @notes[worm])
+  indexes_of(@notes).filter(worm => later.notes[worm] != @notes[worm])
 }
 
 // If `other` differs in one mark and nothing else, this is that mark's touch.
@@ -83,7 +84,7 @@ pub fn Work.touch_of_lone_mark_change(self, other: Work) -> Int? {
   }
 
   if other.notes != @notes { return none }
-  touches = List.filled_by(@marks.size, touch => touch)
+  touches = indexes_of(@marks)
   [touch] = touches.filter(it => other.marks[it] != @marks[it]) else return none
   if changes_between(@marks[touch], other.marks[touch]) == 1 { touch } else { none }
 }
@@ -91,7 +92,7 @@ pub fn Work.touch_of_lone_mark_change(self, other: Work) -> Int? {
 fn changes_between(before: [Mark?], after: [Mark?]) -> Int {
   claim result == range_list(0, before.size).count(worm => after[worm] != before[worm])
 
-  List.filled_by(before.size, worm => worm).count(worm => after[worm] != before[worm])
+  indexes_of(before).count(worm => after[worm] != before[worm])
 }
 
 // The clash to show for each touch. One that's in conflict shows only that, and a solved reef none.

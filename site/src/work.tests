@@ -7,9 +7,7 @@ const lagoon = ReefId { level: :lagoon, number: 2 }
 
 // The worms that have a mark on each touch.
 fn marked_in(work: Work) -> List<List<Int>> {
-  work.marks.map(
-    row => List.filled_by(row.size, worm => worm).filter(worm => row[worm] is not none)
-  )
+  work.marks.map(row => indexes_of(row).filter(worm => row[worm] is not none))
 }
 
 // The first three touches were watched. On Bo's, Ada is seen to be out. On Gus's, Amber rock has a
