@@ -23,7 +23,7 @@ view TouchCaption(index: Int) {
   touch = game.reef.puzzle.touches[index]
 
   <h2>{describe_touch(touch)}</h2>
-  if game.advice is some(hint) { <HintLine hint={hint}/> } else { <VerdictLine index={index}/> }
+  if game.shown_hint is some(hint) { <HintLine hint={hint}/> } else { <VerdictLine index={index}/> }
 }
 
 view VerdictLine(index: Int) {

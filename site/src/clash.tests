@@ -36,7 +36,7 @@ test "a clash names a worm that's reached or missed, or else a rock" {
   expect on_bos_touch([hal], [eli]) == some(:would_stay(hal))
 }
 
-// The ticket's rule, worked out slowly. This says who the alarm gets to.
+// README.md's rule for a clash, worked out slowly. This part says who the alarm gets to.
 fn flood(worms: [Worm], reaches: [Reach], first: [Int], never_through: [Int]) -> List<Int> {
   var flooded: List<Int> = first
   for _ in worms {

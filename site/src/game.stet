@@ -3,7 +3,7 @@ import router
 import storage
 import extra/undo
 import widgets/dialog
-import ./hint { Hint, advice_for }
+import ./hint { Hint, next_hint }
 import ./entry { Entry }
 import ./mark { Mark }
 import ./note { Note, calmest }
@@ -21,7 +21,7 @@ pub var work = @saved.value.work_for(@reef)
 pub live notes = @work.notes
 pub var history = undo.History<Work>.new()
 pub var selected: Int? = none
-pub var advice: Hint? = none
+pub var shown_hint: Hint? = none
 
 // The worms whose notes were just changed by noting limits, for the caption to name.
 pub var limited: List<Int> = []
@@ -50,7 +50,7 @@ pub live can_note_limits =
 // The selected worm's mark, on the touch that's shown.
 pub live selected_mark = if @selected is some(worm) { @still.worms[worm].mark } else { none }
 
-live chain = match @advice {
+live chain = match @shown_hint {
   some(:deduction(touch, step)) =>
     supposition_of(@reef.puzzle.worms, @notes, @reef.puzzle.touches[touch], step).chain
   else => []
@@ -127,7 +127,7 @@ fn turn_to(index: Int) {
 // was written. So this ends them, and is called whenever either changes.
 fn set_stage(touch: Int?, take limited: List<Int> = []) {
   replay.stop()
-  @advice = none
+  @shown_hint = none
   @limited = limited
   @shown_touch = touch
 }
@@ -141,18 +141,18 @@ fn replay_from(worm: Int) { replay.play(@reef.puzzle.worms, calmest(@notes), wor
 fn scroll_to_card(touch: Int) { Window.scroll_into_view("touch-{touch}") }
 
 pub fn ask_for_hint() {
-  found = advice_for(@reef.puzzle, @work, @shown_touch else 0) else return
+  found = next_hint(@reef.puzzle, @work, @shown_touch else 0) else return
   if found is :deduction(touch, _) | :wrong_mark(touch, _) {
     // The touch may be solved, but its replay would hide the marks.
     turn_to(touch)
   }
 
   select(found.worm())
-  @advice = found
+  @shown_hint = found
 }
 
 pub fn take_hint() {
-  taken = @advice else return
+  taken = @shown_hint else return
   select(taken.worm())
   change_work(:hint(taken))
 }

@@ -42,7 +42,7 @@ pub fn all_lead_to_all(moves: [List<Int>]) -> Bool {
   true
 }
 
-pub fn arrows_lead_everywhere_on(cells: [Cell]) -> Bool {
+pub fn keys_lead_everywhere_on(cells: [Cell]) -> Bool {
   all_lead_to_all(
     List.filled_by(cells.size, from => Direction.all.filter_map(it => next_toward(cells, from, it)))
   )

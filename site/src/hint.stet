@@ -28,10 +28,10 @@ pub fn Hint.taken_on(self, puzzle: Puzzle, work: Work) -> Work {
 }
 
 // A wrong mark comes after a wrong note, and before a deduction. The marks change nothing else.
-pub fn advice_for(puzzle: Puzzle, work: Work, shown_touch: Int) -> Hint? {
+pub fn next_hint(puzzle: Puzzle, work: Work, shown_touch: Int) -> Hint? {
   require work.notes.size == puzzle.worms.size
 
-  spec from_notes = hint_for(puzzle, work.notes, shown_touch)
+  spec from_notes = hint_from_notes(puzzle, work.notes, shown_touch)
   spec are_all_true = every touch, marks in work.marks { all_true(marks, truth_of(puzzle, touch)) }
   claim if are_for(puzzle, work.marks) {
     match result {
@@ -44,7 +44,7 @@ pub fn advice_for(puzzle: Puzzle, work: Work, shown_touch: Int) -> Hint? {
 
   claim if puzzle.is_solved_by(work.notes) { result is none }
 
-  found = try hint_for(puzzle, work.notes, shown_touch)
+  found = try hint_from_notes(puzzle, work.notes, shown_touch)
   if found is :mistake(_) { return found }
   for touch, marks in work.marks {
     ducked = ducked_after(puzzle.worms, puzzle.answer, puzzle.touches[touch].worm)
@@ -64,7 +64,7 @@ spec fn truth_of(puzzle: Puzzle, touch: Int) -> List<Bool> {
 
 // The hint that the notes alone call for. A mistake comes first, since nothing that's deduced from
 // one can be trusted.
-pub fn hint_for(puzzle: Puzzle, notes: [Note], shown_touch: Int) -> Hint? {
+pub fn hint_from_notes(puzzle: Puzzle, notes: [Note], shown_touch: Int) -> Hint? {
   require notes.size == puzzle.worms.size
   claim match result {
     some(:mistake(worm)) => not notes[worm].allows(puzzle.answer[worm])

@@ -27,7 +27,7 @@ test "hints alone finish a reef, whatever the notes and marks began as" (
     marks: restored_marks(puzzle, puzzle.touches.map(_ => guesses.map(it => it))),
   }
 
-  while advice_for(puzzle, work, 0) is some(hint) {
+  while next_hint(puzzle, work, 0) is some(hint) {
     expect hint is :wrong_mark(_, _) or not puzzle.is_given(hint.worm())
 
     // By the time of a deduction, all that's written is true.
@@ -42,7 +42,8 @@ test "what a hint says of a watched touch is true of the real colony" (level: Le
   set_time_limit(120s)
   puzzle = ReefId { level, number: Int(seed) + 1 }.build().puzzle
   var notes = copy puzzle.givens
-  while hint_for(puzzle, notes, Int(seed) % puzzle.touches.size) is some(:deduction(touch, step)) {
+  while hint_from_notes(puzzle, notes, Int(seed) % puzzle.touches.size)
+      is some(:deduction(touch, step)) {
     notes[step.worm] = step.note
     if puzzle.touches[touch].is_counted() { continue }
     said = explain(puzzle, notes, :deduction(touch, step))
@@ -69,7 +70,7 @@ test "what a hint says of a watched touch is true of the real colony" (level: Le
 }
 
 fn said_of(puzzle: Puzzle, notes: [Note]) -> Text {
-  explain(puzzle, notes, hint_for(puzzle, notes, 0) else panic("no hint"))
+  explain(puzzle, notes, hint_from_notes(puzzle, notes, 0) else panic("no hint"))
 }
 
 test "a hint about counts says what would go wrong" {

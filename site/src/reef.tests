@@ -1,7 +1,7 @@
 import codec
 import sha256
 import ./colony { Colony }
-import ./helpers { arrows_lead_everywhere_on, every_filling }
+import ./helpers { keys_lead_everywhere_on, every_filling }
 import ./solver
 
 test "trying every answer finds just one that fits a small reef" {
@@ -105,7 +105,7 @@ fn faults_in_batch(level: Level, batch: Int) -> List<Text> {
   for reef in reefs {
     if reef.puzzle.touches.is_empty() { faults.push("{reef.id.slug()} has no touches") }
     if not has_plain_signs(reef) { faults.push("{reef.id.slug()} has a sign astray") }
-    if not arrows_lead_everywhere_on(reef.puzzle.worms.map(worm => worm.cell)) {
+    if not keys_lead_everywhere_on(reef.puzzle.worms.map(worm => worm.cell)) {
       faults.push("{reef.id.slug()} has a worm that the arrow keys miss")
     }
   }

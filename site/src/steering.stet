@@ -32,21 +32,22 @@ fn gap_between(from: Cell, to: Cell) -> Int {
   bearing.ahead.abs() + bearing.aside
 }
 
-// No third cell is nearer to both than they are to each other.
-fn are_neighbors(cells: [Cell], first: Cell, second: Cell) -> Bool {
+// Two worms are linked, however far apart, if no third is nearer to both than they are to each
+// other.
+fn are_linked(cells: [Cell], first: Cell, second: Cell) -> Bool {
   gap = gap_between(first, second)
   not cells.any(third => gap_between(first, third) < gap and gap_between(third, second) < gap)
 }
 
-fn is_neighbor_toward(cells: [Cell], from: Cell, to: Cell, direction: Direction) -> Bool {
-  bearing_of(from, to, direction).is_in_quarter() and are_neighbors(cells, from, to)
+fn is_linked_toward(cells: [Cell], from: Cell, to: Cell, direction: Direction) -> Bool {
+  bearing_of(from, to, direction).is_in_quarter() and are_linked(cells, from, to)
 }
 
-// Neighbors link all the worms, so an arrow never skips one that's in its quarter. Failing that, it
-// takes the nearest worm that lies its way, where going aside counts double.
+// The links join up all the worms, so a key follows one whenever its quarter has any. Failing that,
+// it takes the nearest worm that lies its way, where going aside counts double.
 fn rank_of(cells: [Cell], from: Cell, to: Cell, direction: Direction) -> (Int, Int) {
   Bearing { ahead, aside } = bearing_of(from, to, direction)
-  tier = if is_neighbor_toward(cells, from, to, direction) { 0 } else if ahead > 0 { 1 } else { 2 }
+  tier = if is_linked_toward(cells, from, to, direction) { 0 } else if ahead > 0 { 1 } else { 2 }
   (tier, ahead + 2 * aside)
 }
 
@@ -70,10 +71,10 @@ pub fn next_toward(cells: [Cell], from: Int, direction: Direction) -> Int? {
     }
   }
 
-  // It picks a neighbor in its quarter, whenever there is one.
+  // It picks a linked worm in its quarter, whenever there is one.
   claim every to in 0..cells.size {
-    if is_neighbor_toward(cells, cells[from], cells[to], direction) {
-      result is some(next) and is_neighbor_toward(cells, cells[from], cells[next], direction)
+    if is_linked_toward(cells, cells[from], cells[to], direction) {
+      result is some(next) and is_linked_toward(cells, cells[from], cells[next], direction)
     }
   }
 
@@ -97,7 +98,7 @@ spec fn are_all_different(cells: [Cell]) -> Bool {
   }
 }
 
-// No arrow leads from a worm that's in the group to one that isn't.
+// No key leads from a worm that's in the group to one that isn't.
 spec fn has_no_way_out(cells: [Cell], group: [Bool]) -> Bool {
   group.size == cells.size and every from in 0..cells.size {
     every direction: Direction {
@@ -106,11 +107,11 @@ spec fn has_no_way_out(cells: [Cell], group: [Bool]) -> Bool {
   }
 }
 
-// The worms that the arrows lead to from any one are such a group, so they're all of the worms.
-pub proof fn arrows_lead_everywhere(cells: [Cell], group: [Bool], from: Int, to: Int) {
+// The worms that the keys lead to from any one are such a group, so they're all of the worms.
+pub proof fn keys_lead_everywhere(cells: [Cell], group: [Bool], from: Int, to: Int) {
   require are_all_different(cells), has_no_way_out(cells, group)
   require 0 <= from < cells.size, 0 <= to < cells.size, group[from]
   claim group[to]
 
-  arrows_lead_within(cells, group, from, to, gap_between(cells[from], cells[to]))
+  keys_lead_within(cells, group, from, to, gap_between(cells[from], cells[to]))
 }

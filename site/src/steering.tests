@@ -1,5 +1,5 @@
 import random
-import ./helpers { arrows_lead_everywhere_on }
+import ./helpers { keys_lead_everywhere_on }
 import ./layout { center_of }
 import ./level { Level }
 
@@ -8,12 +8,12 @@ fn scattered(seed: Int, level: Level) -> List<Cell> {
   rng.sample(level.seabed().cells(), level.worms)
 }
 
-test "wherever the worms are, the arrows lead from each to every other" {
+test "wherever the worms are, the arrow keys lead from each to every other" {
   level = each(Level.all)
-  for seed in 0..200 { expect arrows_lead_everywhere_on(scattered(seed, level)) }
+  for seed in 0..200 { expect keys_lead_everywhere_on(scattered(seed, level)) }
 }
 
-test "an arrow picks a worm that lies its way in the picture, if there is one" (
+test "an arrow key picks a worm that lies its way in the picture, if there is one" (
   seed: Int,
   level: Level,
   direction: Direction,

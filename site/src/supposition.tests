@@ -1,5 +1,5 @@
 import test_tabs { BrowserTab, css, wait }
-import ./hint { hint_for }
+import ./hint { hint_from_notes }
 import ./layout { Point }
 import ./level { Level }
 import ./pixels { colors_near }
@@ -11,7 +11,8 @@ test "the worms that a hint names would do as it says in the real colony" (level
   puzzle = ReefId { level, number: Int(seed) + 1 }.build().puzzle
   worms = puzzle.worms
   var notes = copy puzzle.givens
-  while hint_for(puzzle, notes, Int(seed) % puzzle.touches.size) is some(:deduction(index, step)) {
+  while hint_from_notes(puzzle, notes, Int(seed) % puzzle.touches.size)
+      is some(:deduction(index, step)) {
     touch = puzzle.touches[index]
     Supposition { named, chain } = supposition_of(worms, notes, touch, step)
     match step.conflict {

@@ -1,5 +1,6 @@
 // Judges notes against one touch. A longer reach never shrinks a wave, so the calmest and the
-// jumpiest colonies that the notes allow bound what all of the others would do.
+// jumpiest colonies that the notes allow bound what all of the others would do. For a watched touch
+// it tries a third, `best_chance`, which gives what was seen if any of them does.
 import ./alarm {
   Reach, Worm, ducked_in, goes_on_from_beat_one, has_within_reach, is_among, is_closed, is_inside,
   is_no_jumpier, spread, startler_of, touch_stays_among, wave_from,

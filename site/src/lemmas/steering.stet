@@ -1,7 +1,7 @@
 part of steering
 
-// Either a third worm splits the way into two shorter ones, or an arrow shortens it.
-proof fn arrows_lead_within(cells: [Cell], group: [Bool], from: Int, to: Int, limit: Int) {
+// Either a third worm splits the way into two shorter ones, or a key shortens it.
+proof fn keys_lead_within(cells: [Cell], group: [Bool], from: Int, to: Int, limit: Int) {
   require are_all_different(cells), has_no_way_out(cells, group)
   require 0 <= from < cells.size, 0 <= to < cells.size, group[from]
   require gap_between(cells[from], cells[to]) <= limit
@@ -12,16 +12,16 @@ proof fn arrows_lead_within(cells: [Cell], group: [Bool], from: Int, to: Int, li
     if cells.find_where(
       it => gap_between(cells[from], it) < gap and gap_between(it, cells[to]) < gap
     ) is some(third) {
-      arrows_lead_within(cells, group, from, third, limit - 1)
-      arrows_lead_within(cells, group, third, to, limit - 1)
+      keys_lead_within(cells, group, from, third, limit - 1)
+      keys_lead_within(cells, group, third, to, limit - 1)
     } else {
       spec direction = quarter_of(cells[from], cells[to])
       is_in_its_quarter(cells[from], cells[to])
       spec next = next_toward(cells, from, direction) else to
 
-      // The two are neighbors, so the arrow picks `to`, or another neighbor that's nearer to it.
+      // The two are linked, so the key picks `to`, or another linked worm that's nearer to it.
       quarter_is_narrow(cells[from], cells[next], cells[to], direction)
-      arrows_lead_within(cells, group, next, to, limit - 1)
+      keys_lead_within(cells, group, next, to, limit - 1)
     }
   }
 }

@@ -39,7 +39,7 @@ pub fn Painter.let_time_pass(edit self, reef: Reef, scene: Scene, seconds: F64) 
 }
 
 pub fn Painter.paint(edit self, reef: Reef, scene: Scene, frame: Frame, seconds: F64) {
-  if @ground_is_for != some((reef.id, frame)) { @start_over(reef, frame) }
+  if @ground_is_for != some((reef.id, frame)) { @prepare_canvases(reef, frame) }
   pen = @pen
   pen.set_transform(frame.pixel_ratio, 0, 0, frame.pixel_ratio, 0, 0)
   pen.clear_rect(0, 0, frame.canvas_size.x, frame.canvas_size.y)
@@ -122,7 +122,8 @@ fn paint_labels(pen: Pen, scene: Scene, scale: F64) {
   }
 }
 
-fn Painter.start_over(edit self, reef: Reef, frame: Frame) {
+// Sizes both canvases, and paints the ground on the spare one.
+fn Painter.prepare_canvases(edit self, reef: Reef, frame: Frame) {
   pixels = frame.canvas_size * frame.pixel_ratio
   for canvas in [@pen.canvas, @ground] {
     canvas.width = pixels.x.round().to_int_clamped(1, 8192)

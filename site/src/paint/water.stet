@@ -1,9 +1,9 @@
-// The water behind the reef: shafts of light, and drifting specks.
+// The water behind the reef: sunbeams, and drifting specks.
 import browser
 import ../layout { Point }
 import ./shapes { Pen, circle, fill, scatter }
 
-const shaft_count = 6
+const sunbeam_count = 6
 const speck_count = 45
 
 pub fn paint_water(pen: Pen, size: Point, seconds: F64) {
@@ -11,14 +11,14 @@ pub fn paint_water(pen: Pen, size: Point, seconds: F64) {
   light.add_color_stop(0, "rgb(170 245 240 / 0.075)")
   light.add_color_stop(1, "rgb(170 245 240 / 0)")
   pen.fill_style = light
-  for shaft in 0..shaft_count { paint_shaft(pen, size, shaft, seconds) }
+  for sunbeam in 0..sunbeam_count { paint_sunbeam(pen, size, sunbeam, seconds) }
   for speck in 0..speck_count { paint_speck(pen, size, speck, seconds) }
 }
 
-fn paint_shaft(pen: Pen, size: Point, shaft: Int, seconds: F64) {
-  sway = (seconds * 0.17 + F64(shaft) * 2.1).sin()
-  top = size.x * ((F64(shaft) + scatter(shaft, 0)) / F64(shaft_count) + 0.02 * sway)
-  width = size.x * (0.025 + 0.05 * scatter(shaft, 1))
+fn paint_sunbeam(pen: Pen, size: Point, sunbeam: Int, seconds: F64) {
+  sway = (seconds * 0.17 + F64(sunbeam) * 2.1).sin()
+  top = size.x * ((F64(sunbeam) + scatter(sunbeam, 0)) / F64(sunbeam_count) + 0.02 * sway)
+  width = size.x * (0.025 + 0.05 * scatter(sunbeam, 1))
   bottom = top - size.y * (0.3 + 0.04 * sway)
   pen.begin_path()
   pen.move_to(top, 0)
