@@ -94,6 +94,36 @@ test "the game fits every screen from 320 by 553 upright, and from 540 by 360 si
   }
 }
 
+// Which of the style sheet's layouts this is, told from what shows and where.
+fn layout_of(tab: BrowserTab) -> Text {
+  if tab.is_visible(css(".primer")) { return "desktop" }
+  if tab.bounding_box(css(".ask span")).width > 1.0 { return "tablet" }
+  (reef, caption) = (tab.bounding_box(css("#seabed")), tab.bounding_box(css(".caption")))
+  way = if caption.x >= reef.x + reef.width { "sideways" } else { "upright" }
+  if tab.bounding_box(css("h1")).width > 1.0 { way } else { "small {way}" }
+}
+
+test "a window gets the layout that the style sheet names, on each side of every threshold" {
+  set_time_limit(120s)
+  tab = open_game()
+  tab.set_frame_rate(1)
+  for (width, height, layout) in [
+    (993, 513, "desktop"), (993, 512, "sideways"), (992, 609, "tablet"), (992, 608, "sideways"),
+    (737, 609, "tablet"), (736, 609, "upright"), (656, 608, "sideways"),
+    (655, 608, "small sideways"), (540, 360, "small sideways"), (539, 360, "small upright"),
+    (360, 640, "upright"), (360, 639, "small upright"), (359, 736, "upright"),
+    (359, 735, "small upright"),
+  ] {
+    tab.resize(width, height)
+    expect layout_of(tab) == layout
+    expect tab.is_visible(css(".reminder")) == (layout is "tablet" | "upright" | "sideways")
+
+    // Only an upright phone gives the title a row of its own.
+    (title, name) = (tab.bounding_box(css("h1")), tab.bounding_box(css(".reef-name")))
+    expect (title.width > 1.0 and title.y + title.height <= name.y) == (layout == "upright")
+  }
+}
+
 test "on a phone, upright or sideways, the reef and the pad are in view together" {
   set_time_limit(120s)
   (width, height) = each((360, 640), (800, 360))
