@@ -10,6 +10,7 @@
   --foam: #e9f8f5;
   --mist: #a3c9c9;
   --line: rgb(170 230 220 / 0.16);
+  --quiet: rgb(170 230 220 / 0.07);
   --gold: #ffd773;
   --good: #7df0b4;
   --bad: #ff9285;
@@ -18,11 +19,22 @@
 
 body { background: var(--deep); color: var(--foam) }
 
-/* The frame */
+/* Writing that a layout has no room for is left for screen readers. A layout hides one of these
+   with `--unseen: ;`, and until then none of these lines has a value. */
+
+h1, .ask span, .result, .standing > span > span {
+  position: var(--unseen) absolute;
+  width: var(--unseen) 1px;
+  height: var(--unseen) 1px;
+  overflow: var(--unseen) hidden;
+  clip-path: var(--unseen) inset(50%);
+}
+
+/* The frame. Its parts are stacked, unless one of the layouts below puts them side by side. */
 
 .game {
   display: grid;
-  grid-template: "header header" auto "main touches" minmax(0, 1fr) / minmax(0, 1fr) auto;
+  grid-template: "header" auto "touches" auto "main" minmax(0, 1fr) / minmax(0, 1fr);
   height: 100dvh;
   min-height: 32rem;
   background: var(--deep);
@@ -48,6 +60,7 @@ h1 {
   white-space: nowrap;
 }
 
+.reef-name { border-color: var(--line); background: var(--quiet); white-space: nowrap }
 .tools { display: flex; align-items: center; gap: 0.15rem; margin-inline-start: auto }
 
 .game .ghost:hover:enabled { background: rgb(170 230 220 / 0.14) }
@@ -113,7 +126,6 @@ h1 {
   border-radius: 18px;
   background: rgb(3 24 33 / 0.8);
 }
-
 
 .pad p {
   flex: 0 4 11rem;
@@ -208,29 +220,17 @@ h1 {
 
 /* The touches */
 
-aside {
-  grid-area: touches;
-  display: flex;
-  flex-direction: column;
-  width: 19rem;
-  padding: 1rem;
-  overflow-y: auto;
-  border-left: 1px solid var(--line);
-}
-
+aside { grid-area: touches; display: flex; flex-direction: column; overflow-y: auto }
 aside header { display: flex; align-items: baseline; justify-content: space-between }
-aside h2 { margin: 0; font-size: 1.25rem; letter-spacing: 0 }
+aside h2 { margin: 0; letter-spacing: 0 }
 aside header p { margin: 0; color: var(--mist); font-size: 0.85rem }
-aside ol { display: grid; gap: 0.5rem; margin: 0.75rem 0 0; padding: 0; list-style: none }
+aside ol { padding: 0; list-style: none }
 aside li { margin: 0 }
 
 button.touch {
   position: relative;
   display: grid;
-  grid-template-columns: 1fr auto;
-  gap: 0.4rem;
   width: 100%;
-  padding: 0.6rem 0.7rem;
   border: 1px solid var(--line);
   border-radius: var(--radius);
   background: rgb(170 230 220 / 0.04);
@@ -268,12 +268,7 @@ dialog::backdrop { background: rgb(1 14 20 / 0.65) }
 dialog header { display: flex; align-items: center; justify-content: space-between }
 dialog h2, dialog h3 { margin: 0; letter-spacing: 0 }
 dialog.confirm h2 { margin-bottom: 1rem; font-size: 1.25rem }
-.reef-name { white-space: nowrap }
-
-.reef-name, .confirm-buttons button:not(.danger) {
-  border-color: var(--line);
-  background: rgb(170 230 220 / 0.07);
-}
+.confirm-buttons button:not(.danger) { border-color: var(--line); background: var(--quiet) }
 
 /* The picker's levels get darker as they go deeper. */
 
@@ -306,7 +301,6 @@ dialog.confirm h2 { margin-bottom: 1rem; font-size: 1.25rem }
 /* The rules */
 
 .reminder {
-  display: none;
   margin: 0 auto 0.4rem;
   max-width: 34rem;
   color: #c4e4e2;
@@ -333,14 +327,40 @@ dialog.help { width: min(40rem, 100vw - 1.5rem); max-width: none }
 .help dl, .help dl * { border-color: var(--line) }
 .help kbd kbd { background: rgb(170 230 220 / 0.14); color: var(--foam) }
 
-/* On a narrow screen, the touches become a row above the reef. */
+/* The layouts. A window gets the first of these that it matches, and 1rem is usually 16px.
 
-@media (max-width: 62rem), (max-height: 32rem) {
-  .game { grid-template: "header" auto "touches" auto "main" minmax(0, 1fr) / minmax(0, 1fr) }
-  aside { width: auto; padding: 0.4rem 0.5rem; border: none }
-  .primer { display: none }
-  .result { position: absolute; width: 1px; height: 1px; overflow: hidden; clip-path: inset(50%) }
-  .reminder { display: block }
+   Layout    Window                                           The touches are
+   desktop   over 62rem wide and over 32rem high              a column beside the reef
+   tablet    over 46rem wide and over 38rem high              a row above the reef
+   sideways  landscape, from 33.75rem wide, up to 38rem high  a row beside the reef
+   upright   any other                                        a row above the reef
+
+   The last two are for phones, and each has a small form. A desktop has the primer, a small phone
+   has nothing in its place, and the rest have a new player's reminder.
+
+   62rem     Any narrower, and the column of touches would squeeze the pad's buttons.
+   32rem     This is the least height of .game, so a shorter window would scroll.
+   46rem     Any narrower, and the pad and the toolbar are cramped in one row each.
+   38rem     Any shorter, and a tablet's stack would soon leave cells under 20px wide.
+   33.75rem  This is 540px. Any narrower, and a reef beside the pad has cells under 20px wide.
+
+   screens.tests tries each side of these, and of the small forms' thresholds. */
+
+/* A desktop. */
+
+@media (width > 62rem) and (height > 32rem) {
+  .game { grid-template: "header header" auto "main touches" minmax(0, 1fr) / minmax(0, 1fr) auto }
+  aside { width: 19rem; padding: 1rem; border-left: 1px solid var(--line) }
+  aside h2 { font-size: 1.25rem }
+  aside ol { display: grid; gap: 0.5rem; margin: 0.75rem 0 0 }
+  button.touch { grid-template-columns: 1fr auto; gap: 0.4rem; padding: 0.6rem 0.7rem }
+  .reminder { display: none }
+}
+
+/* A tablet or a phone. The touches are a row of short cards, without their results. */
+
+@media (width <= 62rem), (height <= 32rem) {
+  aside { padding: 0.4rem 0.5rem }
   aside header { padding: 0 0.25rem 0.2rem }
   aside h2 { font-size: 1rem }
   aside ol { display: flex; gap: 0.3rem; margin: 0; overflow-x: auto }
@@ -353,9 +373,13 @@ dialog.help { width: min(40rem, 100vw - 1.5rem); max-width: none }
     padding: 0.3rem 0.25rem;
     font-size: 0.85rem;
   }
+
+  .result { --unseen: ; }
+  .primer { display: none }
 }
 
-/* Where one row is too short for all of the pad, its prompt goes above the buttons. */
+/* The narrowest tablets and desktops. With its buttons for marks, the pad needs about 50rem for one
+   row, and a desktop's column of touches takes 19rem more. With less, the prompt goes above. */
 
 @media (46rem < width <= 50rem) and (height > 38rem),
     (62rem < width <= 68rem) and (height > 32rem) {
@@ -364,26 +388,25 @@ dialog.help { width: min(40rem, 100vw - 1.5rem); max-width: none }
   .pad:has(.marks) :is(.numbers, .bounds) { flex: 1 }
 }
 
-@media (max-width: 46rem), (max-height: 32rem), (max-width: 62rem) and (max-height: 38rem) {
-  .game > header { flex-wrap: wrap; padding: 0.35rem 0.5rem 0.25rem; row-gap: 0.1rem }
-  h1 { flex-basis: 100%; margin: 0; font-size: 1.05rem; text-align: center }
-  .tools { gap: 0 }
+/* A phone, which is any window that's too small for a desktop or a tablet. Either way up, the
+   writing is smaller, icons stand in for words, and the pad has two rows. */
+
+@media (width <= 46rem), (height <= 32rem), (width <= 62rem) and (height <= 38rem) {
+  .game > header { row-gap: 0.1rem }
+  h1 { margin: 0; font-size: 1.05rem; text-align: center }
   .reef-name { padding-inline: 0.6rem; font-size: 0.9rem }
-  .help { font-size: 0.9rem }
+  .tools { gap: 0 }
   .tools button { width: 2.1rem; min-width: 0; padding: 0 }
+  .ask span, .standing > span > span { --unseen: ; }
+  .touch strong svg { display: none }
+  .help { font-size: 0.9rem }
 
-  .ask span, .touch strong svg, .standing > span > span {
-    position: absolute;
-    width: 1px;
-    overflow: hidden;
-    clip-path: inset(50%);
-  }
-
-  .game > main { padding: 0 0.25rem 0.4rem }
-  .caption { min-height: 6.2rem; padding: 0 0.4rem }
+  .caption { padding: 0 0.4rem }
   .caption h2 { font-size: 1rem }
   .caption p { font-size: 0.82rem }
-  .pad { flex-wrap: wrap; justify-content: center; gap: 0.3rem; width: 100%; padding: 0.4rem }
+
+  /* The prompt shares the pad's first row with the marks and Note limits. */
+  .pad { flex-wrap: wrap; justify-content: center; gap: 0.3rem; width: 100% }
 
   .pad p {
     order: -2;
@@ -394,13 +417,13 @@ dialog.help { width: min(40rem, 100vw - 1.5rem); max-width: none }
   }
 
   .pad:has(.marks) p { flex-basis: calc(100% - 12.5rem) }
-  .onward p { flex-basis: 100% }
   .pad div { flex: 1 0 45%; gap: 0.2rem }
-  .pad div button, .pad .numbers button { flex: 1; width: 0; height: 2.75rem }
+  .pad div button, .pad .numbers button { flex: 1; width: 0 }
   .pad .bounds button { font-size: 0.85rem }
   .pad .marks { order: -1; flex: 0 0 8.6rem }
   .pad .limits { order: -1; width: 3rem }
   .pad .marks button, .pad .limits { height: 2.25rem }
+  .onward p { flex-basis: 100% }
   .onward button { height: 2.75rem }
 
   /* Seven cards or more shrink until they fit in their row. */
@@ -408,65 +431,87 @@ dialog.help { width: min(40rem, 100vw - 1.5rem); max-width: none }
   aside ol:has(li:nth-child(7)) { gap: 0.1rem }
   ol:has(li:nth-child(7)) .touch { padding-inline: 0; font-size: clamp(0.65rem, 3.5cqw, 0.85rem) }
   ol:has(li:nth-child(7)) .standing { gap: 0; font-size: clamp(0.6rem, 3.3cqw, 0.8rem) }
-}
 
-/* On a phone that's held sideways, the reef has the whole height, and the rest goes beside it. */
+  /* Upright. */
 
-@media (orientation: landscape) and (min-width: 33.75rem)
-    and ((max-height: 32rem) or ((max-width: 62rem) and (max-height: 38rem))) {
-  .game {
-    grid-template:
-      "header header" auto
-      "reef touches" auto
-      "reef caption" minmax(min-content, 1fr)
-      "reef pad" auto
-      / minmax(0, 1fr) min(23rem, 56%);
-    min-height: 0;
+  @media (orientation: portrait), (width < 33.75rem), (height > 38rem) {
+    .game > header { padding: 0.35rem 0.5rem 0.25rem }
+    .game > main { padding: 0 0.25rem 0.4rem }
+    .caption { min-height: 6.2rem }
+    .pad { padding: 0.4rem }
+    .pad :is(.numbers, .bounds) button { height: 2.75rem }
+
+    /* Unless the phone is small, the title has a row of its own. */
+    @media (height >= 46rem), (width >= 22.5rem) and (height >= 40rem),
+        (orientation: landscape) and (height > 38rem) {
+      .game > header { flex-wrap: wrap }
+      h1 { flex-basis: 100% }
+    }
   }
 
-  .game > header { flex-wrap: nowrap; padding-block: 0.1rem }
-  h1 { flex-basis: auto; margin-inline: 0.25rem 0.75rem }
-  aside { position: relative; padding: 0.2rem 0.25rem 0 0 }
+  /* Sideways. The reef has the whole height, and the rest goes beside it. */
 
-  .game > main {
-    grid-area: 2 / 1 / -1 / -1;
-    display: grid;
-    grid-template: subgrid / subgrid;
-    padding-bottom: 0.25rem;
+  @media (orientation: landscape) and (width >= 33.75rem) and (height <= 38rem) {
+    .game {
+      grid-template:
+        "header header" auto
+        "reef touches" auto
+        "reef caption" minmax(min-content, 1fr)
+        "reef pad" auto
+        / minmax(0, 1fr) min(23rem, 56%);
+      min-height: 0;
+    }
+
+    .game > header { padding: 0.1rem 0.5rem }
+    h1 { margin-inline: 0.25rem 0.75rem }
+    aside { position: relative; padding: 0.2rem 0.25rem 0 0 }
+
+    .game > main {
+      grid-area: 2 / 1 / -1 / -1;
+      display: grid;
+      grid-template: subgrid / subgrid;
+      padding: 0 0.25rem 0.25rem;
+    }
+
+    .seabed-room { grid-area: reef }
+    .caption { grid-area: caption; min-height: 0 }
+    .pad { grid-area: pad; padding: 0.3rem }
+    .pad :is(.numbers, .bounds) button { height: 2.4rem }
+
+    /* Unless the phone is small, a new player's reminder takes a strip from under the reef. The
+       strip has room for two lines, or for three where the window is under 50rem wide. */
+    .reminder { grid-area: pad / reef; align-self: end; margin: 0 0.25rem; font-size: 0.72rem }
+
+    @media (41rem <= width < 50rem) {
+      main:has(.reminder) .seabed-room { margin-bottom: 2.75rem }
+    }
+
+    @media (width >= 50rem) {
+      main:has(.reminder) .seabed-room { margin-bottom: 1.9rem }
+    }
   }
 
-  .seabed-room { grid-area: reef }
-  .caption { grid-area: caption; min-height: 0 }
-  .pad { grid-area: pad; padding: 0.3rem }
-  .pad div button, .pad .numbers button { height: 2.4rem }
+  /* Small, either way up. The title and the reminder give way, and the writing is smaller still.
+     Upright, they need 360 by 640px, which is 22.5 by 40rem. On a narrower phone the toolbar wraps,
+     so they need 46rem. Sideways they're given 41rem, since toward the narrow end the title would
+     be cut short, and the reminder would outgrow its strip. */
 
-  /* A new player's reminder takes a strip from under the reef. */
-  .reminder { grid-area: pad / reef; align-self: end; margin: 0 0.25rem; font-size: 0.72rem }
-  main:has(.reminder) .seabed-room { margin-bottom: 1.9rem }
-
-  @media (width < 50rem) {
-    main:has(.reminder) .seabed-room { margin-bottom: 2.75rem }
+  @media (orientation: portrait) and (height < 40rem), (width < 22.5rem) and (height < 46rem),
+      (width < 41rem) and (height <= 38rem) {
+    h1 { --unseen: ; }
+    .reminder { display: none }
+    .game > header { padding: 0.1rem 0.25rem }
+    .tools { min-width: 0 }
+    .tools button { flex-shrink: 1 }
+    aside { padding-block: 0.15rem }
+    aside header { padding-bottom: 0.1rem; line-height: 1.15 }
+    button.touch { padding-block: 0.15rem }
+    .caption { padding-inline: 0.1rem }
+    .caption h2 { font-size: 0.875rem }
+    .caption p { font-size: 0.78rem; line-height: 1.2 }
+    .caption button { height: 1.5rem; padding-block: 0; font-size: inherit }
+    .pad p { font-size: 0.72rem }
   }
-}
-
-/* On the smallest phones, the title and the reminder give way, and the writing is smaller. */
-
-@media (orientation: portrait) and ((height < 40rem) or ((width < 22.5rem) and (height < 46rem))),
-    (width < 41rem) and (height <= 38rem) {
-  h1 { position: absolute; width: 1px; overflow: hidden; clip-path: inset(50%) }
-  .game > header { flex-wrap: nowrap; padding: 0.1rem 0.25rem }
-  .tools { min-width: 0 }
-  .tools button { flex-shrink: 1 }
-  aside { padding-block: 0.15rem }
-  aside header { padding-bottom: 0.1rem; line-height: 1.15 }
-  button.touch { padding-block: 0.15rem }
-  .caption { padding-inline: 0.1rem }
-  .caption h2 { font-size: 0.875rem }
-  .caption p { font-size: 0.78rem; line-height: 1.2 }
-  .caption button { height: 1.5rem; padding-block: 0; font-size: inherit }
-  .pad p { font-size: 0.72rem }
-  .reminder { display: none }
-  main:has(.reminder) .seabed-room { margin: 0 }
 }
 
 /* A high-contrast theme can't recolor the picture, so that keeps its own water and its unseen
