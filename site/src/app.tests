@@ -1,9 +1,23 @@
 // The page as a whole.
 import test_tabs
 import ./pixels { is_plume_painted }
-import ./player { open_game, turn_to, worm }
+import ./player { open_game, turn_to, verdicts_in, worm, write, write_all }
+import ./reef { ReefId }
 
 with test_tabs
+
+test "README.md's example solves the first reef, and has its distances right" {
+  worms = ReefId {}.build().puzzle.worms
+  for (first, second, cells) in [(1, 2, 2), (2, 3, 3), (0, 3, 3), (3, 4, 2), (0, 4, 4)] {
+    expect worms[first].cell.distance_to(worms[second].cell) == cells
+  }
+
+  tab = open_game("/?reef=pool-1")
+  write_all(tab, [("Bo", "1"), ("Cleo", "2"), ("Dot", "2")])
+  expect verdicts_in(tab) == ["Open", "Solved", "Solved"]
+  write(tab, "Eli", "4")
+  expect tab.is_visible("You know every worm here!")
+}
 
 test "leaving a large reef in the middle of a hint opens a small one cleanly" {
   tab = open_game("/?reef=trench-1")
