@@ -54,6 +54,7 @@ proof fn true_reaches_are_short(worms: [Worm], reaches: [Reach], touch: Touch) {
     if touch.plumes(worms)[worm] == :out { is_short(worms, touch, worm, reaches[worm]) }
   }
 
+  // The plumes say truly who ducked and who stayed out.
   plumes_are_true(worms, reaches, touch)
 }
 

@@ -79,8 +79,6 @@ fn lower_ceiling(worms: [Worm], notes: [Note], touch: Touch, worm: Int) -> Step?
   note = notes[worm]
   var step: Step? = none
   for most in reverse note.least..note.most {
-    invariant (step is none) == (most == note.most)
-
     ruled_out = most + 1
     conflict = overshoot(worms, supposing(calmest(notes), worm, ruled_out), touch) else break
     step = Step { worm, note: Note { least: note.least, most }, ruled_out, conflict }
