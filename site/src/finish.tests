@@ -1,6 +1,7 @@
 import test_tabs { BrowserTab, css, wait }
 import ./player {
-  about, caption_of, open_game, start_over, touch_shown, verdicts_in, worm, write, write_all,
+  about, caption_of, first_reefs_answer, open_game, start_over, touch_shown, verdicts_in, worm,
+  write, write_all,
 }
 
 with test_tabs
@@ -9,7 +10,7 @@ const praise = "You know every worm here!"
 
 fn solved_game() -> BrowserTab {
   tab = open_game()
-  for (name, distance) in [("Bo", "1"), ("Cleo", "2"), ("Dot", "2"), ("Eli", "4")] {
+  for (name, distance) in first_reefs_answer {
     expect not tab.is_visible(praise)
     write(tab, name, distance)
   }

@@ -20,6 +20,10 @@ pub fn open_game(address: Str = "/") -> BrowserTab {
   tab
 }
 
+pub const first_reefs_answer: [(Str, Str)] = [
+  ("Bo", "1"), ("Cleo", "2"), ("Dot", "2"), ("Eli", "4"),
+]
+
 pub fn open_touch(reef: Str, name: Str, frame_rate: Int = 1) -> BrowserTab {
   tab = open_game("/?reef={reef}")
   tab.set_frame_rate(frame_rate)
@@ -48,10 +52,6 @@ pub fn write(tab: BrowserTab, name: Str, button: Str) {
 
 pub fn write_all(tab: BrowserTab, entries: [(Str, Str)]) {
   for (name, button) in entries { write(tab, name, button) }
-}
-
-pub fn solve_first_reef(tab: BrowserTab) {
-  write_all(tab, [("Bo", "1"), ("Cleo", "2"), ("Dot", "2"), ("Eli", "4")])
 }
 
 // These notes on Lagoon 2 are all true, and leave only Bo's to write.

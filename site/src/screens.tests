@@ -2,8 +2,8 @@
 import random
 import test_tabs { BrowserTab, css, open_blank_tab }
 import ./player {
-  about, card, hint_in, news_in, open_bos_touch, open_game, open_touch, solve_first_reef,
-  touch_shown, turn_to, worm, write,
+  about, card, first_reefs_answer, hint_in, news_in, open_bos_touch, open_game, open_touch,
+  touch_shown, turn_to, worm, write, write_all,
 }
 
 with test_tabs
@@ -162,7 +162,7 @@ test "on a phone, the reminder stays until a reef has been solved" {
   tab = open_game()
   tab.resize(360, 640)
   expect tab.is_visible(css(".reminder"))
-  solve_first_reef(tab)
+  write_all(tab, first_reefs_answer)
   expect not tab.is_visible(css(".reminder"))
   tab.click("Next reef")
   expect tab.is_visible("Tide pool 2") and not tab.is_visible(css(".reminder"))
